@@ -1,0 +1,19 @@
+// What the service keeps about programs and their data.
+
+// An id that staff choose. Its characters need no escapes in a URL's path, and it has one spelling.
+pub type Name = Text
+  where is_name(it), "must be 1 to 64 lower-case letters, digits, hyphens or underscores"
+
+fn is_name(text: Str) -> Bool {
+  1 <= text.size <= 64 and text.bytes.all(c => c is 'a'..='z' | '0'..='9' | '-' | '_')
+}
+
+// A length of time, up to a century.
+pub type Days = Int where 0 <= it <= 36_525
+
+// The terms that the policy officer gave one team's observing program.
+pub data Program {
+  team: Name,
+  period_days: Days,        // How long access is exclusive once a clock has started.
+  series_limit_days: Days,  // How long after its first delivery a series may keep clocks waiting.
+}

@@ -1,0 +1,28 @@
+// Steps that the scenes share. A scene runs the real server on a simulated network, disk and
+// clock, starting on the morning of 2027-03-01.
+import json
+import server/scenarios { Reply, TestClient, as_user }
+import ../main
+
+pub fn with_server(scene: fn()) {
+  scenarios.run(
+    main.main,
+    settings: [
+      "OPERATIONS_TOKENS=olga:operations-test-token", "POLICY_TOKENS=paul:policy-test-token",
+    ],
+    scene,
+  )
+}
+
+pub fn with_token(name: Str, token: Str) -> TestClient {
+  as_user(name).with_header("authorization", "Bearer {token}")
+}
+
+pub fn operations() -> TestClient { with_token("olga", "operations-test-token") }
+
+pub fn officer() -> TestClient { with_token("paul", "policy-test-token") }
+
+pub fn set_terms(program: Str, team: Str, period: Int, limit: Int = 100) -> Reply {
+  terms = json.object().put("team", team).put("period_days", period).put("series_limit_days", limit)
+  officer().put("/programs/{program}", terms.finish())
+}
