@@ -8,10 +8,12 @@ import server/config
 import server/http
 import server/saved_state
 import ./access { StaffTokens }
+import ./calendar
 import ./programs
 import ./state { database }
 
 fn add_routes(edit router: http.Router<Text>) {
+  calendar.add_routes(edit router)
   programs.add_routes(edit router)
   router.health("/healthz", () => true)
 }
@@ -26,6 +28,7 @@ fn main() {
   // Check the settings first, since opening the data may upgrade it, and that can't be undone.
   http_config.validate(host)
   with saved_state.Store = database.open() {
+    calendar.catch_up()
     cores.each(config.core_count(port), _ => {
       http.serve(
         host,

@@ -1,7 +1,7 @@
 // Steps that the scenes share. A scene runs the real server on a simulated network, disk and
 // clock, starting on the morning of 2027-03-01.
 import json
-import server/scenarios { Reply, TestClient, as_user }
+import server/scenarios { Reply, TestClient, as_user, day, move_clock, wait }
 import ../main
 
 pub fn with_server(scene: fn()) {
@@ -25,4 +25,10 @@ pub fn officer() -> TestClient { with_token("paul", "policy-test-token") }
 pub fn set_terms(program: Str, team: Str, period: Int, limit: Int = 100) -> Reply {
   terms = json.object().put("team", team).put("period_days", period).put("series_limit_days", limit)
   officer().put("/programs/{program}", terms.finish())
+}
+
+// Moves the clock, and gives the server a moment to notice.
+pub fn pass_days(count: Int) {
+  move_clock(day * count)
+  wait(3s)
 }

@@ -1,0 +1,36 @@
+import server/scenarios { day, hour, kill, move_clock, start, wait }
+import ./helpers { operations, pass_days, with_server }
+
+with scenarios
+
+fn today() -> Text { operations().get("/today").text_at("today") }
+
+test "the date changes at midnight UTC" {
+  with_server(() => {
+    wait(hour * 14 + 59m, jumps: 5)
+    expect today() == "2027-03-01"
+    wait(63s)
+    expect today() == "2027-03-02"
+  })
+}
+
+test "the date catches up after a stop" {
+  with_server(() => {
+    kill()
+    move_clock(day * 3)
+    start([])
+    expect today() == "2027-03-04"
+  })
+}
+
+test "the date waits for a clock that was set back" {
+  with_server(() => {
+    pass_days(5)
+    pass_days(-3)
+    kill()
+    start([])
+    expect today() == "2027-03-06"
+    pass_days(4)
+    expect today() == "2027-03-07"
+  })
+}
