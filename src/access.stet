@@ -43,3 +43,13 @@ pub PolicyOfficer is verbs.Caller<Text> {
     PolicyOfficer { caller: by }
   }
 }
+
+pub check Operations { pub readonly caller: SignedIn<Text> }
+
+pub Operations is verbs.Caller<Text> {
+  checks = ["operations"]
+  fn admit(take by: SignedIn<Text>, _given: (), edit _tx: NoDatabase) -> Operations {
+    require_role(by, :operations)
+    Operations { caller: by }
+  }
+}

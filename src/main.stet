@@ -9,11 +9,14 @@ import server/http
 import server/saved_state
 import ./access { StaffTokens }
 import ./calendar
+import ./observations
 import ./programs
+import ./refusals
 import ./state { database }
 
 fn add_routes(edit router: http.Router<Text>) {
   calendar.add_routes(edit router)
+  observations.add_routes(edit router)
   programs.add_routes(edit router)
   router.health("/healthz", () => true)
 }
@@ -35,7 +38,7 @@ fn main() {
         port,
         http_config,
         request => access.sign_in(staff, request),
-        http.coded_errors,
+        refusals.respond,
         add_routes,
         store: database.upkeep(),
       )

@@ -1,20 +1,32 @@
 // The routes for programs, whose terms the policy officer sets.
 import json { Json }
-import server/http { Request, Response }
+import server/http { Request, Response, SignedIn }
 import server/verbs { Verbs }
 import ./access { PolicyOfficer }
 import ./records { Days, Name, Program }
-import ./state { database }
+import ./state { database, save }
 
-pub fn add_routes(edit router: http.Router<Text>) { router.write("PUT /programs/:id", set_terms) }
+pub fn add_routes(edit router: http.Router<Text>) {
+  router.read("GET /programs/:id", show)
+  router.write("PUT /programs/:id", set_terms)
+}
 
 data Terms is Json { team: Name, period_days: Days, series_limit_days: Days }
 
+fn show(_: SignedIn<Text>, id: Name) -> Terms {
+  Program { team, period_days, series_limit_days } = database.state().program(id)
+  Terms { team, period_days, series_limit_days }
+}
+
 fn set_terms(officer: PolicyOfficer, request: Request, id: Name, terms: Terms) -> Response {
-  database.write(request, officer.caller, (state, _) => {
+  save(request, officer.caller, (state, _) => {
     Terms { team, period_days, series_limit_days } = terms
     status: u16 = if state.programs.has(id) { 200 } else { 201 }
     state.programs.put(id, Program { team, period_days, series_limit_days })
+    for observation_id in state.observations.all_with_key(it => it.program, id).keys() {
+      state.reschedule(observation_id)
+    }
+
     http.json_of(status, terms)
   })
 }

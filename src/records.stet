@@ -1,4 +1,5 @@
 // What the service keeps about programs and their data.
+import ./days { Day }
 
 // An id that staff choose. Its characters need no escapes in a URL's path, and it has one spelling.
 pub type Name = Text
@@ -16,4 +17,17 @@ pub data Program {
   team: Name,
   period_days: Days,        // How long access is exclusive once a clock has started.
   series_limit_days: Days,  // How long after its first delivery a series may keep clocks waiting.
+}
+
+pub data Observation {
+  program: Name,
+  delivered_on: Day? = none,
+  release: Release? = none,  // It's saved, since it has to stay as it is once it has happened.
+}
+
+// The data is public from the start of the day `on`.
+pub data Release { clock_start: Day, on: Day }
+
+pub fn Observation.is_public(self, today: Day) -> Bool {
+  @release is some(release) and release.on <= today
 }

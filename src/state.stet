@@ -1,29 +1,76 @@
 // The stored data, and the rules that every change to it follows.
+import server/http { Request, Response, SignedIn }
 import server/saved_state { Tx }
 import server/store
 import ./days { Day, day_of }
-import ./records { Program }
+import ./policy
+import ./records { Observation, Program }
+import ./refusals
 
 pub type State {
   // The date that every answer goes by. It's saved, and replies never go by the clock itself, so
   // setting the clock back can't hide what has been shown as public.
   pub readonly today: Day = 0,
   pub programs: store.Table<Text, Program> = store.Table(),
+  pub observations: store.Table<Text, Observation, store.InMemory, ObservationIndexes> =
+    store.Table(),
 }
 
 pub State is store.Tables
 
+pub data ObservationIndexes { program: store.Index<Text> }
+
+ObservationIndexes is store.Indexes<Text, Observation> {
+  fn add_keys(edit self, _id: Text, observation: Observation) { @program.add(observation.program) }
+}
+
 pub const database = saved_state.Database<State>.new()
 
+// Makes a request's change. It moves the date on first, in case the midnight job is running late.
+pub fn save(
+  request: Request,
+  caller: SignedIn<Text>,
+  change: saved_state.Edit<State, Response>,
+) -> Response {
+  database.write(request, caller, (state, tx) => {
+    state.advance_to(tx.now)
+    change(edit state, edit tx)
+  })
+}
+
 pub fn State.advance_to(edit self, now: Moment) { @today = max(@today, day_of(now)) }
+
+pub fn State.program(self, id: Str) -> Program {
+  @programs.get(id) else fail refusals.unknown("program", id)
+}
+
+pub fn State.observation(self, id: Str) -> Observation {
+  @observations.get(id) else fail refusals.unknown("observation", id)
+}
+
+// Brings an observation's release up to date. Call it after changing anything that it depends on.
+pub fn State.reschedule(edit self, id: Str) {
+  observation = @observation(id)
+  release = policy.release_for(observation, @program(observation.program), @today)
+  if release != observation.release {
+    @observations.put(id, Observation { ..observation, release })
+  }
+}
 
 pub State is saved_state.Stored {
   keeps_jobs = true
 
   fn rules(before: State, after: State, edit tx: Tx) {
     // A new table won't compile until it's listed here.
-    State { today, programs: _ } = after
+    State { today, programs: _, observations } = after
 
     tx.guard_rule("the date never goes back", today >= before.today)
+
+    stays_public = observations.all_changes(before.observations, (_, was, now) => {
+      old_row = was else return true
+      not old_row.is_public(today) or (now is some(row) and row.release == old_row.release)
+    })
+
+    tx.guard_rule("a public observation keeps its release", stays_public)
   }
 }

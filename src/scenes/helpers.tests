@@ -32,3 +32,27 @@ pub fn pass_days(count: Int) {
   move_clock(day * count)
   wait(3s)
 }
+
+pub fn try_observe(program: Str, id: Str) -> Reply {
+  operations().post("/observations", json.object().put("id", id).put("program", program).finish())
+}
+
+// Sets up a program that has the same name as its team, with a series limit of 100 days.
+pub fn plan(team: Str, period: Int, observations: [Text]) {
+  expect set_terms(team, team, period).status() == 201
+  for id in observations { expect try_observe(team, id).status() == 201 }
+}
+
+pub fn deliver(id: Str) {
+  expect operations().post("/observations/{id}/delivery", `{}`).status() == 200
+}
+
+pub fn deliver_on(id: Str, date: Str) -> Reply {
+  operations().post("/observations/{id}/delivery", json.object().put("on", date).finish())
+}
+
+// An observation's status and release date, as in "exclusive 2027-03-11".
+pub fn standing(id: Str) -> Text {
+  reply = operations().get("/observations/{id}")
+  "{reply.text_at("status")} {reply.json_at("release_on").replace(`"`, "")}"
+}

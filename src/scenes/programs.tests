@@ -10,6 +10,7 @@ test "only the policy officer sets a program's terms" {
     expect operations().put("/programs/p", terms).status() == 403
     expect set_terms("p", "red", period: 10).status() == 201
     expect set_terms("p", "red", period: 20).status() == 200
+    expect operations().get("/programs/p").int_at("period_days") == 20
   })
 }
 

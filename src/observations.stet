@@ -1,0 +1,62 @@
+// The routes by which operations staff record observations and what happens to them.
+import error
+import json { Json }
+import server/http { Request, Response, SignedIn }
+import server/verbs { Verbs }
+import ./access { Operations }
+import ./days { Day }
+import ./records { Name, Observation }
+import ./refusals
+import ./state { database, save, State }
+import ./views { ObservationView }
+
+// A change to a program's terms may rewrite all of these while other writers wait.
+const max_per_program = 10_000
+
+pub fn add_routes(edit router: http.Router<Text>) {
+  router.read("GET /observations/:id", show)
+  router.write("POST /observations", record)
+  router.write("POST /observations/:id/delivery", deliver)
+}
+
+fn show(_: SignedIn<Text>, request: Request, id: Name) -> ObservationView {
+  database.read(request, state => views.observation(state, id))
+}
+
+data NewObservation is Json { id: Name, program: Name }
+
+fn record(staff: Operations, request: Request, new: NewObservation) -> Response {
+  save(request, staff.caller, (state, _) => {
+    add(edit state, new.id, Observation { program: new.program })
+    http.json_of(201, views.observation(state, new.id))
+  })
+}
+
+fn add(edit state: State, id: Name, observation: Observation) {
+  _ = state.program(observation.program)
+  if state.observations.has(id) { fail refusals.conflict(:id_taken, id) }
+  if state.observations.count_by(it => it.program, observation.program) >= max_per_program {
+    fail refusals.conflict(:program_full, observation.program)
+  }
+
+  state.observations.insert(id, observation)
+}
+
+data Delivery is Json { on: Day? }
+
+fn deliver(staff: Operations, request: Request, id: Name, delivery: Delivery) -> Response {
+  save(request, staff.caller, (state, _) => {
+    var observation = state.observation(id)
+    if observation.delivered_on is not none { fail refusals.conflict(:already_delivered, id) }
+
+    on = delivery.on else state.today
+    if on > state.today {
+      fail error.with_field(error.bad_request("can't be in the future"), "on")
+    }
+
+    observation.delivered_on = on
+    state.observations.put(id, observation)
+    state.reschedule(id)
+    http.json_of(200, views.observation(state, id))
+  })
+}

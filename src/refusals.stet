@@ -1,0 +1,33 @@
+// Why a request is refused. A request may list many ids, so a refusal names the one at fault.
+import error
+import json { Json }
+import server/http { Request, Response }
+
+pub table Conflict  | explanation: Str {
+  id_taken          | "is already in use"
+  program_full      | "has as many observations as a program may"
+  already_delivered | "already has its data"
+}
+
+pub fn conflict(reason: Conflict, id: Str) -> error.Error {
+  about(id, reason.explanation, error.conflict(code: "{reason}"))
+}
+
+pub fn unknown(kind: Str, id: Str) -> error.Error {
+  about(id, "isn't a known {kind}", error.new(404, code: "not_found"))
+}
+
+fn about(id: Str, explanation: Str, take failure: error.Error) -> error.Error {
+  error.with_sentence(failure, `{id} {explanation}`, [("id", id), ("explanation", explanation)])
+}
+
+data RefusalView is Json { error: Text, message: Text, id: Text }
+
+pub fn respond(request: Request, failure: error.Error) -> Response {
+  if failure.sentence() is some((_, [("id", id), ("explanation", explanation)])) {
+    view = RefusalView { error: failure.client_code(), message: "{id} {explanation}", id }
+    return http.json(failure.status, json.encode(view))
+  }
+
+  http.coded_errors(request, failure)
+}

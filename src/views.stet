@@ -1,0 +1,35 @@
+// How stored rows are shown in replies.
+import json { Json }
+import ./days { Day }
+import ./records { Observation }
+import ./state { State }
+
+pub type Status = awaiting_data | exclusive | public
+
+pub data ObservationView {
+  id: Text,
+  program: Text,
+  status: Status,
+  delivered_on: Day?,
+  clock_starts_on: Day?,
+  release_on: Day?,
+}
+
+pub ObservationView is Json { writes_null = true }
+
+pub fn observation(state: State, id: Str) -> ObservationView {
+  row = state.observation(id)
+  ObservationView {
+    id,
+    program: row.program,
+    status: status_of(row, state.today),
+    delivered_on: row.delivered_on,
+    clock_starts_on: row.release?.clock_start,
+    release_on: row.release?.on,
+  }
+}
+
+fn status_of(row: Observation, today: Day) -> Status {
+  if row.release is none { return :awaiting_data }
+  if row.is_public(today) { :public } else { :exclusive }
+}
