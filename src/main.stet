@@ -12,12 +12,14 @@ import ./calendar
 import ./observations
 import ./programs
 import ./refusals
+import ./series
 import ./state { database }
 
 fn add_routes(edit router: http.Router<Text>) {
   calendar.add_routes(edit router)
   observations.add_routes(edit router)
   programs.add_routes(edit router)
+  series.add_routes(edit router)
   router.health("/healthz", () => true)
 }
 
@@ -26,7 +28,7 @@ fn main() {
   host = settings.host("HOST") else "127.0.0.1"
   port = settings.port("PORT") else 8080
   staff = StaffTokens.from_env()
-  http_config = http.Config { max_body: 65_536, logged_params: ["id"] }
+  http_config = http.Config { max_body: 262_144, logged_params: ["id"] }
 
   // Check the settings first, since opening the data may upgrade it, and that can't be undone.
   http_config.validate(host)

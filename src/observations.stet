@@ -56,7 +56,7 @@ fn deliver(staff: Operations, request: Request, id: Name, delivery: Delivery) ->
 
     observation.delivered_on = on
     state.observations.put(id, observation)
-    state.reschedule(id)
+    state.reschedule(observation.group(id))
     http.json_of(200, views.observation(state, id))
   })
 }

@@ -23,9 +23,10 @@ fn set_terms(officer: PolicyOfficer, request: Request, id: Name, terms: Terms) -
     Terms { team, period_days, series_limit_days } = terms
     status: u16 = if state.programs.has(id) { 200 } else { 201 }
     state.programs.put(id, Program { team, period_days, series_limit_days })
-    for observation_id in state.observations.all_with_key(it => it.program, id).keys() {
-      state.reschedule(observation_id)
-    }
+
+    rows = state.observations.all_with_key(it => it.program, id)
+    groups = Set.of(rows.map(row => row.value().group(row.key())))
+    for group in groups { state.reschedule(group) }
 
     http.json_of(status, terms)
   })

@@ -9,6 +9,9 @@ fn is_name(text: Str) -> Bool {
   1 <= text.size <= 64 and text.bytes.all(c => c is 'a'..='z' | '0'..='9' | '-' | '_')
 }
 
+// The ids that one request lists.
+pub type Names = List<Name> where 1 <= it.size <= 1_000
+
 // A length of time, up to a century.
 pub type Days = Int where 0 <= it <= 36_525
 
@@ -21,6 +24,7 @@ pub data Program {
 
 pub data Observation {
   program: Name,
+  series: Name? = none,
   delivered_on: Day? = none,
   release: Release? = none,  // It's saved, since it has to stay as it is once it has happened.
 }
@@ -30,4 +34,16 @@ pub data Release { clock_start: Day, on: Day }
 
 pub fn Observation.is_public(self, today: Day) -> Bool {
   @release is some(release) and release.on <= today
+}
+
+// Whether its group is still waiting for its data.
+pub fn Observation.is_awaited(self) -> Bool { @delivered_on is none }
+
+// Names the observations that share a clock. They all belong to one program.
+pub type Group = (Text, Text)
+
+pub fn series_group(series: Str) -> Group { ("series", series) }
+
+pub fn Observation.group(self, id: Str) -> Group {
+  if @series is some(series) { series_group(series) } else { ("visit", id) }
 }

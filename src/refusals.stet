@@ -7,6 +7,8 @@ pub table Conflict  | explanation: Str {
   id_taken          | "is already in use"
   program_full      | "has as many observations as a program may"
   already_delivered | "already has its data"
+  already_linked    | "is in another series"
+  other_program     | "isn't in the same program as the series"
 }
 
 pub fn conflict(reason: Conflict, id: Str) -> error.Error {

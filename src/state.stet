@@ -4,7 +4,7 @@ import server/saved_state { Tx }
 import server/store
 import ./days { Day, day_of }
 import ./policy
-import ./records { Observation, Program }
+import ./records { Group, Observation, Program }
 import ./refusals
 
 pub type State {
@@ -18,10 +18,13 @@ pub type State {
 
 pub State is store.Tables
 
-pub data ObservationIndexes { program: store.Index<Text> }
+pub data ObservationIndexes { program: store.Index<Text>, group: store.Index<Group> }
 
 ObservationIndexes is store.Indexes<Text, Observation> {
-  fn add_keys(edit self, _id: Text, observation: Observation) { @program.add(observation.program) }
+  fn add_keys(edit self, id: Text, observation: Observation) {
+    @program.add(observation.program)
+    @group.add(observation.group(id))
+  }
 }
 
 pub const database = saved_state.Database<State>.new()
@@ -48,12 +51,17 @@ pub fn State.observation(self, id: Str) -> Observation {
   @observations.get(id) else fail refusals.unknown("observation", id)
 }
 
-// Brings an observation's release up to date. Call it after changing anything that it depends on.
-pub fn State.reschedule(edit self, id: Str) {
-  observation = @observation(id)
-  release = policy.release_for(observation, @program(observation.program), @today)
-  if release != observation.release {
-    @observations.put(id, Observation { ..observation, release })
+pub fn State.members(self, group: Group) -> List<(Text, Observation)> {
+  @observations.all_with_key(it => it.group, group).to_list()
+}
+
+// Brings a group's releases up to date. Call it after changing anything that they depend on.
+pub fn State.reschedule(edit self, group: Group) {
+  members = @members(group)
+  progress = policy.progress_of(members.map(((_, member)) => member)) else return
+  for (id, member) in members {
+    release = policy.release_for(member, progress, @program(member.program), @today)
+    if release != member.release { @observations.put(id, Observation { ..member, release }) }
   }
 }
 

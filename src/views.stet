@@ -4,11 +4,12 @@ import ./days { Day }
 import ./records { Observation }
 import ./state { State }
 
-pub type Status = awaiting_data | exclusive | public
+pub type Status = awaiting_data | awaiting_series | exclusive | public
 
 pub data ObservationView {
   id: Text,
   program: Text,
+  series: Text?,
   status: Status,
   delivered_on: Day?,
   clock_starts_on: Day?,
@@ -22,6 +23,7 @@ pub fn observation(state: State, id: Str) -> ObservationView {
   ObservationView {
     id,
     program: row.program,
+    series: row.series,
     status: status_of(row, state.today),
     delivered_on: row.delivered_on,
     clock_starts_on: row.release?.clock_start,
@@ -30,6 +32,7 @@ pub fn observation(state: State, id: Str) -> ObservationView {
 }
 
 fn status_of(row: Observation, today: Day) -> Status {
-  if row.release is none { return :awaiting_data }
-  if row.is_public(today) { :public } else { :exclusive }
+  release = row.release else return :awaiting_data
+  if row.is_public(today) { return :public }
+  if today < release.clock_start { :awaiting_series } else { :exclusive }
 }

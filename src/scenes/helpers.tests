@@ -56,3 +56,11 @@ pub fn standing(id: Str) -> Text {
   reply = operations().get("/observations/{id}")
   "{reply.text_at("status")} {reply.json_at("release_on").replace(`"`, "")}"
 }
+
+pub fn listing(observations: [Text]) -> Text {
+  json.object().put("observations", observations).finish()
+}
+
+pub fn link(series: Str, observations: [Text]) -> Reply {
+  operations().post("/series/{series}/observations", listing(observations))
+}

@@ -1,0 +1,71 @@
+// The routes for series: linked visits that are only useful together, so share one clock.
+import json { Json }
+import server/http { Request, Response, SignedIn }
+import server/verbs { Verbs }
+import ./access { Operations }
+import ./days { Day }
+import ./policy
+import ./records { Name, Names, series_group }
+import ./refusals
+import ./state { database, save, State }
+
+pub fn add_routes(edit router: http.Router<Text>) {
+  router.read("GET /series/:id", show)
+  router.write("POST /series/:id/observations", link)
+}
+
+data SeriesView {
+  id: Text,
+  program: Text,
+  observations: List<Text>,
+  waiting_for: List<Text>,
+  finished_on: Day?,
+  limit_on: Day?,
+  clock_starts_on: Day?,
+}
+
+SeriesView is Json { writes_null = true }
+
+fn view(state: State, id: Str) -> SeriesView {
+  members = state.members(series_group(id))
+  [(_, first), ..] = members else fail refusals.unknown("series", id)
+  program = state.program(first.program)
+  progress = policy.progress_of(members.map(((_, member)) => member))
+  SeriesView {
+    id,
+    program: first.program,
+    observations: members.map(((name, _)) => name),
+    waiting_for: members.filter(((_, member)) => member.is_awaited()).map(((name, _)) => name),
+    finished_on: progress?.finished_on,
+    limit_on: progress?.limit(program),
+    clock_starts_on: progress?.clock_start(program),
+  }
+}
+
+fn show(_: SignedIn<Text>, request: Request, id: Name) -> SeriesView {
+  database.read(request, state => view(state, id))
+}
+
+data Links is Json { observations: Names }
+
+// A series begins to exist when its first observation is linked.
+fn link(staff: Operations, request: Request, id: Name, links: Links) -> Response {
+  save(request, staff.caller, (state, _) => {
+    for observation_id in links.observations { join(edit state, id, observation_id) }
+    state.reschedule(series_group(id))
+    http.json_of(200, view(state, id))
+  })
+}
+
+fn join(edit state: State, series: Name, id: Str) {
+  observation = state.observation(id)
+  if observation.series == series { return }
+  if observation.series is not none { fail refusals.conflict(:already_linked, id) }
+
+  first = state.observations.all_with_key(it => it.group, series_group(series)).limit(1).values()
+  if first.any(member => member.program != observation.program) {
+    fail refusals.conflict(:other_program, id)
+  }
+
+  _ = state.observations.update(id, row => { row.series = series })
+}
