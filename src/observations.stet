@@ -17,6 +17,7 @@ pub fn add_routes(edit router: http.Router<Text>) {
   router.read("GET /observations/:id", show)
   router.write("POST /observations", record)
   router.write("POST /observations/:id/delivery", deliver)
+  router.write("POST /observations/:id/failure", record_failure)
 }
 
 fn show(_: SignedIn<Text>, request: Request, id: Name) -> ObservationView {
@@ -57,6 +58,36 @@ fn deliver(staff: Operations, request: Request, id: Name, delivery: Delivery) ->
     observation.delivered_on = on
     state.observations.put(id, observation)
     state.reschedule(observation.group(id))
+    http.json_of(200, views.observation(state, id))
+  })
+}
+
+// `repeat` is the id for a new attempt, or null to give up. It can't be left out, since giving up
+// may start the other clocks.
+data FailureReport is Json { repeat: Name?? }
+
+fn record_failure(
+  staff: Operations,
+  request: Request,
+  id: Name,
+  report: FailureReport,
+) -> Response {
+  repeat = error.check_field("repeat", report.repeat, "is needed, and is null if there's no repeat")
+  save(request, staff.caller, (state, _) => {
+    var failed = state.observation(id)
+    if failed.failure is not none { fail refusals.conflict(:already_failed, id) }
+
+    if repeat is some(repeat_id) {
+      first_attempt = failed.first_attempt else id
+      attempt = Observation { program: failed.program, series: failed.series, first_attempt }
+      add(edit state, repeat_id, attempt)
+      failed.failure = :repeated_by(repeat_id)
+    } else {
+      failed.failure = :abandoned_on(state.today)
+    }
+
+    state.observations.put(id, failed)
+    state.reschedule(failed.group(id))
     http.json_of(200, views.observation(state, id))
   })
 }

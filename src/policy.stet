@@ -7,11 +7,12 @@ pub data Progress { first_delivery: Day, finished_on: Day? }
 
 // Returns none if nothing has been delivered.
 pub fn progress_of(group: [Observation]) -> Progress? {
-  deliveries = group.filter_map(member => member.delivered_on)
-  Progress {
-    first_delivery: try deliveries.min(),
-    finished_on: if group.any(member => member.is_awaited()) { none } else { deliveries.max() },
+  first_delivery = try group.filter_map(member => member.delivered_on).min()
+  if group.any(member => member.is_awaited()) {
+    return Progress { first_delivery, finished_on: none }
   }
+
+  Progress { first_delivery, finished_on: group.filter_map(member => member.settled_on()).max() }
 }
 
 // The last day on which the group's clocks can start.

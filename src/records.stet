@@ -1,4 +1,5 @@
 // What the service keeps about programs and their data.
+import json { Json }
 import ./days { Day }
 
 // An id that staff choose. Its characters need no escapes in a URL's path, and it has one spelling.
@@ -25,9 +26,15 @@ pub data Program {
 pub data Observation {
   program: Name,
   series: Name? = none,
+  first_attempt: Name? = none,  // For a repeat, the visit that failed first.
   delivered_on: Day? = none,
+  failure: Failure? = none,
   release: Release? = none,  // It's saved, since it has to stay as it is once it has happened.
 }
+
+// A failed visit is either made again as another observation, or given up.
+pub type Failure = repeated_by(Name) | abandoned_on(Day)
+pub Failure is Json
 
 // The data is public from the start of the day `on`.
 pub data Release { clock_start: Day, on: Day }
@@ -37,13 +44,24 @@ pub fn Observation.is_public(self, today: Day) -> Bool {
 }
 
 // Whether its group is still waiting for its data.
-pub fn Observation.is_awaited(self) -> Bool { @delivered_on is none }
+pub fn Observation.is_awaited(self) -> Bool { @delivered_on is none and @failure is none }
 
-// Names the observations that share a clock. They all belong to one program.
+// The day that its group stopped waiting for it. A repeated visit has none, as its repeat counts
+// in its place.
+pub fn Observation.settled_on(self) -> Day? {
+  match @failure {
+    none => @delivered_on
+    some(:repeated_by(_)) => none
+    some(:abandoned_on(day)) => min(day, @delivered_on else day)
+  }
+}
+
+// Names the observations that share a clock: a series, or else a lone visit and its repeats. They
+// all belong to one program.
 pub type Group = (Text, Text)
 
 pub fn series_group(series: Str) -> Group { ("series", series) }
 
 pub fn Observation.group(self, id: Str) -> Group {
-  if @series is some(series) { series_group(series) } else { ("visit", id) }
+  if @series is some(series) { series_group(series) } else { ("visit", @first_attempt else id) }
 }

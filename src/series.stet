@@ -5,7 +5,7 @@ import server/verbs { Verbs }
 import ./access { Operations }
 import ./days { Day }
 import ./policy
-import ./records { Name, Names, series_group }
+import ./records { Name, Names, Observation, series_group }
 import ./refusals
 import ./state { database, save, State }
 
@@ -67,5 +67,8 @@ fn join(edit state: State, series: Name, id: Str) {
     fail refusals.conflict(:other_program, id)
   }
 
-  _ = state.observations.update(id, row => { row.series = series })
+  // Every attempt at a visit goes with it.
+  for (attempt_id, attempt) in state.members(observation.group(id)) {
+    state.observations.put(attempt_id, Observation { ..attempt, series })
+  }
 }

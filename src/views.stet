@@ -1,10 +1,10 @@
 // How stored rows are shown in replies.
 import json { Json }
 import ./days { Day }
-import ./records { Observation }
+import ./records { Failure, Observation }
 import ./state { State }
 
-pub type Status = awaiting_data | awaiting_series | exclusive | public
+pub type Status = no_data | awaiting_series | exclusive | public
 
 pub data ObservationView {
   id: Text,
@@ -12,6 +12,7 @@ pub data ObservationView {
   series: Text?,
   status: Status,
   delivered_on: Day?,
+  failure: Failure?,
   clock_starts_on: Day?,
   release_on: Day?,
 }
@@ -26,13 +27,14 @@ pub fn observation(state: State, id: Str) -> ObservationView {
     series: row.series,
     status: status_of(row, state.today),
     delivered_on: row.delivered_on,
+    failure: row.failure,
     clock_starts_on: row.release?.clock_start,
     release_on: row.release?.on,
   }
 }
 
 fn status_of(row: Observation, today: Day) -> Status {
-  release = row.release else return :awaiting_data
+  release = row.release else return :no_data
   if row.is_public(today) { return :public }
   if today < release.clock_start { :awaiting_series } else { :exclusive }
 }

@@ -64,3 +64,8 @@ pub fn listing(observations: [Text]) -> Text {
 pub fn link(series: Str, observations: [Text]) -> Reply {
   operations().post("/series/{series}/observations", listing(observations))
 }
+
+pub fn report_failure(id: Str, repeat: Str?) -> Reply {
+  value = repeat.map(name => json.quote(name)) else "null"
+  operations().post("/observations/{id}/failure", "\{\"repeat\":{value}}")
+}

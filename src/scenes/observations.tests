@@ -9,7 +9,7 @@ test "the clock starts at delivery, and the data is public once the period has p
   with_server(() => {
     plan("red", 10, ["a"])
     pass_days(2)
-    expect standing("a") == "awaiting_data null"
+    expect standing("a") == "no_data null"
 
     deliver("a")
     power_loss()

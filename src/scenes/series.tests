@@ -34,7 +34,7 @@ test "an unfinished series starts at its limit, and later data gets a whole peri
     pass_days(5)
     expect standing("a") == "public 2027-06-19"
     expect standing("late") == "exclusive 2027-06-24"
-    expect standing("never") == "awaiting_data null"
+    expect standing("never") == "no_data null"
   })
 }
 
