@@ -9,6 +9,7 @@ import server/http
 import server/saved_state
 import ./access { StaffTokens }
 import ./calendar
+import ./extensions
 import ./observations
 import ./programs
 import ./refusals
@@ -17,6 +18,7 @@ import ./state { database }
 
 fn add_routes(edit router: http.Router<Text>) {
   calendar.add_routes(edit router)
+  extensions.add_routes(edit router)
   observations.add_routes(edit router)
   programs.add_routes(edit router)
   series.add_routes(edit router)

@@ -38,7 +38,8 @@ pub fn release_for(
   // Data that arrives after the limit has a clock of its own, so that it gets a whole period.
   clock_start = max(try observation.delivered_on, progress.clock_start(program))
   period_end = clock_start + Day(program.period_days)
+  due = max(period_end, observation.extended_until else period_end)
 
   // It has been exclusive until now, even if its period turns out to have ended earlier.
-  Release { clock_start, on: max(period_end, today) }
+  Release { clock_start, on: max(due, today) }
 }

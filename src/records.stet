@@ -29,6 +29,7 @@ pub data Observation {
   first_attempt: Name? = none,  // For a repeat, the visit that failed first.
   delivered_on: Day? = none,
   failure: Failure? = none,
+  extended_until: Day? = none,
   release: Release? = none,  // It's saved, since it has to stay as it is once it has happened.
 }
 

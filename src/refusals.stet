@@ -10,6 +10,8 @@ pub table Conflict  | explanation: Str {
   already_failed    | "has already failed"
   already_linked    | "is in another series"
   other_program     | "isn't in the same program as the series"
+  already_public    | "is already public"
+  extended_further  | "already has a longer extension"
 }
 
 pub fn conflict(reason: Conflict, id: Str) -> error.Error {

@@ -14,6 +14,7 @@ pub data ObservationView {
   delivered_on: Day?,
   failure: Failure?,
   clock_starts_on: Day?,
+  extended_until: Day?,
   release_on: Day?,
 }
 
@@ -29,6 +30,7 @@ pub fn observation(state: State, id: Str) -> ObservationView {
     delivered_on: row.delivered_on,
     failure: row.failure,
     clock_starts_on: row.release?.clock_start,
+    extended_until: row.extended_until,
     release_on: row.release?.on,
   }
 }

@@ -69,3 +69,8 @@ pub fn report_failure(id: Str, repeat: Str?) -> Reply {
   value = repeat.map(name => json.quote(name)) else "null"
   operations().post("/observations/{id}/failure", "\{\"repeat\":{value}}")
 }
+
+pub fn extend(observations: [Text], until: Str) -> Reply {
+  extension = json.object().put("observations", observations).put("until", until)
+  officer().post("/extensions", extension.finish())
+}
