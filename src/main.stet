@@ -11,6 +11,7 @@ import ./access { StaffTokens }
 import ./calendar
 import ./extensions
 import ./observations
+import ./products
 import ./programs
 import ./refusals
 import ./series
@@ -20,6 +21,7 @@ fn add_routes(edit router: http.Router<Text>) {
   calendar.add_routes(edit router)
   extensions.add_routes(edit router)
   observations.add_routes(edit router)
+  products.add_routes(edit router)
   programs.add_routes(edit router)
   series.add_routes(edit router)
   router.health("/healthz", () => true)

@@ -10,7 +10,7 @@ fn is_name(text: Str) -> Bool {
   1 <= text.size <= 64 and text.bytes.all(c => c is 'a'..='z' | '0'..='9' | '-' | '_')
 }
 
-// The ids that one request lists.
+// The ids that one request or one product lists.
 pub type Names = List<Name> where 1 <= it.size <= 1_000
 
 // A length of time, up to a century.
@@ -66,3 +66,9 @@ pub fn series_group(series: Str) -> Group { ("series", series) }
 pub fn Observation.group(self, id: Str) -> Group {
   if @series is some(series) { series_group(series) } else { ("visit", @first_attempt else id) }
 }
+
+// One version of a product. `sources` are all the observations whose data is in it, in id order.
+pub data Product { sources: Names, recorded_on: Day }
+
+// A product's id, and a version that counts from 1.
+pub type ProductKey = (Text, Int)

@@ -12,6 +12,7 @@ pub table Conflict  | explanation: Str {
   other_program     | "isn't in the same program as the series"
   already_public    | "is already public"
   extended_further  | "already has a longer extension"
+  too_many_products | "is in as many products as an observation may be"
 }
 
 pub fn conflict(reason: Conflict, id: Str) -> error.Error {

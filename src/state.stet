@@ -4,7 +4,7 @@ import server/saved_state { Tx }
 import server/store
 import ./days { Day, day_of }
 import ./policy
-import ./records { Group, Observation, Program }
+import ./records { Group, Observation, Product, ProductKey, Program }
 import ./refusals
 
 pub type State {
@@ -14,16 +14,30 @@ pub type State {
   pub programs: store.Table<Text, Program> = store.Table(),
   pub observations: store.Table<Text, Observation, store.InMemory, ObservationIndexes> =
     store.Table(),
+  pub products: store.Table<ProductKey, Product, store.InMemory, ProductIndexes> = store.Table(),
 }
 
 pub State is store.Tables
 
-pub data ObservationIndexes { program: store.Index<Text>, group: store.Index<Group> }
+pub data ObservationIndexes {
+  program: store.Index<Text>,
+  group: store.Index<Group>,
+  awaited_by: store.Index<Group>,
+}
 
 ObservationIndexes is store.Indexes<Text, Observation> {
   fn add_keys(edit self, id: Text, observation: Observation) {
     @program.add(observation.program)
     @group.add(observation.group(id))
+    if observation.is_awaited() { @awaited_by.add(observation.group(id)) }
+  }
+}
+
+pub data ProductIndexes { source: store.Index<Text> }
+
+ProductIndexes is store.Indexes<ProductKey, Product> {
+  fn add_keys(edit self, _key: ProductKey, product: Product) {
+    for id in product.sources { @source.add(id) }
   }
 }
 
@@ -70,7 +84,7 @@ pub State is saved_state.Stored {
 
   fn rules(before: State, after: State, edit tx: Tx) {
     // A new table won't compile until it's listed here.
-    State { today, programs: _, observations } = after
+    State { today, programs: _, observations, products } = after
 
     tx.guard_rule("the date never goes back", today >= before.today)
 
@@ -80,5 +94,9 @@ pub State is saved_state.Stored {
     })
 
     tx.guard_rule("a public observation keeps its release", stays_public)
+
+    // A product's date comes from its sources, so this and the rule above keep it public too.
+    is_fixed = products.all_old_rows(before.products, _ => false)
+    tx.guard_rule("a version of a product never changes", is_fixed)
   }
 }

@@ -1,8 +1,15 @@
 // How stored rows are shown in replies.
 import json { Json }
+import server/http
 import ./days { Day }
-import ./records { Failure, Observation }
+import ./holds
+import ./records { Failure, Group, Names, Observation, Product, ProductKey }
 import ./state { State }
+
+type PageSize = Int where 1 <= it <= 200
+
+// `from` is the `next` of the page before.
+pub data Paging is http.Query { from: Text = "", limit: PageSize = 50 }
 
 pub type Status = no_data | awaiting_series | exclusive | public
 
@@ -11,6 +18,7 @@ pub data ObservationView {
   program: Text,
   series: Text?,
   status: Status,
+  waiting_for: Text?,  // An undelivered visit that keeps its clock from starting.
   delivered_on: Day?,
   failure: Failure?,
   clock_starts_on: Day?,
@@ -22,11 +30,17 @@ pub ObservationView is Json { writes_null = true }
 
 pub fn observation(state: State, id: Str) -> ObservationView {
   row = state.observation(id)
+  status = status_of(row, state.today)
   ObservationView {
     id,
     program: row.program,
     series: row.series,
-    status: status_of(row, state.today),
+    status,
+    waiting_for: if status is :awaiting_series {
+      first_awaited(state, row.group(id))
+    } else {
+      none
+    },
     delivered_on: row.delivered_on,
     failure: row.failure,
     clock_starts_on: row.release?.clock_start,
@@ -39,4 +53,34 @@ fn status_of(row: Observation, today: Day) -> Status {
   release = row.release else return :no_data
   if row.is_public(today) { return :public }
   if today < release.clock_start { :awaiting_series } else { :exclusive }
+}
+
+fn first_awaited(state: State, group: Group) -> Text? {
+  state.observations.all_with_key(it => it.awaited_by, group).limit(1).keys().first()
+}
+
+pub type ProductStatus = held | public
+
+pub data ProductView {
+  id: Text,
+  version: Int,
+  status: ProductStatus,
+  release_on: Day?,
+  held_by: ObservationView?,
+  observations: Names,
+}
+
+pub ProductView is Json { writes_null = true }
+
+pub fn product(state: State, key: ProductKey, row: Product) -> ProductView {
+  (id, version) = key
+  outlook = holds.outlook(state, row)
+  ProductView {
+    id,
+    version,
+    status: if outlook.is_public() { :public } else { :held },
+    release_on: outlook.release_on,
+    held_by: if outlook.held_by is some(holder) { observation(state, holder) } else { none },
+    observations: row.sources,
+  }
 }

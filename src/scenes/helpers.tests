@@ -74,3 +74,17 @@ pub fn extend(observations: [Text], until: Str) -> Reply {
   extension = json.object().put("observations", observations).put("until", until)
   officer().post("/extensions", extension.finish())
 }
+
+pub fn combine(id: Str, observations: [Text]) -> Reply {
+  product = json.object().put("id", id).put("observations", observations)
+  operations().post("/products", product.finish())
+}
+
+// The newest version of a product, as in "public 2027-03-11" or "held 2027-03-11 by a".
+pub fn product_standing(id: Str) -> Text {
+  reply = operations().get("/products/{id}")
+  date = reply.json_at("products.0.release_on").replace(`"`, "")
+  summary = "{reply.text_at("products.0.status")} {date}"
+  if reply.json_at("products.0.held_by") == "null" { return summary }
+  "{summary} by {reply.text_at("products.0.held_by.id")}"
+}

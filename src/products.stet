@@ -1,0 +1,66 @@
+// The routes for products, which combine observations from any number of programs.
+import json { Json }
+import server/http { Request, Response, SignedIn }
+import server/verbs { Verbs }
+import ./access { Operations }
+import ./records { Name, Names, Product, ProductKey }
+import ./refusals
+import ./state { database, save, State }
+import ./views { Paging, ProductView }
+
+// A reply may list all the products that one observation releases.
+const max_per_observation = 1_000
+
+pub fn add_routes(edit router: http.Router<Text>) {
+  router.read("GET /products", list)
+  router.read("GET /products/:id", show)
+  router.write("POST /products", record)
+}
+
+data Products { products: List<ProductView>, next: Text? }
+Products is Json { writes_null = true }
+
+fn list(_: SignedIn<Text>, request: Request, paging: Paging) -> Products {
+  database.read(request, state => {
+    rows = state.products.all()
+    page = rows.page(paging.from, paging.limit, (key, row) => some(views.product(state, key, row)))
+    Products { products: page.items, next: page.next }
+  })
+}
+
+// Lists the product's versions, newest first.
+fn show(_: SignedIn<Text>, request: Request, id: Name, paging: Paging) -> Products {
+  database.read(request, state => {
+    if state.products.count_under(id) == 0 { fail refusals.unknown("product", id) }
+
+    rows = state.products.all().under(id).reversed()
+    page = rows.page(paging.from, paging.limit, (key, row) => some(views.product(state, key, row)))
+    Products { products: page.items, next: page.next }
+  })
+}
+
+data NewProduct is Json { id: Name, observations: Names }
+
+fn record(staff: Operations, request: Request, new: NewProduct) -> Response {
+  save(request, staff.caller, (state, _) => {
+    if state.products.count_under(new.id) > 0 { fail refusals.conflict(:id_taken, new.id) }
+
+    http.json_of(
+      201,
+      add_version(edit state, (new.id, 1), Set.of(new.observations).keys().sorted()),
+    )
+  })
+}
+
+fn add_version(edit state: State, key: ProductKey, sources: Names) -> ProductView {
+  for id in sources {
+    _ = state.observation(id)
+    if state.products.count_by(it => it.source, id) >= max_per_observation {
+      fail refusals.conflict(:too_many_products, id)
+    }
+  }
+
+  product = Product { sources, recorded_on: state.today }
+  state.products.insert(key, product)
+  views.product(state, key, product)
+}
