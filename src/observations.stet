@@ -18,6 +18,7 @@ pub fn add_routes(edit router: http.Router<Text>) {
   router.write("POST /observations", record)
   router.write("POST /observations/:id/delivery", deliver)
   router.write("POST /observations/:id/failure", record_failure)
+  router.write("POST /observations/:id/reprocessing", reprocess)
 }
 
 fn show(_: SignedIn<Text>, request: Request, id: Name) -> ObservationView {
@@ -88,6 +89,18 @@ fn record_failure(
 
     state.observations.put(id, failed)
     state.reschedule(failed.group(id))
+    http.json_of(200, views.observation(state, id))
+  })
+}
+
+// Reprocessed data comes from the same exposures, so it keeps their dates.
+fn reprocess(staff: Operations, request: Request, id: Name) -> Response {
+  save(request, staff.caller, (state, _) => {
+    var observation = state.observation(id)
+    if observation.delivered_on is none { fail refusals.conflict(:no_data, id) }
+
+    observation.times_reprocessed += 1
+    state.observations.put(id, observation)
     http.json_of(200, views.observation(state, id))
   })
 }

@@ -1,4 +1,6 @@
 // The routes for products, which combine observations from any number of programs.
+import error
+import format
 import json { Json }
 import server/http { Request, Response, SignedIn }
 import server/verbs { Verbs }
@@ -15,6 +17,7 @@ pub fn add_routes(edit router: http.Router<Text>) {
   router.read("GET /products", list)
   router.read("GET /products/:id", show)
   router.write("POST /products", record)
+  router.write("POST /products/:id/reprocessing", reprocess)
 }
 
 data Products { products: List<ProductView>, next: Text? }
@@ -39,22 +42,32 @@ fn show(_: SignedIn<Text>, request: Request, id: Name, paging: Paging) -> Produc
   })
 }
 
-data NewProduct is Json { id: Name, observations: Names }
+data Version is Json { id: Name, version: Int }
+
+// What a product is made from.
+data Inputs is Json { observations: List<Name> = [], products: List<Version> = [] }
+data NewProduct is Json { id: Name, inputs: format.Flat<Inputs> }
 
 fn record(staff: Operations, request: Request, new: NewProduct) -> Response {
   save(request, staff.caller, (state, _) => {
     if state.products.count_under(new.id) > 0 { fail refusals.conflict(:id_taken, new.id) }
-
-    http.json_of(
-      201,
-      add_version(edit state, (new.id, 1), Set.of(new.observations).keys().sorted()),
-    )
+    http.json_of(201, add_version(edit state, (new.id, 1), new.inputs.value))
   })
 }
 
-fn add_version(edit state: State, key: ProductKey, sources: Names) -> ProductView {
+// Earlier versions keep their own dates, so new inputs can't hide one that's public.
+fn reprocess(staff: Operations, request: Request, id: Name, inputs: Inputs) -> Response {
+  save(request, staff.caller, (state, _) => {
+    latest = state.products.count_under(id)
+    if latest == 0 { fail refusals.unknown("product", id) }
+    http.json_of(201, add_version(edit state, (id, latest + 1), inputs))
+  })
+}
+
+fn add_version(edit state: State, key: ProductKey, inputs: Inputs) -> ProductView {
+  sources = sources_of(state, inputs)
   for id in sources {
-    _ = state.observation(id)
+    if not state.observations.has(id) { fail refusals.unknown("observation", id) }
     if state.products.count_by(it => it.source, id) >= max_per_observation {
       fail refusals.conflict(:too_many_products, id)
     }
@@ -63,4 +76,17 @@ fn add_version(edit state: State, key: ProductKey, sources: Names) -> ProductVie
   product = Product { sources, recorded_on: state.today }
   state.products.insert(key, product)
   views.product(state, key, product)
+}
+
+// A version never changes, so a product that's made from one can take over its sources.
+fn sources_of(state: State, inputs: Inputs) -> Names {
+  var sources = Set.of(inputs.observations)
+  for input in inputs.products {
+    product = state.products.get((input.id, input.version))
+      else fail refusals.unknown("product at version {input.version}", input.id)
+    sources.extend(product.sources)
+  }
+
+  Names.of(sources.keys().sorted())
+    else fail error.bad_request("A product is made from 1 to 1,000 observations in all.")
 }

@@ -28,6 +28,7 @@ pub data Observation {
   series: Name? = none,
   first_attempt: Name? = none,  // For a repeat, the visit that failed first.
   delivered_on: Day? = none,
+  times_reprocessed: Size = 0,
   failure: Failure? = none,
   extended_until: Day? = none,
   release: Release? = none,  // It's saved, since it has to stay as it is once it has happened.

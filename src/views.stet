@@ -20,6 +20,7 @@ pub data ObservationView {
   status: Status,
   waiting_for: Text?,  // An undelivered visit that keeps its clock from starting.
   delivered_on: Day?,
+  times_reprocessed: Size,
   failure: Failure?,
   clock_starts_on: Day?,
   extended_until: Day?,
@@ -42,6 +43,7 @@ pub fn observation(state: State, id: Str) -> ObservationView {
       none
     },
     delivered_on: row.delivered_on,
+    times_reprocessed: row.times_reprocessed,
     failure: row.failure,
     clock_starts_on: row.release?.clock_start,
     extended_until: row.extended_until,

@@ -1,0 +1,60 @@
+import server/scenarios
+import ./helpers {
+  combine, deliver, listing, operations, pass_days, plan, product_standing, standing, with_server,
+}
+
+with scenarios
+
+test "reprocessing an observation changes none of its dates" {
+  with_server(() => {
+    plan("red", 10, ["a"])
+    path = "/observations/a/reprocessing"
+    expect operations().post(path, "").text_at("error") == "no_data"
+    deliver("a")
+    pass_days(5)
+    expect operations().post(path, "").int_at("times_reprocessed") == 1
+    expect standing("a") == "exclusive 2027-03-11"
+    pass_days(10)
+    expect operations().post(path, "").int_at("times_reprocessed") == 2
+    expect standing("a") == "public 2027-03-11"
+  })
+}
+
+// Makes a mosaic whose first version is public, and whose second waits for x.
+fn set_up_mosaic() {
+  plan("red", 0, ["a", "b"])
+  plan("blue", 10, ["x"])
+  for id in ["a", "b", "x"] { deliver(id) }
+  expect combine("mosaic", ["a"]).text_at("status") == "public"
+  expect operations().post("/products/mosaic/reprocessing", listing(["a", "x"])).status() == 201
+}
+
+test "a public version stays public when the next one adds exclusive data" {
+  with_server(() => {
+    set_up_mosaic()
+    versions = operations().get("/products/mosaic")
+    expect versions.int_at("products.0.version") == 2
+    expect versions.text_at("products.0.held_by.id") == "x"
+    expect versions.text_at("products.1.status") == "public"
+    expect operations().post("/products/typo/reprocessing", listing(["a"])).status() == 404
+  })
+}
+
+fn derive(id: Str, mosaic_version: Int) -> scenarios.Reply {
+  operations().post(
+    "/products",
+    """
+      \{"id":"{id}","observations":["b"],"products":[\{"id":"mosaic","version":{mosaic_version}}]}
+      """,
+  )
+}
+
+test "a product that's made from another waits for the version that it used" {
+  with_server(() => {
+    set_up_mosaic()
+    expect derive("shallow", mosaic_version: 1).text_at("status") == "public"
+    expect derive("deep", mosaic_version: 2).json_at("observations") == `["a","b","x"]`
+    expect product_standing("deep") == "held 2027-03-11 by x"
+    expect derive("bad", mosaic_version: 3).status() == 404
+  })
+}
