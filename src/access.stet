@@ -1,12 +1,15 @@
 // Who is calling. No role includes another, so each has a type of its own for handlers to take.
+import codec
 import error
 import settings
 import server/auth
 import server/config
 import server/http { SignedIn }
 import server/verbs { NoDatabase }
+import ./records { team_user }
+import ./state { database }
 
-type Role = operations | policy_officer
+type Role = team | operations | policy_officer
 
 pub type StaffTokens { operations: config.Tokens, policy: config.Tokens }
 
@@ -25,7 +28,14 @@ pub fn sign_in(staff: StaffTokens, request: http.SignInRequest) -> auth.SignIn<T
     return auth.by_proof(proof, Int(Role.operations))
   }
 
-  auth.by_proof(auth.verify_token(request.bearer(), staff.policy), Int(Role.policy_officer))
+  if auth.verify_token(request.bearer(), staff.policy) is some(proof) {
+    return auth.by_proof(proof, Int(Role.policy_officer))
+  }
+
+  auth.by_hash(request.bearer(), hash => {
+    team = database.state().team_with_key(codec.hex(hash)) else return :unknown
+    :found(team_user(team), Int(Role.team))
+  })
 }
 
 fn require_role(caller: SignedIn<Text>, role: Role) {

@@ -16,6 +16,7 @@ import ./programs
 import ./refusals
 import ./series
 import ./state { database }
+import ./teams
 
 fn add_routes(edit router: http.Router<Text>) {
   calendar.add_routes(edit router)
@@ -24,6 +25,7 @@ fn add_routes(edit router: http.Router<Text>) {
   products.add_routes(edit router)
   programs.add_routes(edit router)
   series.add_routes(edit router)
+  teams.add_routes(edit router)
   router.health("/healthz", () => true)
 }
 

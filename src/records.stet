@@ -23,6 +23,9 @@ pub data Program {
   series_limit_days: Days,  // How long after its first delivery a series may keep clocks waiting.
 }
 
+// The user id that a team signs in with. The prefix keeps it apart from the names of staff.
+pub fn team_user(team: Str) -> Text { "team:{team}" }
+
 pub data Observation {
   program: Name,
   series: Name? = none,

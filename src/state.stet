@@ -1,4 +1,5 @@
 // The stored data, and the rules that every change to it follows.
+import error
 import server/http { Request, Response, SignedIn }
 import server/saved_state { Tx }
 import server/store
@@ -11,6 +12,7 @@ pub type State {
   // The date that every answer goes by. It's saved, and replies never go by the clock itself, so
   // setting the clock back can't hide what has been shown as public.
   pub readonly today: Day = 0,
+  pub key_hashes: store.Table<Text, Text, store.InMemory, KeyIndexes> = store.Table(),  // by team
   pub programs: store.Table<Text, Program> = store.Table(),
   pub observations: store.Table<Text, Observation, store.InMemory, ObservationIndexes> =
     store.Table(),
@@ -18,6 +20,12 @@ pub type State {
 }
 
 pub State is store.Tables
+
+pub data KeyIndexes { hash: store.Index<Text> }
+
+KeyIndexes is store.Indexes<Text, Text> {
+  fn add_keys(edit self, _team: Text, hash: Text) { @hash.add_unique(hash) }
+}
 
 pub data ObservationIndexes {
   program: store.Index<Text>,
@@ -57,6 +65,11 @@ pub fn save(
 
 pub fn State.advance_to(edit self, now: Moment) { @today = max(@today, day_of(now)) }
 
+pub fn State.team_with_key(self, hash: Str) -> Text? {
+  (team, _) = try @key_hashes.find(it => it.hash, hash)
+  team
+}
+
 pub fn State.program(self, id: Str) -> Program {
   @programs.get(id) else fail refusals.unknown("program", id)
 }
@@ -82,9 +95,15 @@ pub fn State.reschedule(edit self, group: Group) {
 pub State is saved_state.Stored {
   keeps_jobs = true
 
+  // A key may be replaced while a request that used it waits for its turn.
+  fn check_caller(self, user: saved_state.AppUser, _now: Moment) {
+    hash = user.key_hash else return
+    if @team_with_key(hash) is none { fail error.new(401, code: "key_revoked") }
+  }
+
   fn rules(before: State, after: State, edit tx: Tx) {
     // A new table won't compile until it's listed here.
-    State { today, programs: _, observations, products } = after
+    State { today, key_hashes: _, programs: _, observations, products } = after
 
     tx.guard_rule("the date never goes back", today >= before.today)
 

@@ -88,3 +88,8 @@ pub fn product_standing(id: Str) -> Text {
   if reply.json_at("products.0.held_by") == "null" { return summary }
   "{summary} by {reply.text_at("products.0.held_by.id")}"
 }
+
+// Issues a team's key, and returns a client who uses it.
+pub fn sign_in_team(team: Str) -> TestClient {
+  with_token(team, officer().post("/teams/{team}/key", "").text_at("key"))
+}
