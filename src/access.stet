@@ -63,3 +63,13 @@ pub Operations is verbs.Caller<Text> {
     Operations { caller: by }
   }
 }
+
+pub check Team { pub readonly caller: SignedIn<Text> }
+
+pub Team is verbs.Caller<Text> {
+  checks = ["team"]
+  fn admit(take by: SignedIn<Text>, _given: (), edit _tx: NoDatabase) -> Team {
+    require_role(by, :team)
+    Team { caller: by }
+  }
+}

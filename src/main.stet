@@ -17,6 +17,7 @@ import ./refusals
 import ./series
 import ./state { database }
 import ./teams
+import ./waivers
 
 fn add_routes(edit router: http.Router<Text>) {
   calendar.add_routes(edit router)
@@ -26,6 +27,7 @@ fn add_routes(edit router: http.Router<Text>) {
   programs.add_routes(edit router)
   series.add_routes(edit router)
   teams.add_routes(edit router)
+  waivers.add_routes(edit router)
   router.health("/healthz", () => true)
 }
 

@@ -8,7 +8,7 @@ import ./access { Operations }
 import ./records { Name, Names, Product, ProductKey }
 import ./refusals
 import ./state { database, save, State }
-import ./views { Paging, ProductView }
+import ./views { Paging, ProductView, Version }
 
 // A reply may list all the products that one observation releases.
 const max_per_observation = 1_000
@@ -41,8 +41,6 @@ fn show(_: SignedIn<Text>, request: Request, id: Name, paging: Paging) -> Produc
     Products { products: page.items, next: page.next }
   })
 }
-
-data Version is Json { id: Name, version: Int }
 
 // What a product is made from.
 data Inputs is Json { observations: List<Name> = [], products: List<Version> = [] }
@@ -82,9 +80,7 @@ fn add_version(edit state: State, key: ProductKey, inputs: Inputs) -> ProductVie
 fn sources_of(state: State, inputs: Inputs) -> Names {
   var sources = Set.of(inputs.observations)
   for input in inputs.products {
-    product = state.products.get((input.id, input.version))
-      else fail refusals.unknown("product at version {input.version}", input.id)
-    sources.extend(product.sources)
+    sources.extend(state.product((input.id, input.version)).sources)
   }
 
   Names.of(sources.keys().sorted())

@@ -42,7 +42,7 @@ pub type Failure = repeated_by(Name) | abandoned_on(Day)
 pub Failure is Json
 
 // The data is public from the start of the day `on`.
-pub data Release { clock_start: Day, on: Day }
+pub data Release { clock_start: Day, on: Day, is_waived: Bool = false }
 
 pub fn Observation.is_public(self, today: Day) -> Bool {
   @release is some(release) and release.on <= today

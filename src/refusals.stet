@@ -24,6 +24,10 @@ pub fn unknown(kind: Str, id: Str) -> error.Error {
   about(id, "isn't a known {kind}", error.new(404, code: "not_found"))
 }
 
+pub fn not_yours(id: Str) -> error.Error {
+  about(id, "belongs to another team", error.forbidden(code: "not_yours"))
+}
+
 fn about(id: Str, explanation: Str, take failure: error.Error) -> error.Error {
   error.with_sentence(failure, `{id} {explanation}`, [("id", id), ("explanation", explanation)])
 }

@@ -5,7 +5,7 @@ import server/saved_state { Tx }
 import server/store
 import ./days { Day, day_of }
 import ./policy
-import ./records { Group, Observation, Product, ProductKey, Program }
+import ./records { Group, Observation, Product, ProductKey, Program, team_user }
 import ./refusals
 
 pub type State {
@@ -78,6 +78,14 @@ pub fn State.observation(self, id: Str) -> Observation {
   @observations.get(id) else fail refusals.unknown("observation", id)
 }
 
+pub fn State.product(self, key: ProductKey) -> Product {
+  @products.get(key) else fail refusals.unknown("product at version {key.1}", key.0)
+}
+
+pub fn State.products_from(self, observation: Str) -> List<ProductKey> {
+  @products.all_with_key(it => it.source, observation).keys()
+}
+
 pub fn State.members(self, group: Group) -> List<(Text, Observation)> {
   @observations.all_with_key(it => it.group, group).to_list()
 }
@@ -103,7 +111,7 @@ pub State is saved_state.Stored {
 
   fn rules(before: State, after: State, edit tx: Tx) {
     // A new table won't compile until it's listed here.
-    State { today, key_hashes: _, programs: _, observations, products } = after
+    State { today, key_hashes: _, programs, observations, products } = after
 
     tx.guard_rule("the date never goes back", today >= before.today)
 
@@ -117,5 +125,20 @@ pub State is saved_state.Stored {
     // A product's date comes from its sources, so this and the rule above keep it public too.
     is_fixed = products.all_old_rows(before.products, _ => false)
     tx.guard_rule("a version of a product never changes", is_fixed)
+
+    is_earned = observations.all_changes(before.observations, (_, was, now) => {
+      row = now else return true
+      release = row.release else return true
+      if was?.release == release { return true }
+
+      program = programs.get(row.program) else return false
+      if release.is_waived { return tx.user_id == team_user(program.team) }
+
+      delivered_on = row.delivered_on else return false
+      release.on >= delivered_on + Day(program.period_days)
+        and release.on >= (row.extended_until else release.on)
+    })
+
+    tx.guard_rule("only its team can give up an observation's period or extension", is_earned)
   }
 }

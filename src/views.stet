@@ -24,6 +24,7 @@ pub data ObservationView {
   failure: Failure?,
   clock_starts_on: Day?,
   extended_until: Day?,
+  is_waived: Bool,
   release_on: Day?,
 }
 
@@ -47,6 +48,7 @@ pub fn observation(state: State, id: Str) -> ObservationView {
     failure: row.failure,
     clock_starts_on: row.release?.clock_start,
     extended_until: row.extended_until,
+    is_waived: row.release?.is_waived == true,
     release_on: row.release?.on,
   }
 }
@@ -60,6 +62,9 @@ fn status_of(row: Observation, today: Day) -> Status {
 fn first_awaited(state: State, group: Group) -> Text? {
   state.observations.all_with_key(it => it.awaited_by, group).limit(1).keys().first()
 }
+
+pub data Version { id: Text, version: Int }
+pub Version is Json
 
 pub type ProductStatus = held | public
 

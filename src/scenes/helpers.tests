@@ -93,3 +93,7 @@ pub fn product_standing(id: Str) -> Text {
 pub fn sign_in_team(team: Str) -> TestClient {
   with_token(team, officer().post("/teams/{team}/key", "").text_at("key"))
 }
+
+pub fn waive(team: TestClient, observations: [Text]) -> Reply {
+  team.post("/waivers", listing(observations))
+}
