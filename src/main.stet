@@ -14,6 +14,7 @@ import ./observations
 import ./products
 import ./programs
 import ./refusals
+import ./releases
 import ./series
 import ./state { database }
 import ./teams
@@ -25,6 +26,7 @@ fn add_routes(edit router: http.Router<Text>) {
   observations.add_routes(edit router)
   products.add_routes(edit router)
   programs.add_routes(edit router)
+  releases.add_routes(edit router)
   series.add_routes(edit router)
   teams.add_routes(edit router)
   waivers.add_routes(edit router)

@@ -31,6 +31,7 @@ pub data ObservationIndexes {
   program: store.Index<Text>,
   group: store.Index<Group>,
   awaited_by: store.Index<Group>,
+  release_on: store.Index<Int>,
 }
 
 ObservationIndexes is store.Indexes<Text, Observation> {
@@ -38,6 +39,7 @@ ObservationIndexes is store.Indexes<Text, Observation> {
     @program.add(observation.program)
     @group.add(observation.group(id))
     if observation.is_awaited() { @awaited_by.add(observation.group(id)) }
+    if observation.release is some(release) { @release_on.add(Int(release.on)) }
   }
 }
 
