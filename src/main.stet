@@ -38,7 +38,11 @@ fn main() {
   host = settings.host("HOST") else "127.0.0.1"
   port = settings.port("PORT") else 8080
   staff = StaffTokens.from_env()
-  http_config = http.Config { max_body: 262_144, logged_params: ["id"] }
+  http_config = http.Config {
+    max_body: 262_144,
+    cpu: 5s,  // Most kinds of write can move the dates of a whole program.
+    logged_params: ["id"],
+  }
 
   // Check the settings first, since opening the data may upgrade it, and that can't be undone.
   http_config.validate(host)

@@ -1,0 +1,137 @@
+// Takes the built server to each of its limits, with the longest ids, and then kills it to see that
+// what it released is still public.
+import exec
+import json
+import settings
+import tasks
+import web
+
+const program_size = 10_000
+const list_size = 1_000
+const products_per_observation = 1_000
+const workers = 8
+
+const operations_token = "operations-script-token"
+const policy_token = "policy-script-token"
+
+// Starts the server, and waits until it says that it's ready.
+fn start() -> exec.Child {
+  program = settings.program("PROGRAM") else panic("PROGRAM isn't set")
+  options = exec.Start {
+    output: :pipe,
+    overrides: exec.any_environment(),
+    env: [
+      exec.Variable { name: "OPERATIONS_TOKENS", value: "olga:{operations_token}" },
+      exec.Variable { name: "POLICY_TOKENS", value: "paul:{policy_token}" },
+    ],
+  }
+
+  :started(server) = exec.start(program, options) else panic("the server didn't start")
+  if Exec.stream(server, :output)?.next() is none { panic("the server didn't start") }
+  server
+}
+
+fn client(token: Str) -> web.Client {
+  url = settings.url("URL") else panic("URL isn't set")
+  web.Client { site: web.site(url), auth: web.bearer_from_secret(copy token, url) }
+}
+
+fn send(caller: web.Client, method: Str, path: Url, body: Str) -> json.Doc {
+  json.parse(caller.request(path, web.Request { method, body: :json(body) }).body)
+}
+
+fn name(number: Int) -> Text { number.zero_pad(64) }
+
+fn listing(first: Int) -> json.Writer {
+  json.object().put("observations", List.filled_by(list_size, i => name(first + i)))
+}
+
+fn timed<E>(label: Str, work: fn() fails E) {
+  began = Clock.monotonic()
+  work()
+  Console.print("{label}: {Clock.monotonic() - began}")
+}
+
+fn set_period(days: Int) {
+  terms = json.object().put("team", "red").put("period_days", days).put("series_limit_days", 100)
+  _ = send(client(policy_token), "PUT", "/programs/{name(0)}", terms.finish())
+}
+
+fn fill_program(operations: web.Client) {
+  _ = tasks.map_index(workers, worker => {
+    for i in worker..program_size by workers {
+      observation = json.object().put("id", name(i)).put("program", name(0))
+      _ = send(operations, "POST", "/observations", observation.finish())
+      _ = send(operations, "POST", "/observations/{name(i)}/delivery", `{}`)
+    }
+  })
+}
+
+// The last product is made from all the others.
+fn fill_products(operations: web.Client) {
+  var versions = List<Text>()
+  for i in 1..products_per_observation {
+    _ = send(operations, "POST", "/products", listing(0).put("id", name(i)).finish())
+    versions.push(json.object().put("id", name(i)).put("version", 1).finish())
+  }
+
+  _ = send(operations, "POST", "/products", "\{\"id\":\"all\",\"products\":[{versions.join(",")}]}")
+}
+
+fn require_size(reply: json.Doc, field: Str, size: Int) {
+  if reply.at(field).items().count() != size { panic("a reply's list has the wrong size") }
+}
+
+fn require_conflict(caller: web.Client, path: Url, body: Str) {
+  sent = caller.send(path, web.Request { method: "POST", body: :json(body) })
+  if sent.status() != some(409) { panic("a request over a limit wasn't refused") }
+}
+
+fn main() {
+  var server = start()
+  (operations, officer) = (client(operations_token), client(policy_token))
+  team = client(send(officer, "POST", "/teams/red/key", `{}`).at("key").text())
+  set_period(10)
+
+  timed("record and deliver", () => fill_program(operations))
+  require_conflict(
+    operations,
+    "/observations",
+    json.object().put("id", "extra").put("program", name(0)).finish(),
+  )
+
+  timed("combine", () => fill_products(operations))
+  require_conflict(operations, "/products", listing(0).put("id", "extra").finish())
+
+  timed(
+    "link",
+    () => for first in 0..program_size by list_size {
+      _ = send(operations, "POST", "/series/{name(0)}/observations", listing(first).finish())
+    },
+  )
+
+  timed("change the period", () => set_period(36_525))
+  timed(
+    "list releases",
+    () => require_size(json.parse(team.get("/releases?limit=200").body), "releases", 200),
+  )
+  timed("list products", () => _ = team.get("/products?limit=200"))
+  timed(
+    "extend",
+    () => _ = send(officer, "POST", "/extensions", listing(0).put("until", "9999-12-31").finish()),
+  )
+  timed(
+    "waive",
+    () => require_size(
+      send(team, "POST", "/waivers", listing(0).finish()),
+      "products",
+      products_per_observation,
+    ),
+  )
+
+  _ = exec.stop(server, :kill, 0s)
+  timed("restart", () => server = start())
+  product = json.parse(team.get("/products/all").body)
+  if product.at("products").item(0).at("status").text() != "public" { panic("the waiver is lost") }
+  if exec.stop(server, :term, 10s) is not :exited(0) { panic("the server didn't stop cleanly") }
+}
