@@ -1,0 +1,121 @@
+// A slow, plain archive to compare the server with. It calculates no dates: it asks on each day
+// what may be released, and finds a future date by letting days pass. Days count from 0.
+
+pub data Terms { period: Int, limit: Int }
+
+// Visits and products are known by their positions in the Archive.
+pub data Visit {
+  team: Int,
+  first_attempt: Int,
+  series: Int? = none,
+  delivered: Int? = none,
+  is_repeated: Bool = false,
+  abandoned: Int? = none,
+  extended_until: Int = 0,
+  released: Int? = none,
+}
+
+pub data Product { visits: List<Int>, products: List<Int>, released: Int? = none }
+
+pub data Archive {
+  terms: List<Terms>,  // by team
+  visits: List<Visit> = [],
+  products: List<Product> = [],
+  today: Int = 0,
+}
+
+fn happened_by(event: Int?, day: Int) -> Bool { event is some(on) and on <= day }
+
+fn Archive.had_clock_started(self, visit: Visit, day: Int) -> Bool {
+  linked = @visits.filter(other => {
+    other.first_attempt == visit.first_attempt
+      or (visit.series is not none and other.series == visit.series)
+  })
+
+  is_complete = linked.all(other => {
+    other.is_repeated or happened_by(other.delivered, day) or happened_by(other.abandoned, day)
+  })
+
+  is_overdue = linked.any(other => happened_by(other.delivered, day - @terms[visit.team].limit))
+  happened_by(visit.delivered, day) and (is_complete or is_overdue)
+}
+
+pub fn Archive.status(self, visit: Visit) -> Str {
+  if visit.released is not none { return "public" }
+  if visit.delivered is none { return "no_data" }
+  if @had_clock_started(visit, @today) { "exclusive" } else { "awaiting_series" }
+}
+
+pub fn Archive.release_what_is_due(edit self) {
+  for i, visit in copy @visits {
+    is_due = @had_clock_started(visit, @today - @terms[visit.team].period)
+      and visit.extended_until <= @today
+    if is_due and visit.released is none { @visits[i].released = @today }
+  }
+
+  for i, product in copy @products {
+    is_free = product.visits.all(input => @visits[input].released is not none)
+      and product.products.all(input => @products[input].released is not none)
+    if is_free and product.released is none { @products[i].released = @today }
+  }
+}
+
+pub fn Archive.after_days(take self, count: Int) -> Archive {
+  for _ in 0..count {
+    @today += 1
+    @release_what_is_due()
+  }
+
+  self
+}
+
+pub fn Archive.is_made_from(self, product: Int, visit: Int) -> Bool {
+  @products[product].visits.has(visit)
+    or @products[product].products.any(input => @is_made_from(input, visit))
+}
+
+// Each of the rest returns false if the request should be refused.
+
+pub fn Archive.deliver(edit self, visit: Int, on: Int) -> Bool {
+  if @visits[visit].delivered is not none { return false }
+  @visits[visit].delivered = on
+  true
+}
+
+pub fn Archive.record_failure(edit self, visit: Int, is_repeated: Bool) -> Bool {
+  Visit { team, first_attempt, series, .. } = @visits[visit]
+  if @visits[visit].is_repeated or @visits[visit].abandoned is not none { return false }
+
+  if is_repeated {
+    @visits[visit].is_repeated = true
+    @visits.push(Visit { team, first_attempt, series })
+  } else {
+    @visits[visit].abandoned = @today
+  }
+
+  true
+}
+
+pub fn Archive.link(edit self, visit: Int, series: Int) -> Bool {
+  joining = @visits[visit]
+  if joining.series is not none { return joining.series == series }
+  if @visits.any(other => other.series == series and other.team != joining.team) { return false }
+
+  for edit other in @visits {
+    if other.first_attempt == joining.first_attempt { other.series = series }
+  }
+
+  true
+}
+
+pub fn Archive.extend(edit self, visit: Int, until: Int) -> Bool {
+  if @visits[visit].released is not none or @visits[visit].extended_until > until { return false }
+  @visits[visit].extended_until = until
+  true
+}
+
+pub fn Archive.waive(edit self, team: Int, chosen: [Int]) -> Bool {
+  if chosen.any(i => @visits[i].team != team or @visits[i].delivered is none) { return false }
+  for i in chosen { @visits[i].released = @visits[i].released else @today }
+  true
+}
