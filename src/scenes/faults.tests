@@ -1,0 +1,104 @@
+// Requests that race, disks that fail, and requests that nobody thought of.
+import tasks
+import server/access_test { Customer }
+import server/request_search
+import server/scenarios { Reply, TestClient, anonymous, served_routes }
+import ./helpers {
+  combine, deliver, extend, link, listing, officer, operations, plan, product_standing,
+  report_failure, sign_in_team, standing, waive, with_server,
+}
+
+with scenarios
+
+test "a waiver stands whatever it races with" {
+  with_server(() => {
+    plan("red", 10, ["a"])
+    deliver("a")
+    red = sign_in_team("red")
+    (waiver, (extension, failure)) = simulate(
+      only: [],
+      () => tasks.all(
+        () => waive(red, ["a"]),
+        () => tasks.all(() => extend(["a"], "2028-01-01"), () => report_failure("a", "a2")),
+      ),
+    )
+
+    expect waiver.json_at("observations") == `["a"]` and failure.status() == 200
+    expect extension.status() == 200 or extension.text_at("error") == "already_public"
+    expect standing("a") == "public 2027-03-01"
+  })
+}
+
+test "when two teams waive at once, just one is told that it released their product" {
+  with_server(() => {
+    names: List<Text> = ["red", "blue"]
+    for name in names {
+      plan(name, 10, [name])
+      deliver(name)
+    }
+
+    expect combine("joint", names).status() == 201
+    teams = names.map(name => sign_in_team(name))
+    replies = simulate(only: [], () => tasks.map_index(2, i => waive(teams[i], [names[i]])))
+    expect replies.sum(reply => reply.int_at("products.size")) == 1
+    expect product_standing("joint") == "public 2027-03-01"
+  })
+}
+
+test "a series finishes when its last deliveries arrive together" {
+  with_server(() => {
+    ids: List<Text> = ["a", "b", "c"]
+    plan("red", 10, ids)
+    expect link("s", ids).status() == 200
+    _ = simulate(only: [], () => tasks.map_index(3, i => deliver(ids[i])))
+    for id in ids { expect standing(id) == "exclusive 2027-03-11" }
+  })
+}
+
+test "whatever fails, a waiver is saved whole or not at all, and a retry gets its answer" {
+  with_server(() => {
+    plan("red", 10, ["a", "b"])
+    for id in ["a", "b"] { deliver(id) }
+    red = sign_in_team("red").with_header("idempotency-key", "k")
+    reply = simulate(() => waive(red, ["a", "b"]))
+
+    expect standing("a") == standing("b")
+    if reply.end is :status(200) { expect standing("a") == "public 2027-03-01" }
+    expect waive(red, ["a", "b"]).json_at("observations") == `["a","b"]`
+  })
+}
+
+test "every route needs a sign-in, and each write is for just one role" {
+  with_server(() => {
+    clients = [operations(), officer(), sign_in_team("red")]
+    expect served_routes().size > 10
+    for (method, pattern) in served_routes() {
+      if pattern == "/healthz" { continue }
+
+      path = pattern.replace(":id", "x")
+      expect anonymous().call(method, path, "").status() == 401
+      admitted = clients.count(client => client.call(method, path, "").status() != 403)
+      expect admitted == if method == "GET" { 3 } else { 1 }
+    }
+  })
+}
+
+fn set_up_team(name: Str) -> Customer {
+  team = name.lower_ascii()
+  ids: List<Text> = ["{team}-a", "{team}-b", "{team}-c"]
+  plan(team, 2, ids)
+  expect link(team, ids[..2]).status() == 200
+  for id in ids[1..] { deliver(id) }
+  expect report_failure(ids[1], repeat: "{team}-d").status() == 200
+  expect extend([ids[1]], until: "2027-03-05").status() == 200
+  expect combine(team, ids).status() == 201
+  expect operations().post("/products/{team}/reprocessing", listing(ids[1..])).status() == 201
+
+  member = sign_in_team(team)
+  expect waive(member, [ids[2]]).status() == 200
+  Customer { people: [officer(), operations(), member] }
+}
+
+test "no sequence of requests breaks a rule or gets a 500" (seed: request_search.Seed) {
+  request_search.run(with_server, seed, set_up_team)
+}

@@ -1,0 +1,58 @@
+// These break each rule in `State.rules` on purpose. The routes never do, so nothing else would
+// notice if a rule were weakened.
+import ./records { Release }
+
+fn released_on(day: Day, is_waived: Bool = false) -> Release {
+  Release { clock_start: 0, on: day, is_waived }
+}
+
+// It's day 5, and the red team has a period of 10 days.
+fn sample() -> State {
+  var state = State { today: 5 }
+  state.programs.put("p", Program { team: "red", period_days: 10, series_limit_days: 0 })
+  delivered = Observation { program: "p", delivered_on: 0 }
+  state.observations.put("public", Observation { ..delivered, release: released_on(5, true) })
+  state.observations.put("exclusive", Observation { ..delivered, release: released_on(10) })
+  extended = Observation { ..delivered, extended_until: 20, release: released_on(20) }
+  state.observations.put("extended", extended)
+  state.products.put(("m", 1), Product { sources: ["public"], recorded_on: 0 })
+  state
+}
+
+fn is_allowed(user_id: Str, make_edit: fn(edit State)) -> Bool {
+  before = sample()
+  var after = copy before, tx = saved_state.fake_tx(user_id, Moment.epoch())
+  make_edit(edit after)
+  saved_state.run_rules(before, after, edit tx)
+  tx.broken_rule is none
+}
+
+fn may_set(user_id: Str, id: Str, release: Release?) -> Bool {
+  is_allowed(user_id, state => _ = state.observations.update(id, row => { row.release = release }))
+}
+
+test "the date never goes back" {
+  expect is_allowed("", state => state.today = 6)
+  expect not is_allowed("", state => state.today = 4)
+}
+
+test "a public observation keeps its release" {
+  expect may_set("paul", "exclusive", released_on(30))
+  expect not may_set("paul", "public", released_on(30))
+  expect not may_set("paul", "public", none)
+  expect not is_allowed("paul", state => state.observations.remove("public"))
+}
+
+test "a version of a product never changes" {
+  product = Product { sources: ["exclusive"], recorded_on: 5 }
+  expect is_allowed("olga", state => state.products.put(("m", 2), product))
+  expect not is_allowed("olga", state => state.products.put(("m", 1), product))
+  expect not is_allowed("olga", state => state.products.remove(("m", 1)))
+}
+
+test "only its team can give up an observation's period or extension" {
+  expect may_set("team:red", "extended", released_on(5, is_waived: true))
+  expect not may_set(each("team:blue", "red", ""), "exclusive", released_on(5, is_waived: true))
+  expect not may_set("olga", "exclusive", released_on(9))
+  expect not may_set("olga", "extended", released_on(19))
+}
