@@ -115,18 +115,21 @@ pub State is saved_state.Stored {
     // A new table won't compile until it's listed here.
     State { today, key_hashes: _, programs, observations, products } = after
 
-    tx.guard_rule("the date never goes back", today >= before.today)
+    kept_date = tx.keeps_rule("the date never goes back", today >= before.today)
+    proved require kept_date
 
     stays_public = observations.all_changes(before.observations, (_, was, now) => {
       old_row = was else return true
       not old_row.is_public(today) or (now is some(row) and row.release == old_row.release)
     })
 
-    tx.guard_rule("a public observation keeps its release", stays_public)
+    kept_public = tx.keeps_rule("a public observation keeps its release", stays_public)
+    proved require kept_public
 
     // A product's date comes from its sources, so this and the rule above keep it public too.
     is_fixed = products.all_old_rows(before.products, _ => false)
-    tx.guard_rule("a version of a product never changes", is_fixed)
+    kept_versions = tx.keeps_rule("a version of a product never changes", is_fixed)
+    proved require kept_versions
 
     is_earned = observations.all_changes(before.observations, (_, was, now) => {
       row = now else return true
@@ -141,6 +144,8 @@ pub State is saved_state.Stored {
         and release.on >= (row.extended_until else release.on)
     })
 
-    tx.guard_rule("only its team can give up an observation's period or extension", is_earned)
+    kept_period =
+      tx.keeps_rule("only its team can give up an observation's period or extension", is_earned)
+    proved require kept_period
   }
 }

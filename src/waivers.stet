@@ -25,6 +25,20 @@ fn submit(team: Team, request: Request, waiver: Waiver) -> Response {
 
 // Returns those of the chosen observations that weren't public already.
 fn waive(edit state: State, user_id: Str, chosen: [Name]) -> List<Text> {
+  // Nothing but the chosen observations is touched.
+  claim state.today == (old state).today and identical(state.products, (old state).products)
+  claim every id: Text {
+    if not chosen.any(name => name == id) {
+      state.observations.row(id) == (old state).observations.row(id)
+    }
+  }
+
+  // A team can waive any of its own delivered data and nothing else, and it's public at once.
+  claim succeeds == every id in chosen { may_waive(old state, user_id, id) }
+  claim if succeeds {
+    every id in chosen { holds.is_public_on(state, id, state.today) }
+  }
+
   var released = List<Text>()
   for id in chosen {
     observation = state.observation(id)
@@ -40,6 +54,13 @@ fn waive(edit state: State, user_id: Str, chosen: [Name]) -> List<Text> {
   }
 
   released
+}
+
+spec fn may_waive(state: State, user_id: Str, id: Str) -> Bool {
+  state.observations.row(id) is some(observation)
+    and observation.release is not none
+    and state.programs.row(observation.program) is some(program)
+    and team_user(program.team) == user_id
 }
 
 // Each of these observations was holding its products back until now.
