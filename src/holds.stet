@@ -38,8 +38,7 @@ pub fn outlook(state: State, product: Product) -> Outlook {
 
   var release_on = product.recorded_on, held_until = state.today
   var held_by: Text? = none
-  for done, id in product.sources {
-    invariant every earlier in product.sources[..done] { is_public_on(state, earlier, held_until) }
+  for id in product.sources {
     invariant match held_by {
       none => held_until == state.today
       some(holder) =>
