@@ -16,3 +16,16 @@ SPEC.md doesn't settle these. Each says what the service does until the owner de
 4. Anything already public stays public, whatever is reprocessed, extended or recorded later.
 5. Waiving access releases exactly that team's chosen observations, and the products that were waiting only on them.
 6. The observation named as holding a product back is the last of its inputs to become public.
+
+## Other rules
+- The service's date follows the machine's clock forward and never back. If the clock is wrongly set ahead, what that releases stays public, and the date stands still until real time catches up.
+- Nothing is released in the past. If a late entry or a shorter period means that data is overdue, its release date is the day of that change.
+- A delivery can't be dated in the future. A failure is dated the day it's recorded.
+- A failed visit may still deliver data, before or after its failure is recorded. A series stops waiting for an abandoned visit on the day it's abandoned.
+- A series lies within one program, an observation is in at most one series, and linking one attempt at a visit links them all.
+- A new link or repeat recalculates the clocks of all the data that shares them and isn't public. It can stop a running clock, and linking older data brings the limit forward.
+- An extension is refused for public data, for a day that isn't in the future, or if it would shorten an earlier one. It may be granted before delivery, and covers only the observations that it lists.
+- A team can only waive delivered data. A waiver overrides an extension, and leaves the rest of a series as it was. Waiving public data does nothing.
+- If the policy officer gives a program to another team, the right to waive goes with it.
+- A product waits for the very observations that it lists, and not their repeats. If one fails with no data, that version never gets a date, and staff reprocess the product with the repeat.
+- If several inputs are equally late, the one whose id sorts first holds the product back.

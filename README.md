@@ -1,3 +1,68 @@
 # Telescope Data Release Dates
 
 An HTTP service that works out when astronomers' exclusive access to their observations ends.
+
+- An observation's clock starts when its data is delivered. It's public once its program's period and any extension have passed, or when its team waives them.
+- Visits that are linked in a series share a clock, and so do a failed visit and its repeats. It starts at the last delivery that they need, or `series_limit_days` after the first if that's sooner. Data that comes later has a clock of its own.
+- A product is public when the last of its inputs is.
+
+## Running it
+
+    stet build
+    export OPS=$(openssl rand -hex 16) POLICY=$(openssl rand -hex 16)
+    OPERATIONS_TOKENS=olga:$OPS POLICY_TOKENS=paul:$POLICY tmp/main &
+
+Each of the two settings is a comma-separated list of `name:token`. The server listens on `HOST` and `PORT` (127.0.0.1:8080), and saves its data in the folder `DATA` (data).
+
+    call() { curl -s -H "Authorization: Bearer $1" -X $2 127.0.0.1:8080$3 ${4:+--json "$4"}; echo; }
+    call $POLICY PUT /programs/p1 '{"team": "red", "period_days": 365, "series_limit_days": 180}'
+    call $OPS POST /observations '{"id": "v1", "program": "p1"}'
+    call $OPS POST /observations '{"id": "v2", "program": "p1"}'
+    call $OPS POST /series/s1/observations '{"observations": ["v1", "v2"]}'
+    call $OPS POST /observations/v1/delivery '{}'
+    call $OPS POST /observations/v2/failure '{"repeat": "v2b"}'
+    call $OPS POST /products '{"id": "mosaic", "observations": ["v1"]}'  # held by v1, waiting for v2b
+    call $OPS GET /releases
+    RED=$(call $POLICY POST /teams/red/key | sed 's/.*"key":"\([^"]*\)".*/\1/')
+    call $RED POST /waivers '{"observations": ["v1"]}'  # releases v1 and the mosaic
+
+## Routes
+
+| Who | Route | Body or reply |
+|-|-|-|
+| Policy officer | `PUT /programs/:id` | `team`, `period_days`, `series_limit_days` |
+| | `POST /extensions` | `observations`, and `until`, the earliest day for their release |
+| | `POST /teams/:id/key` | Replies once with the team's `key`, which replaces its last |
+| Operations | `POST /observations` | `id`, `program` |
+| | `POST /observations/:id/delivery` | `on`, which defaults to today |
+| | `POST /observations/:id/failure` | `repeat`: the id for a new attempt, or null to abandon the visit |
+| | `POST /observations/:id/reprocessing` | No body. No date changes |
+| | `POST /series/:id/observations` | `observations` to link, in a new or an existing series |
+| | `POST /products` | `id`, and `observations`, `products` (each an `id` and a `version`) or both |
+| | `POST /products/:id/reprocessing` | All the `observations` and `products` of its next version |
+| A team | `POST /waivers` | `observations`. Replies with the `observations` and `products` that became public |
+| Any of them | `GET /releases` | Upcoming releases, soonest first, each an `observation` and the `products` that it frees. `?through=DATE` ends the list |
+| | `GET /products`, `/products/:id` | Versions, each with `status` (`held` or `public`), `release_on` and `held_by` |
+| | `GET /observations/:id` | Its dates, and a `status`: `no_data`, `awaiting_series`, `exclusive` or `public` |
+| | `GET /series/:id` | Its dates, and the visits that it's `waiting_for` |
+| | `GET /programs/:id`, `/today` | A program's terms, and the service's date |
+| Anyone | `GET /healthz` | |
+
+Dates are UTC days, such as `2027-03-01`, and data is public from the start of `release_on`. For an observation that's `awaiting_series`, that's the date it gets if the series never finishes. A product has no date while one of its inputs has no data.
+
+Lists take `?limit=` (50, up to 200) and `?from=`, which is the last page's `next`. A refused request changes nothing, and gets an `error` code, a `message`, and usually the `id` or `field` at fault. A write with an `Idempotency-Key` header is safe to retry.
+
+Ids are 1 to 64 of `a-z`, `0-9`, `-` and `_`. A period or a limit is 0 to 36,525 days. A program may have 10,000 observations, a request or a product may list 1,000, and an observation may be in 1,000 product versions.
+
+## What's proved, and what's tested
+
+Proved for every route, and also checked before each change is saved (src/state.stet):
+- A public observation keeps its release date, a product's version never changes, and the service's date never goes back.
+- Whenever an observation is given a release date, that's at least a whole period after its delivery and no earlier than its extension, unless its own team waived it.
+
+Proved of the calculations:
+- Given the visits that share a clock, it starts just when the observation's data is in and they're complete or past their limit. The release is the first day, from today on, that the period and any extension allow (src/policy.stet).
+- A product is public just when all the observations recorded for it are. Its date is the last of theirs, or the day it was recorded if that's later. The one named as holding it back isn't public, and none of the others is later (src/holds.stet).
+- Waiving succeeds just when every chosen observation is the team's and has a release date. It then makes them public, and it changes no other observation (src/waivers.stet).
+
+Only tested: finding the visits that share a clock, recalculating their dates after each change, gathering a product's observations from its inputs, the lists in a waiver's reply and in `/releases`, the rest of each reply, sign-in and roles. The tests in src/scenes compare the server with a plain day-by-day model, and try races, crashes and disk faults. test/largest.stet takes the built server to its limits.
