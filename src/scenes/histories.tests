@@ -10,7 +10,19 @@ import ./helpers {
 }
 import ./model { Archive, Product, Terms, Visit }
 
-type Step = deliver | fail_visit | link | extend | set_terms | combine | waive | wait | lose_power
+type Step =
+  | deliver
+  | fail_visit
+  | link
+  | extend
+  | set_terms
+  | hand_over
+  | reprocess_visit
+  | combine
+  | reprocess_product
+  | waive
+  | wait
+  | lose_power
 
 // More than any limit and period together.
 const horizon = 20
@@ -25,16 +37,32 @@ fn expect_outcome(reply: Reply, is_accepted: Bool) {
   expect reply.status() == if is_accepted { 200 } else { 409 }
 }
 
-fn combine(edit archive: Archive, visits: List<Int>) {
-  products = List.filled_by(archive.products.size, i => i).filter(_ => Sim.below(3) == 0)
-  versions = products.map(i => json.object().put("id", "m{i}").put("version", 1).finish())
-  observations = json.encode(visits.map(i => "v{i}"))
-  body = """
-    \{"id":"m{archive.products.size}","observations":{observations},"products":[{versions.join(",")}]}
-    """
+// In order of id, and then of version.
+fn versions_json(products: [Product]) -> Text {
+  versions = products.map(product => (product.id, product.version)).sorted()
+  items =
+    versions.map(((id, version)) => json.object().put("id", id).put("version", version).finish())
+  "[{items.join(",")}]"
+}
 
-  expect operations().post("/products", body).status() == 201
-  archive.products.push(Product { visits, products })
+// Records a new product or the next version of one, from these visits and some earlier versions.
+fn add_version(edit archive: Archive, id: Text, visits: List<Int>) {
+  products = List.filled_by(archive.products.size, i => i).filter(_ => Sim.below(3) == 0)
+  version = archive.products.count(product => product.id == id) + 1
+  observations = json.encode(visits.map(i => "v{i}"))
+  versions = versions_json(products.map(i => archive.products[i]))
+  inputs = "\"observations\":{observations},\"products\":{versions}"
+  reply = if version == 1 {
+    operations().post("/products", "\{\"id\":\"{id}\",{inputs}}")
+  } else {
+    operations().post("/products/{id}/reprocessing", "\{{inputs}}")
+  }
+
+  has_inputs = visits.size + products.size > 0
+  expect reply.status() == if has_inputs { 201 } else { 400 }
+  if has_inputs {
+    archive.products.push(Product { id, version, visits, products })
+  }
 }
 
 fn ids_at(reply: Reply, list: Str, field: Str = "") -> Set<Text> {
@@ -49,21 +77,26 @@ fn waive_both(edit archive: Archive, teams: [TestClient], team: Int, chosen: [In
   before = copy archive
   reply = waive(teams[team], chosen.map(i => "v{i}"))
   if not archive.waive(team, chosen) {
-    at_fault = archive.visits[reply.text_at("id")[1..].to_int() else panic("it names a visit")]
-    expect reply.status() == if at_fault.team != team { 403 } else { 409 }
+    at_fault = reply.text_at("id")[1..].to_int() else panic("it names a visit")
+    expect reply.status() == if archive.team_of(at_fault) != team { 403 } else { 409 }
     return
   }
 
   archive.release_what_is_due()
   expect ids_at(reply, "observations")
     == ids_where("v", before.visits.size, i => archive.visits[i] != before.visits[i])
-  expect ids_at(reply, "products", ".id")
-    == ids_where("m", before.products.size, i => archive.products[i] != before.products[i])
+  expect reply.json_at("products")
+    == versions_json(archive.products.filter(product => not before.products.has(product)))
+}
+
+fn set_terms_both(edit archive: Archive, program: Int, terms: Terms) {
+  expect set_terms("p{program}", "t{terms.team}", terms.period, terms.limit).status() == 200
+  archive.terms[program] = terms
 }
 
 fn take_step(edit archive: Archive, teams: [TestClient], step: Step) {
   (visit, other) = (Sim.below(archive.visits.size), Sim.below(archive.visits.size))
-  team = archive.visits[visit].team
+  (program, team) = (archive.visits[visit].program, archive.team_of(visit))
   match step {
     :deliver => for each_visit in [visit, other] {
       on = archive.today - Sim.below(3)
@@ -87,12 +120,26 @@ fn take_step(edit archive: Archive, teams: [TestClient], step: Step) {
       expect_outcome(extend(["v{visit}"], date(until)), archive.extend(visit, until))
     }
     :set_terms => {
-      terms = Terms { period: Sim.below(8), limit: Sim.below(8) }
-      expect set_terms("p{team}", "t{team}", terms.period, terms.limit).status() == 200
-      archive.terms[team] = terms
+      terms = Terms { team, period: Sim.below(8), limit: Sim.below(8) }
+      set_terms_both(edit archive, program, terms)
     }
-    :combine => combine(edit archive, [visit, other])
-    :waive => waive_both(edit archive, teams, team, [visit, sim.one_of([visit, other])])
+    :hand_over => {
+      terms = Terms { ..archive.terms[program], team: 1 - team }
+      set_terms_both(edit archive, program, terms)
+    }
+    :reprocess_visit => {
+      reply = operations().post("/observations/v{visit}/reprocessing", "")
+      expect_outcome(reply, archive.reprocess(visit))
+    }
+    :combine => add_version(edit archive, "m{archive.products.size}", [visit, other])
+    :reprocess_product => if not archive.products.is_empty() {
+      id = sim.one_of(archive.products).id
+      add_version(edit archive, id, [visit, other].first_items(Sim.below(3)))
+    }
+    :waive => {
+      caller = if Sim.below(4) == 0 { 1 - team } else { team }
+      waive_both(edit archive, teams, caller, [visit, sim.one_of([visit, other])])
+    }
     :wait => {
       days = 1 + Sim.below(3)
       pass_days(days)
@@ -113,12 +160,17 @@ fn compare(archive: Archive) {
     reply = operations().get("/observations/v{i}")
     expect reply.text_at("status") == archive.status(visit)
     expect reply.json_at("release_on") == date_json(future.visits[i].released)
+    expect reply.int_at("times_reprocessed") == visit.times_reprocessed
   }
 
   for i, product in archive.products {
-    reply = operations().get("/products/m{i}")
-    expect (reply.text_at("products.0.status") == "public") == (product.released is not none)
-    expect reply.json_at("products.0.release_on") == date_json(future.products[i].released)
+    reply = operations().get("/products/{product.id}")
+    newer =
+      archive.products.count(other => other.id == product.id and other.version > product.version)
+    at = "products.{newer}"
+    expect reply.int_at("{at}.version") == product.version
+    expect (reply.text_at("{at}.status") == "public") == (product.released is not none)
+    expect reply.json_at("{at}.release_on") == date_json(future.products[i].released)
     if product.released is not none { continue }
 
     last_inputs = ids_where("v", archive.visits.size, visit => {
@@ -126,7 +178,7 @@ fn compare(archive: Archive) {
         and future.visits[visit].released == future.products[i].released
     })
 
-    expect last_inputs.keys().min() == reply.text_at("products.0.held_by.id")
+    expect last_inputs.keys().min() == reply.text_at("{at}.held_by.id")
   }
 
   upcoming = ids_where("v", archive.visits.size, i => future.visits[i] != archive.visits[i])
@@ -137,14 +189,17 @@ test "the server agrees with an archive that's run a day at a time" (steps: [Ste
     with scenarios {
   set_time_limit(5m)
   with_server(() => {
-    var archive = Archive { terms: [Terms { period: 4, limit: 3 }, Terms { period: 6, limit: 5 }] }
-    for team, terms in archive.terms {
-      expect set_terms("p{team}", "t{team}", terms.period, terms.limit).status() == 201
+    var archive = Archive {
+      terms: [Terms { team: 0, period: 4, limit: 3 }, Terms { team: 1, period: 6, limit: 5 }],
     }
 
-    for i, team in [0, 0, 0, 1, 1] {
-      expect try_observe("p{team}", "v{i}").status() == 201
-      archive.visits.push(Visit { team, first_attempt: i })
+    for program, terms in archive.terms {
+      expect set_terms("p{program}", "t{terms.team}", terms.period, terms.limit).status() == 201
+    }
+
+    for i, program in [0, 0, 0, 1, 1] {
+      expect try_observe("p{program}", "v{i}").status() == 201
+      archive.visits.push(Visit { program, first_attempt: i })
     }
 
     teams = [sign_in_team("t0"), sign_in_team("t1")]

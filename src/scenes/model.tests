@@ -1,24 +1,31 @@
 // A slow, plain archive to compare the server with. It calculates no dates: it asks on each day
 // what may be released, and finds a future date by letting days pass. Days count from 0.
 
-pub data Terms { period: Int, limit: Int }
+pub data Terms { team: Int, period: Int, limit: Int }
 
-// Visits and products are known by their positions in the Archive.
+// Programs, visits and versions of products are known by their positions in the Archive.
 pub data Visit {
-  team: Int,
+  program: Int,
   first_attempt: Int,
   series: Int? = none,
   delivered: Int? = none,
+  times_reprocessed: Int = 0,
   is_repeated: Bool = false,
   abandoned: Int? = none,
   extended_until: Int = 0,
   released: Int? = none,
 }
 
-pub data Product { visits: List<Int>, products: List<Int>, released: Int? = none }
+pub data Product {
+  id: Text,
+  version: Int,
+  visits: List<Int>,
+  products: List<Int>,
+  released: Int? = none,
+}
 
 pub data Archive {
-  terms: List<Terms>,  // by team
+  terms: List<Terms>,  // by program
   visits: List<Visit> = [],
   products: List<Product> = [],
   today: Int = 0,
@@ -36,7 +43,7 @@ fn Archive.had_clock_started(self, visit: Visit, day: Int) -> Bool {
     other.is_repeated or happened_by(other.delivered, day) or happened_by(other.abandoned, day)
   })
 
-  is_overdue = linked.any(other => happened_by(other.delivered, day - @terms[visit.team].limit))
+  is_overdue = linked.any(other => happened_by(other.delivered, day - @terms[visit.program].limit))
   happened_by(visit.delivered, day) and (is_complete or is_overdue)
 }
 
@@ -48,7 +55,7 @@ pub fn Archive.status(self, visit: Visit) -> Str {
 
 pub fn Archive.release_what_is_due(edit self) {
   for i, visit in copy @visits {
-    is_due = @had_clock_started(visit, @today - @terms[visit.team].period)
+    is_due = @had_clock_started(visit, @today - @terms[visit.program].period)
       and visit.extended_until <= @today
     if is_due and visit.released is none { @visits[i].released = @today }
   }
@@ -74,6 +81,8 @@ pub fn Archive.is_made_from(self, product: Int, visit: Int) -> Bool {
     or @products[product].products.any(input => @is_made_from(input, visit))
 }
 
+pub fn Archive.team_of(self, visit: Int) -> Int { @terms[@visits[visit].program].team }
+
 // Each of the rest returns false if the request should be refused.
 
 pub fn Archive.deliver(edit self, visit: Int, on: Int) -> Bool {
@@ -82,13 +91,19 @@ pub fn Archive.deliver(edit self, visit: Int, on: Int) -> Bool {
   true
 }
 
+pub fn Archive.reprocess(edit self, visit: Int) -> Bool {
+  if @visits[visit].delivered is none { return false }
+  @visits[visit].times_reprocessed += 1
+  true
+}
+
 pub fn Archive.record_failure(edit self, visit: Int, is_repeated: Bool) -> Bool {
-  Visit { team, first_attempt, series, .. } = @visits[visit]
+  Visit { program, first_attempt, series, .. } = @visits[visit]
   if @visits[visit].is_repeated or @visits[visit].abandoned is not none { return false }
 
   if is_repeated {
     @visits[visit].is_repeated = true
-    @visits.push(Visit { team, first_attempt, series })
+    @visits.push(Visit { program, first_attempt, series })
   } else {
     @visits[visit].abandoned = @today
   }
@@ -99,7 +114,9 @@ pub fn Archive.record_failure(edit self, visit: Int, is_repeated: Bool) -> Bool 
 pub fn Archive.link(edit self, visit: Int, series: Int) -> Bool {
   joining = @visits[visit]
   if joining.series is not none { return joining.series == series }
-  if @visits.any(other => other.series == series and other.team != joining.team) { return false }
+  if @visits.any(other => other.series == series and other.program != joining.program) {
+    return false
+  }
 
   for edit other in @visits {
     if other.first_attempt == joining.first_attempt { other.series = series }
@@ -115,7 +132,7 @@ pub fn Archive.extend(edit self, visit: Int, until: Int) -> Bool {
 }
 
 pub fn Archive.waive(edit self, team: Int, chosen: [Int]) -> Bool {
-  if chosen.any(i => @visits[i].team != team or @visits[i].delivered is none) { return false }
+  if chosen.any(i => @team_of(i) != team or @visits[i].delivered is none) { return false }
   for i in chosen { @visits[i].released = @visits[i].released else @today }
   true
 }
