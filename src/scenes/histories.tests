@@ -2,8 +2,8 @@
 // step.
 import json
 import sim
-import time
 import server/scenarios { Reply, TestClient, power_loss, start }
+import ./comparisons { compare, date, versions_json, visit_ids }
 import ./helpers {
   deliver_on, extend, link, operations, pass_days, report_failure, set_terms, sign_in_team,
   try_observe, waive, with_server,
@@ -24,25 +24,8 @@ type Step =
   | wait
   | lose_power
 
-// More than any limit and period together.
-const horizon = 20
-
-fn date(day: Int) -> Text {
-  (time.Date { year: 2027, month: 3, day: 1 }.plus_days(day) else panic("it's near 2027")).text()
-}
-
-fn date_json(day: Int?) -> Text { day.map(on => json.quote(date(on))) else "null" }
-
 fn expect_outcome(reply: Reply, is_accepted: Bool) {
   expect reply.status() == if is_accepted { 200 } else { 409 }
-}
-
-// In order of id, and then of version.
-fn versions_json(products: [Product]) -> Text {
-  versions = products.map(product => (product.id, product.version)).sorted()
-  items =
-    versions.map(((id, version)) => json.object().put("id", id).put("version", version).finish())
-  "[{items.join(",")}]"
 }
 
 // Records a new product or the next version of one, from these visits and some earlier versions.
@@ -65,14 +48,6 @@ fn add_version(edit archive: Archive, id: Text, visits: List<Int>) {
   }
 }
 
-fn ids_at(reply: Reply, list: Str, field: Str = "") -> Set<Text> {
-  Set.of(List.filled_by(reply.int_at("{list}.size"), i => reply.text_at("{list}.{i}{field}")))
-}
-
-fn ids_where(prefix: Str, count: Int, is_wanted: fn(Int) -> Bool) -> Set<Text> {
-  Set.of(List.filled_by(count, i => i).filter(is_wanted).map(i => "{prefix}{i}"))
-}
-
 fn waive_both(edit archive: Archive, teams: [TestClient], team: Int, chosen: [Int]) {
   before = copy archive
   reply = waive(teams[team], chosen.map(i => "v{i}"))
@@ -83,8 +58,8 @@ fn waive_both(edit archive: Archive, teams: [TestClient], team: Int, chosen: [In
   }
 
   archive.release_what_is_due()
-  expect ids_at(reply, "observations")
-    == ids_where("v", before.visits.size, i => archive.visits[i] != before.visits[i])
+  expect json.decode<List<Text>>(reply.json_at("observations")).sorted()
+    == visit_ids(before, i => archive.visits[i] != before.visits[i])
   expect reply.json_at("products")
     == versions_json(archive.products.filter(product => not before.products.has(product)))
 }
@@ -154,37 +129,6 @@ fn take_step(edit archive: Archive, teams: [TestClient], step: Step) {
   archive.release_what_is_due()
 }
 
-fn compare(archive: Archive) {
-  future = archive.after_days(horizon)
-  for i, visit in archive.visits {
-    reply = operations().get("/observations/v{i}")
-    expect reply.text_at("status") == archive.status(visit)
-    expect reply.json_at("release_on") == date_json(future.visits[i].released)
-    expect reply.int_at("times_reprocessed") == visit.times_reprocessed
-  }
-
-  for i, product in archive.products {
-    reply = operations().get("/products/{product.id}")
-    newer =
-      archive.products.count(other => other.id == product.id and other.version > product.version)
-    at = "products.{newer}"
-    expect reply.int_at("{at}.version") == product.version
-    expect (reply.text_at("{at}.status") == "public") == (product.released is not none)
-    expect reply.json_at("{at}.release_on") == date_json(future.products[i].released)
-    if product.released is not none { continue }
-
-    last_inputs = ids_where("v", archive.visits.size, visit => {
-      archive.is_made_from(i, visit)
-        and future.visits[visit].released == future.products[i].released
-    })
-
-    expect last_inputs.keys().min() == reply.text_at("{at}.held_by.id")
-  }
-
-  upcoming = ids_where("v", archive.visits.size, i => future.visits[i] != archive.visits[i])
-  expect ids_at(operations().get("/releases"), "releases", ".observation.id") == upcoming
-}
-
 test "the server agrees with an archive that's run a day at a time" (steps: [Step; 30])
     with scenarios {
   set_time_limit(5m)
@@ -205,7 +149,7 @@ test "the server agrees with an archive that's run a day at a time" (steps: [Ste
     teams = [sign_in_team("t0"), sign_in_team("t1")]
     for step in steps {
       take_step(edit archive, teams, step)
-      compare(archive)
+      compare(archive, through: archive.today - 1 + Sim.below(12), page_size: 1 + Sim.below(2))
     }
   })
 }

@@ -12,7 +12,8 @@ pub data Visit {
   times_reprocessed: Int = 0,
   is_repeated: Bool = false,
   abandoned: Int? = none,
-  extended_until: Int = 0,
+  extended_until: Int? = none,
+  is_waived: Bool = false,
   released: Int? = none,
 }
 
@@ -33,12 +34,12 @@ pub data Archive {
 
 fn happened_by(event: Int?, day: Int) -> Bool { event is some(on) and on <= day }
 
-fn Archive.had_clock_started(self, visit: Visit, day: Int) -> Bool {
-  linked = @visits.filter(other => {
-    other.first_attempt == visit.first_attempt
-      or (visit.series is not none and other.series == visit.series)
-  })
+pub fn Visit.shares_clock_with(self, other: Visit) -> Bool {
+  other.first_attempt == @first_attempt or (@series is not none and other.series == @series)
+}
 
+pub fn Archive.had_clock_started(self, visit: Visit, day: Int) -> Bool {
+  linked = @visits.filter(other => visit.shares_clock_with(other))
   is_complete = linked.all(other => {
     other.is_repeated or happened_by(other.delivered, day) or happened_by(other.abandoned, day)
   })
@@ -56,7 +57,7 @@ pub fn Archive.status(self, visit: Visit) -> Str {
 pub fn Archive.release_what_is_due(edit self) {
   for i, visit in copy @visits {
     is_due = @had_clock_started(visit, @today - @terms[visit.program].period)
-      and visit.extended_until <= @today
+      and (visit.extended_until else 0) <= @today
     if is_due and visit.released is none { @visits[i].released = @today }
   }
 
@@ -126,13 +127,21 @@ pub fn Archive.link(edit self, visit: Int, series: Int) -> Bool {
 }
 
 pub fn Archive.extend(edit self, visit: Int, until: Int) -> Bool {
-  if @visits[visit].released is not none or @visits[visit].extended_until > until { return false }
+  if @visits[visit].released is not none or (@visits[visit].extended_until else 0) > until {
+    return false
+  }
+
   @visits[visit].extended_until = until
   true
 }
 
 pub fn Archive.waive(edit self, team: Int, chosen: [Int]) -> Bool {
   if chosen.any(i => @team_of(i) != team or @visits[i].delivered is none) { return false }
-  for i in chosen { @visits[i].released = @visits[i].released else @today }
+  for i in chosen {
+    if @visits[i].released is none {
+      @visits[i] = Visit { ..@visits[i], released: @today, is_waived: true }
+    }
+  }
+
   true
 }

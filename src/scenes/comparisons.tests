@@ -1,0 +1,132 @@
+// Compares what the server shows with the plain archive.
+import json
+import time
+import ./helpers { operations }
+import ./model { Archive, Product, Visit }
+
+// More than any limit and period together.
+const horizon = 20
+
+pub fn date(day: Int) -> Text {
+  (time.Date { year: 2027, month: 3, day: 1 }.plus_days(day) else panic("it's near 2027")).text()
+}
+
+fn date_json(day: Int?) -> Text { day.map(on => json.quote(date(on))) else "null" }
+
+// The ids of the visits at some positions, sorted.
+pub fn visit_ids(archive: Archive, is_wanted: fn(Int) -> Bool) -> List<Text> {
+  List.filled_by(archive.visits.size, i => i).filter(is_wanted).map(i => "v{i}").sorted()
+}
+
+// In order of id, and then of version.
+pub fn versions_json(products: [Product]) -> Text {
+  versions = products.map(product => (product.id, product.version)).sorted()
+  items =
+    versions.map(((id, version)) => json.object().put("id", id).put("version", version).finish())
+  "[{items.join(",")}]"
+}
+
+// The list of releases is read whole, and again in pages as far as the day `through`.
+pub fn compare(archive: Archive, through: Int, page_size: Int) {
+  future = archive.after_days(horizon)
+  for i in 0..archive.visits.size { compare_visit(archive, future, i) }
+  for i in 0..archive.products.size { compare_product(archive, future, i) }
+
+  expect listed_releases("", 200) == upcoming(archive, future, future.today)
+  expect listed_releases(date(through), page_size) == upcoming(archive, future, through)
+}
+
+fn is_awaited(visit: Visit) -> Bool {
+  visit.delivered is none and visit.abandoned is none and not visit.is_repeated
+}
+
+fn compare_visit(archive: Archive, future: Archive, index: Int) {
+  visit = archive.visits[index]
+  reply = operations().get("/observations/v{index}")
+  expect reply.text_at("status") == archive.status(visit)
+  expect reply.json_at("release_on") == date_json(future.visits[index].released)
+  expect reply.json_at("delivered_on") == date_json(visit.delivered)
+  expect reply.json_at("extended_until") == date_json(visit.extended_until)
+  expect reply.json_at("is_waived") == "{visit.is_waived}"
+  expect reply.int_at("times_reprocessed") == visit.times_reprocessed
+
+  awaited = visit_ids(archive, i => {
+    archive.status(visit) == "awaiting_series"
+      and visit.shares_clock_with(archive.visits[i])
+      and is_awaited(archive.visits[i])
+  })
+
+  expect reply.json_at("waiting_for") == (awaited.first().map(id => json.quote(id)) else "null")
+  if visit.released is none and visit.delivered is some(delivered) {
+    days = List.filled_by(horizon, i => delivered + i)
+    expect reply.json_at("clock_starts_on")
+      == date_json(days.first_where(day => archive.had_clock_started(visit, day)))
+  }
+}
+
+// The first by id of the inputs that are released on the same day as a held product, or that have
+// no date if it has none.
+fn holder(future: Archive, product: Int) -> Text? {
+  last_inputs = visit_ids(future, visit => {
+    future.is_made_from(product, visit)
+      and future.visits[visit].released == future.products[product].released
+  })
+
+  last_inputs.first()
+}
+
+fn compare_product(archive: Archive, future: Archive, index: Int) {
+  Product { id, version, released, .. } = archive.products[index]
+  reply = operations().get("/products/{id}")
+  at = "products.{archive.products.count(newer => newer.id == id and newer.version > version)}"
+  expect reply.int_at("{at}.version") == version
+  expect (reply.text_at("{at}.status") == "public") == (released is not none)
+  expect reply.json_at("{at}.release_on") == date_json(future.products[index].released)
+  expect reply.json_at("{at}.observations")
+    == json.encode(visit_ids(archive, visit => archive.is_made_from(index, visit)))
+
+  if released is none {
+    expect holder(future, index) == reply.text_at("{at}.held_by.id")
+  } else {
+    expect reply.json_at("{at}.held_by") == "null"
+  }
+}
+
+data Upcoming { on: Text, observation: Text, products: Text }
+
+fn upcoming(archive: Archive, future: Archive, through: Int) -> List<Upcoming> {
+  held =
+    List.filled_by(archive.products.size, i => i).filter(i => archive.products[i].released is none)
+  var releases = List<Upcoming>()
+  for day in archive.today + 1..=through {
+    for observation in visit_ids(future, i => future.visits[i].released == day) {
+      freed = held.filter(i => holder(future, i) == observation).map(i => archive.products[i])
+      releases.push(Upcoming { on: date(day), observation, products: versions_json(freed) })
+    }
+  }
+
+  releases
+}
+
+// Follows the pages to the end. All but the last have to be full.
+fn listed_releases(through: Str, page_size: Int) -> List<Upcoming> {
+  var releases = List<Upcoming>(), cursor = ""
+  loop {
+    page = operations().get("/releases?through={through}&limit={page_size}&from={cursor}")
+    size = page.int_at("releases.size")
+    for i in 0..size {
+      observation = page.text_at("releases.{i}.observation.id")
+      expect releases.all(earlier => earlier.observation != observation)
+      releases.push(Upcoming {
+        on: page.text_at("releases.{i}.observation.release_on"),
+        observation,
+        products: page.json_at("releases.{i}.products"),
+      })
+    }
+
+    is_last = page.json_at("next") == "null"
+    expect size == page_size or (is_last and size < page_size)
+    if is_last { return releases }
+    cursor = page.text_at("next")
+  }
+}
