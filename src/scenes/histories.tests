@@ -1,7 +1,7 @@
 // Takes the server and the plain archive through generated histories, and compares them at each
 // step.
 import json
-import sim
+import random { Rng }
 import server/scenarios { Reply, TestClient, power_loss, start }
 import ./comparisons { compare, date, versions_json, visit_ids }
 import ./helpers {
@@ -29,8 +29,8 @@ fn expect_outcome(reply: Reply, is_accepted: Bool) {
 }
 
 // Records a new product or the next version of one, from these visits and some earlier versions.
-fn add_version(edit archive: Archive, id: Text, visits: List<Int>) {
-  products = List.filled_by(archive.products.size, i => i).filter(_ => Sim.below(3) == 0)
+fn add_version(edit archive: Archive, edit rng: Rng, id: Text, visits: List<Int>) {
+  products = List.filled_by(archive.products.size, i => i).filter(_ => rng.below(3) == 0)
   version = archive.products.count(product => product.id == id) + 1
   observations = json.encode(visits.map(i => "v{i}"))
   versions = versions_json(products.map(i => archive.products[i]))
@@ -69,33 +69,33 @@ fn set_terms_both(edit archive: Archive, program: Int, terms: Terms) {
   archive.terms[program] = terms
 }
 
-fn take_step(edit archive: Archive, teams: [TestClient], step: Step) {
-  (visit, other) = (Sim.below(archive.visits.size), Sim.below(archive.visits.size))
+fn take_step(edit archive: Archive, edit rng: Rng, teams: [TestClient], step: Step) {
+  (visit, other) = (rng.below(archive.visits.size), rng.below(archive.visits.size))
   (program, team) = (archive.visits[visit].program, archive.team_of(visit))
   match step {
     :deliver => for each_visit in [visit, other] {
-      on = archive.today - Sim.below(3)
+      on = archive.today - rng.below(3)
       expect_outcome(deliver_on("v{each_visit}", date(on)), archive.deliver(each_visit, on))
     }
     :fail_visit => {
-      repeat = if Sim.below(3) > 0 { some("v{archive.visits.size}") } else { none }
+      repeat = if rng.below(3) > 0 { some("v{archive.visits.size}") } else { none }
       expect_outcome(
         report_failure("v{visit}", repeat),
         archive.record_failure(visit, repeat is not none),
       )
     }
     :link => {
-      series = Sim.below(2)
+      series = rng.below(2)
       for each_visit in [visit, other] {
         expect_outcome(link("s{series}", ["v{each_visit}"]), archive.link(each_visit, series))
       }
     }
     :extend => {
-      until = archive.today + 1 + Sim.below(12)
+      until = archive.today + 1 + rng.below(12)
       expect_outcome(extend(["v{visit}"], date(until)), archive.extend(visit, until))
     }
     :set_terms => {
-      terms = Terms { team, period: Sim.below(8), limit: Sim.below(8) }
+      terms = Terms { team, period: rng.below(8), limit: rng.below(8) }
       set_terms_both(edit archive, program, terms)
     }
     :hand_over => {
@@ -106,17 +106,17 @@ fn take_step(edit archive: Archive, teams: [TestClient], step: Step) {
       reply = operations().post("/observations/v{visit}/reprocessing", "")
       expect_outcome(reply, archive.reprocess(visit))
     }
-    :combine => add_version(edit archive, "m{archive.products.size}", [visit, other])
+    :combine => add_version(edit archive, edit rng, "m{archive.products.size}", [visit, other])
     :reprocess_product => if not archive.products.is_empty() {
-      id = sim.one_of(archive.products).id
-      add_version(edit archive, id, [visit, other].first_items(Sim.below(3)))
+      id = archive.products[rng.below(archive.products.size)].id
+      add_version(edit archive, edit rng, id, [visit, other].first_items(rng.below(3)))
     }
     :waive => {
-      caller = if Sim.below(4) == 0 { 1 - team } else { team }
-      waive_both(edit archive, teams, caller, [visit, sim.one_of([visit, other])])
+      caller = if rng.below(4) == 0 { 1 - team } else { team }
+      waive_both(edit archive, teams, caller, [visit, [visit, other][rng.below(2)]])
     }
     :wait => {
-      days = 1 + Sim.below(3)
+      days = 1 + rng.below(3)
       pass_days(days)
       archive = archive.after_days(days)
     }
@@ -129,9 +129,8 @@ fn take_step(edit archive: Archive, teams: [TestClient], step: Step) {
   archive.release_what_is_due()
 }
 
-test "the server agrees with an archive that's run a day at a time" (steps: [Step; 30])
-    with scenarios {
-  set_time_limit(5m)
+// `rng` chooses what each step acts on.
+fn run_history(steps: [Step], edit rng: Rng) {
   with_server(() => {
     var archive = Archive {
       terms: [Terms { team: 0, period: 4, limit: 3 }, Terms { team: 1, period: 6, limit: 5 }],
@@ -148,8 +147,23 @@ test "the server agrees with an archive that's run a day at a time" (steps: [Ste
 
     teams = [sign_in_team("t0"), sign_in_team("t1")]
     for step in steps {
-      take_step(edit archive, teams, step)
-      compare(archive, through: archive.today - 1 + Sim.below(12), page_size: 1 + Sim.below(2))
+      take_step(edit archive, edit rng, teams, step)
+      compare(archive, through: archive.today - 1 + rng.below(12), page_size: 1 + rng.below(2))
     }
   })
+}
+
+test "the server agrees with an archive that's run a day at a time" (steps: [Step; 30], seed: u64)
+    with scenarios {
+  set_time_limit(5m)
+  var rng = random.new(seed)
+  run_history(steps, edit rng)
+}
+
+// A plain run gives the test above only four inputs, but it runs every one of these.
+test "the server agrees with the archive over a hundred fixed histories" with scenarios {
+  set_time_limit(5m)
+  var rng = random.new(each(0..100))
+  steps = List.filled_by(30, _ => Step.all[rng.below(Step.all.size)])
+  run_history(steps, edit rng)
 }
