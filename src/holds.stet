@@ -60,3 +60,8 @@ pub fn outlook(state: State, product: Product) -> Outlook {
 pub spec fn is_public_on(state: State, observation: Str, day: Day) -> Bool {
   state.observations.row(observation)?.release is some(release) and release.on <= day
 }
+
+// Nothing holds the product back, since all its sources are public.
+pub spec fn is_free(state: State, product: Product) -> Bool {
+  every id in product.sources { is_public_on(state, id, state.today) }
+}

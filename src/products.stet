@@ -5,6 +5,7 @@ import json { Json }
 import server/http { Request, Response, SignedIn }
 import server/verbs { Verbs }
 import ./access { Operations }
+import ./holds { is_free, is_public_on }
 import ./records { Name, Names, Product, ProductKey }
 import ./refusals
 import ./state { database, save, State }
@@ -63,6 +64,12 @@ fn reprocess(staff: Operations, request: Request, id: Name, inputs: Inputs) -> R
 }
 
 fn add_version(edit state: State, key: ProductKey, inputs: Inputs) -> ProductView {
+  claim if succeeds {
+    state.products.row(key) is some(product)
+      and product.recorded_on == state.today
+      and are_sources_of(old state, inputs, product.sources)
+  }
+
   sources = sources_of(state, inputs)
   for id in sources {
     if not state.observations.has(id) { fail refusals.unknown("observation", id) }
@@ -78,11 +85,43 @@ fn add_version(edit state: State, key: ProductKey, inputs: Inputs) -> ProductVie
 
 // A version never changes, so a product that's made from one can take over its sources.
 fn sources_of(state: State, inputs: Inputs) -> Names {
+  claim if succeeds { are_sources_of(state, inputs, result) }
+
   var sources = Set.of(inputs.observations)
-  for input in inputs.products {
+  for done, input in inputs.products {
+    invariant every id: Name {
+      sources.has(id)
+        == (inputs.observations.has(id) or is_in_any(state, inputs.products[..done], id))
+    }
+
     sources.extend(state.product((input.id, input.version)).sources)
   }
 
   Names.of(sources.keys().sorted())
     else fail error.bad_request("A product is made from 1 to 1,000 observations in all.")
+}
+
+// They're every listed observation and every source of each listed product, and nothing else.
+spec fn are_sources_of(state: State, inputs: Inputs, sources: Names) -> Bool {
+  (every input in inputs.products { state.products.row((input.id, input.version)) is not none })
+    and every id: Name {
+      sources.has(id) == (inputs.observations.has(id) or is_in_any(state, inputs.products, id))
+    }
+}
+
+spec fn is_in_any(state: State, versions: [Version], id: Name) -> Bool {
+  any input in versions {
+    state.products.row((input.id, input.version)) is some(product) and product.sources.has(id)
+  }
+}
+
+// Whatever becomes of the dates later, a product is public just when each observation and each
+// product that it was made from is.
+pub proof fn waits_for_its_inputs(state: State, inputs: Inputs, product: Product, later: State) {
+  require are_sources_of(state, inputs, product.sources)
+  claim is_free(later, product)
+    == ((every id in inputs.observations { is_public_on(later, id, later.today) })
+      and every input in inputs.products {
+        state.products.row((input.id, input.version)) is some(used) and is_free(later, used)
+      })
 }
