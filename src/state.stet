@@ -47,6 +47,10 @@ pub data ProductIndexes { source: store.Index<Text> }
 
 ProductIndexes is store.Indexes<ProductKey, Product> {
   fn add_keys(edit self, _key: ProductKey, product: Product) {
+    claim every id: Text {
+      @source.has(id) == ((old @source).has(id) or product.sources.any(source => source == id))
+    }
+
     for id in product.sources { @source.add(id) }
   }
 }
@@ -85,6 +89,11 @@ pub fn State.product(self, key: ProductKey) -> Product {
 }
 
 pub fn State.products_from(self, observation: Str) -> List<ProductKey> {
+  claim every key: ProductKey {
+    result.has(key)
+      == (@products.row(key) is some(product) and product.sources.any(id => id == observation))
+  }
+
   @products.all_with_key(it => it.source, observation).keys()
 }
 

@@ -3,8 +3,8 @@ import json { Json }
 import server/http { Request, Response }
 import server/verbs { Verbs }
 import ./access { Team }
-import ./holds
-import ./records { Name, Names, Observation, ProductKey, Release, team_user }
+import ./holds { is_free, is_public_on }
+import ./records { Name, Names, Observation, Product, ProductKey, Release, team_user }
 import ./refusals
 import ./state { save, State }
 import ./views { Version }
@@ -18,9 +18,44 @@ data Released is Json { observations: List<Text>, products: List<Version> }
 
 fn submit(team: Team, request: Request, waiver: Waiver) -> Response {
   save(request, team.caller, (state, tx) => {
-    observations = waive(edit state, tx.user_id, waiver.observations)
-    http.json_of(200, Released { observations, products: released_with(state, observations) })
+    http.json_of(200, carry_out(edit state, tx.user_id, waiver.observations))
   })
+}
+
+fn carry_out(edit state: State, user_id: Str, chosen: [Name]) -> Released {
+  // The reply lists just the observations and the products that the waiver made public.
+  claim if succeeds {
+    every id: Text {
+      result.observations.has(id)
+        == (is_public_on(state, id, state.today) and not is_public_on(old state, id, state.today))
+    }
+  }
+
+  claim if succeeds {
+    every version: Version {
+      result.products.has(version)
+        == (state.products.row((version.id, version.version)) is some(product)
+          and is_free(state, product)
+          and not is_free(old state, product))
+    }
+  }
+
+  // Those are the products that were waiting only on the chosen observations.
+  claim if succeeds {
+    every version: Version {
+      result.products.has(version)
+        == ((old state).products.row((version.id, version.version)) is some(product)
+          and waits_only_on(old state, product, chosen))
+    }
+  }
+
+  observations = waive(edit state, user_id, chosen)
+  Released { observations, products: released_with(state, observations) }
+}
+
+spec fn waits_only_on(state: State, product: Product, chosen: [Name]) -> Bool {
+  not is_free(state, product)
+    and every id in product.sources { chosen.has(id) or is_public_on(state, id, state.today) }
 }
 
 // Returns those of the chosen observations that weren't public already.
@@ -36,7 +71,14 @@ fn waive(edit state: State, user_id: Str, chosen: [Name]) -> List<Text> {
   // A team can waive any of its own delivered data and nothing else, and it's public at once.
   claim succeeds == every id in chosen { may_waive(old state, user_id, id) }
   claim if succeeds {
-    every id in chosen { holds.is_public_on(state, id, state.today) }
+    every id in chosen { is_public_on(state, id, state.today) }
+  }
+
+  claim if succeeds {
+    every id: Text {
+      result.has(id)
+        == (chosen.any(name => name == id) and not is_public_on(old state, id, state.today))
+    }
   }
 
   var released = List<Text>()
@@ -65,9 +107,42 @@ spec fn may_waive(state: State, user_id: Str, id: Str) -> Bool {
 
 // Each of these observations was holding its products back until now.
 fn released_with(state: State, observations: [Text]) -> List<Version> {
+  claim if succeeds {
+    every version: Version {
+      result.has(version)
+        == (state.products.row((version.id, version.version)) is some(product)
+          and is_free(state, product)
+          and product.sources.any(id => observations.has(id)))
+    }
+  }
+
   var affected = Set<ProductKey>()
-  for id in observations { affected.extend(state.products_from(id)) }
+  for done, id in observations {
+    invariant every key: ProductKey {
+      affected.has(key)
+        == (state.products.row(key) is some(product)
+          and product.sources.any(source => observations[..done].has(source)))
+    }
+
+    affected.extend(state.products_from(id))
+  }
 
   released = affected.keys().filter(key => holds.outlook(state, state.product(key)).is_public())
-  released.sorted().map(((id, version)) => Version { id, version })
+  prove every key: ProductKey {
+    released.has(key)
+      == (affected.has(key)
+        and state.products.row(key) is some(product)
+        and is_free(state, product))
+  }
+
+  prove every key: ProductKey { released.sorted().has(key) == released.has(key) }
+  versions_of(released.sorted())
+}
+
+fn versions_of(keys: [ProductKey]) -> List<Version> {
+  claim every version: Version {
+    result.has(version) == keys.has((version.id, version.version))
+  }
+
+  keys.map(((id, version)) => Version { id, version })
 }
