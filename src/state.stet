@@ -111,6 +111,18 @@ pub fn State.reschedule(edit self, group: Group) {
   }
 }
 
+fn keeps_entries(was: Observation, now: Observation) -> Bool {
+  now.program == was.program
+    and now.first_attempt == was.first_attempt
+    and (was.series is none or now.series == was.series)
+    and (was.delivered_on is none or now.delivered_on == was.delivered_on)
+    and (was.failure is none or now.failure == was.failure)
+    and match was.extended_until {
+      none => true
+      some(granted) => now.extended_until is some(until) and until >= granted
+    }
+}
+
 pub State is saved_state.Stored {
   keeps_jobs = true
 
@@ -139,6 +151,15 @@ pub State is saved_state.Stored {
     is_fixed = products.all_old_rows(before.products, _ => false)
     kept_versions = tx.keeps_rule("a version of a product never changes", is_fixed)
     proved require kept_versions
+
+    // Dates are worked out from these entries, so losing one could release data early.
+    has_entries = observations.all_changes(before.observations, (_, was, now) => {
+      old_row = was else return true
+      now is some(row) and keeps_entries(old_row, row)
+    })
+
+    kept_entries = tx.keeps_rule("an observation keeps what was recorded of it", has_entries)
+    proved require kept_entries
 
     is_earned = observations.all_changes(before.observations, (_, was, now) => {
       row = now else return true

@@ -15,6 +15,14 @@ fn sample() -> State {
   state.observations.put("exclusive", Observation { ..delivered, release: released_on(10) })
   extended = Observation { ..delivered, extended_until: 20, release: released_on(20) }
   state.observations.put("extended", extended)
+  abandoned = Observation {
+    program: "p",
+    series: "s",
+    failure: :abandoned_on(0),
+    extended_until: 30,
+  }
+
+  state.observations.put("abandoned", abandoned)
   state.products.put(("m", 1), Product { sources: ["public"], recorded_on: 0 })
   state
 }
@@ -55,4 +63,20 @@ test "only its team can give up an observation's period or extension" {
   expect not may_set(each("team:blue", "red", ""), "exclusive", released_on(5, is_waived: true))
   expect not may_set("olga", "exclusive", released_on(9))
   expect not may_set("olga", "extended", released_on(19))
+}
+
+fn may_edit(id: Str, make_edit: fn(edit Observation)) -> Bool {
+  is_allowed("olga", state => _ = state.observations.update(id, make_edit))
+}
+
+test "an observation keeps what was recorded of it" {
+  expect may_edit("abandoned", row => row.extended_until = 31)
+  expect not may_edit("abandoned", row => row.extended_until = 29)
+  expect not may_edit("abandoned", row => row.extended_until = none)
+  expect not may_edit("abandoned", row => row.series = "other")
+  expect not may_edit("abandoned", row => row.failure = none)
+  expect not may_edit("abandoned", row => row.first_attempt = "public")
+  expect not may_edit("abandoned", row => row.program = "other")
+  expect not may_edit("public", row => row.delivered_on = 1)
+  expect not is_allowed("olga", state => state.observations.remove("abandoned"))
 }
