@@ -41,5 +41,5 @@ fn extend(edit state: State, extension: Extension) {
     groups.add(observation.group(id))
   }
 
-  for group in groups { state.reschedule(group) }
+  state.reschedule(groups.keys())
 }

@@ -58,7 +58,7 @@ fn deliver(staff: Operations, request: Request, id: Name, delivery: Delivery) ->
 
     observation.delivered_on = on
     state.observations.put(id, observation)
-    state.reschedule(observation.group(id))
+    state.reschedule([observation.group(id)])
     http.json_of(200, views.observation(state, id))
   })
 }
@@ -88,7 +88,7 @@ fn record_failure(
     }
 
     state.observations.put(id, failed)
-    state.reschedule(failed.group(id))
+    state.reschedule([failed.group(id)])
     http.json_of(200, views.observation(state, id))
   })
 }

@@ -17,6 +17,16 @@ pub fn progress_of(group: [Observation]) -> Progress? {
     }
   }
 
+  claim if result is some(progress) and not has_last_attempt(group) { progress.finished_on is none }
+
+  claim match result {
+    none => every member in group { member.delivered_on is none }
+    some(progress) => (any member in group { member.delivered_on == progress.first_delivery })
+      and every member in group {
+        if member.delivered_on is some(on) { progress.first_delivery <= on }
+      }
+  }
+
   first_delivery = try group.filter_map(member => member.delivered_on).min()
   if group.any(member => member.is_awaited()) {
     return Progress { first_delivery, finished_on: none }

@@ -26,8 +26,7 @@ fn set_terms(officer: PolicyOfficer, request: Request, id: Name, terms: Terms) -
 
     rows = state.observations.all_with_key(it => it.program, id)
     groups = Set.of(rows.map(row => row.value().group(row.key())))
-    for group in groups { state.reschedule(group) }
-
+    state.reschedule(groups.keys())
     http.json_of(status, terms)
   })
 }

@@ -52,7 +52,7 @@ data Links is Json { observations: Names }
 fn link(staff: Operations, request: Request, id: Name, links: Links) -> Response {
   save(request, staff.caller, (state, _) => {
     for observation_id in links.observations { join(edit state, id, observation_id) }
-    state.reschedule(series_group(id))
+    state.reschedule([series_group(id)])
     http.json_of(200, view(state, id))
   })
 }

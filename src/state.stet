@@ -7,6 +7,7 @@ import ./days { Day, day_of }
 import ./policy
 import ./records { Group, Observation, Product, ProductKey, Program, team_user }
 import ./refusals
+import ./schedule
 
 pub type State {
   // The date that every answer goes by. It's saved, and replies never go by the clock itself, so
@@ -34,7 +35,7 @@ pub data ObservationIndexes {
   release_on: store.Index<Int>,
 }
 
-ObservationIndexes is store.Indexes<Text, Observation> {
+pub ObservationIndexes is store.Indexes<Text, Observation> {
   fn add_keys(edit self, id: Text, observation: Observation) {
     @program.add(observation.program)
     @group.add(observation.group(id))
@@ -98,17 +99,55 @@ pub fn State.products_from(self, observation: Str) -> List<ProductKey> {
 }
 
 pub fn State.members(self, group: Group) -> List<(Text, Observation)> {
+  claim schedule.lists_group(result, @observations, group)
+
   @observations.all_with_key(it => it.group, group).to_list()
 }
 
-// Brings a group's releases up to date. Call it after changing anything that they depend on.
-pub fn State.reschedule(edit self, group: Group) {
+// Brings these groups' releases up to date. Call it after changing anything that they depend on.
+pub fn State.reschedule(edit self, groups: [Group]) {
+  claim schedule.moves_only(old self, self, groups), schedule.gives_whole_periods(old self, self)
+  claim if succeeds { schedule.is_rescheduled(old self, self, groups) }
+
+  for done, group in groups {
+    invariant schedule.moves_only(old self, self, groups[..done])
+    invariant schedule.is_rescheduled(old self, self, groups[..done])
+
+    spec rows = @observations
+    @reschedule_group(group)
+    proof schedule.releases_are_independent(@programs, rows, @observations, @today)
+  }
+}
+
+fn State.reschedule_group(edit self, group: Group) {
+  claim schedule.moves_only(old self, self, [group]), schedule.gives_whole_periods(old self, self)
+  claim if succeeds { schedule.is_rescheduled(old self, self, [group]) }
+
+  spec rows = @observations
   members = @members(group)
-  progress = policy.progress_of(members.map(((_, member)) => member)) else return
-  for (id, member) in members {
+  visits = members.map(((_, member)) => member)
+  proof schedule.progress_matches_rows(members, visits, rows, group)
+  progress = policy.progress_of(visits) else return
+  for done, (id, member) in members {
+    invariant every other: Text {
+      @observations.row(other) == rows.row(other) or @has_on_time(other, rows, group)
+    }
+
+    invariant every i in 0..done {
+      members[i].1.is_public(@today) or @has_on_time(members[i].0, rows, group)
+    }
+
     release = policy.release_for(member, progress, @program(member.program), @today)
+    prove member.is_public(@today)
+      or schedule.is_on_time(@programs, rows, @today, group, Observation { ..member, release })
     if release != member.release { @observations.put(id, Observation { ..member, release }) }
   }
+
+  proof schedule.releases_are_independent(@programs, rows, @observations, @today)
+}
+
+spec fn State.has_on_time(self, id: Text, rows: schedule.Observations, group: Group) -> Bool {
+  @observations.row(id) is some(row) and schedule.is_on_time(@programs, rows, @today, group, row)
 }
 
 fn keeps_entries(was: Observation, now: Observation) -> Bool {

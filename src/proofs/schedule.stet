@@ -1,0 +1,143 @@
+// The terms and lemmas that connect the code to schedule.stet.
+part of schedule
+
+import ../policy
+import ../state { State }
+
+// `members` has all of the group's rows, and no others.
+pub spec fn lists_group(members: [(Text, Observation)], rows: Observations, group: Group) -> Bool {
+  (every (id, member) in members { rows.row(id) == member and member.group(id) == group })
+    and every id: Text {
+      if rows.row(id) is some(row) and row.group(id) == group {
+        any (listed, _) in members { listed == id }
+      }
+    }
+}
+
+pub proof fn progress_matches_rows(
+  members: [(Text, Observation)],
+  visits: [Observation],
+  rows: Observations,
+  group: Group,
+) {
+  require lists_group(members, rows, group)
+  require visits.size == members.size, every i in 0..members.size { visits[i] == members[i].1 }
+  claim if policy.progress_of(visits) is some(progress) {
+    every program: Program {
+      every day: Day {
+        has_stopped_waiting(rows, group, program, day)
+          == ((progress.finished_on is some(on) and on <= day)
+            or Int(day) - Int(progress.first_delivery) >= program.series_limit_days)
+      }
+    }
+  }
+
+  progress = policy.progress_of(visits) else return
+  prove every day: Day {
+    is_complete_by(rows, group, day) == (progress.finished_on is some(on) and on <= day)
+  }
+
+  prove every program: Program {
+    every day: Day {
+      is_overdue_by(rows, group, program, day)
+        == (Int(day) - Int(progress.first_delivery) >= program.series_limit_days)
+    }
+  }
+}
+
+// The same visits are in the group in both tables, with the same deliveries and failures.
+pub spec fn is_same_group(was: Observations, now: Observations, group: Group) -> Bool {
+  every id: Text {
+    if was.row(id)?.group(id) == group or now.row(id)?.group(id) == group {
+      was.row(id) is some(a)
+        and now.row(id) is some(b)
+        and a.group(id) == b.group(id)
+        and a.delivered_on == b.delivered_on
+        and a.failure == b.failure
+    }
+  }
+}
+
+spec fn waits_as_long(was: Observations, now: Observations, group: Group) -> Bool {
+  every program: Program {
+    every day: Day {
+      has_stopped_waiting(was, group, program, day) == has_stopped_waiting(now, group, program, day)
+    }
+  }
+}
+
+proof fn same_group_waits_as_long(was: Observations, now: Observations, group: Group) {
+  require is_same_group(was, now, group)
+  claim waits_as_long(was, now, group)
+}
+
+pub spec fn differs_only_in_releases(was: Observations, now: Observations) -> Bool {
+  every id: Text {
+    match (was.row(id), now.row(id)) {
+      (none, none) => true
+      (some(a), some(b)) => b == Observation { ..a, release: b.release }
+      else => false
+    }
+  }
+}
+
+// What's due to one observation doesn't depend on the others' releases.
+pub proof fn releases_are_independent(
+  programs: Programs,
+  was: Observations,
+  now: Observations,
+  today: Day,
+) {
+  require differs_only_in_releases(was, now)
+  claim every group: Group {
+    every row: Observation {
+      is_on_time(programs, was, today, group, row) == is_on_time(programs, now, today, group, row)
+    }
+  }
+
+  prove every group: Group { waits_as_long(was, now, group) } by {
+    same_group_waits_as_long(was, now, group)
+  }
+}
+
+// Only releases have changed, and only those in these groups that weren't public.
+pub spec fn moves_only(was: State, now: State, groups: [Group]) -> Bool {
+  now.today == was.today
+    and identical(now.programs, was.programs)
+    and differs_only_in_releases(was.observations, now.observations)
+    and every id: Text {
+      if was.observations.row(id) is some(row)
+          and (row.is_public(was.today) or not groups.has(row.group(id))) {
+        now.observations.row(id) == row
+      }
+    }
+}
+
+// Whatever wasn't public in these groups now has the release that's due to it, unless it had a
+// release and no data.
+pub spec fn is_rescheduled(was: State, now: State, groups: [Group]) -> Bool {
+  every id: Text {
+    if was.observations.row(id) is some(old_row)
+        and groups.has(old_row.group(id))
+        and not old_row.is_public(now.today)
+        and (old_row.delivered_on is not none or old_row.release is none) {
+      now.observations.row(id) is some(row)
+        and is_on_time(now.programs, now.observations, now.today, old_row.group(id), row)
+    }
+  }
+}
+
+// Each new release is a whole period after its delivery, and no earlier than its extension.
+pub spec fn gives_whole_periods(was: State, now: State) -> Bool {
+  every id: Text {
+    if now.observations.row(id) is some(row)
+        and row.release is some(release)
+        and was.observations.row(id)?.release != release {
+      not release.is_waived
+        and now.programs.row(row.program) is some(program)
+        and row.delivered_on is some(delivery)
+        and Int(release.on) - Int(delivery) >= program.period_days
+        and release.on >= (row.extended_until else release.on)
+    }
+  }
+}

@@ -1,0 +1,72 @@
+// What the saved release dates have to be. Only proofs use this. It speaks of whole tables, and
+// relies on neither the indexes nor the arithmetic in policy.stet.
+part proofs/schedule
+
+import server/store
+import ./days { Day }
+import ./records { Group, Observation, Program }
+import ./state { ObservationIndexes }
+
+pub type Programs = store.Table<Text, Program>
+pub type Observations = store.Table<Text, Observation, store.InMemory, ObservationIndexes>
+
+// Whether a member of `group` has the very release that's due to it. Its clock starts once its data
+// is in and its group has stopped waiting, and it's released as soon as its period and any
+// extension are over, but not in the past.
+pub spec fn is_on_time(
+  programs: Programs,
+  rows: Observations,
+  today: Day,
+  group: Group,
+  row: Observation,
+) -> Bool {
+  opaque
+  delivery = row.delivered_on else return row.release is none
+  release = row.release else return false
+  program = programs.row(row.program) else return false
+  period_end = Int(release.clock_start) + program.period_days
+  not release.is_waived
+    and Int(release.on) == max(max(period_end, Int(row.extended_until else today)), Int(today))
+    and every day: Day {
+      (release.clock_start <= day)
+        == (delivery <= day and has_stopped_waiting(rows, group, program, day))
+    }
+}
+
+pub spec fn has_stopped_waiting(
+  rows: Observations,
+  group: Group,
+  program: Program,
+  day: Day,
+) -> Bool {
+  opaque
+  is_complete_by(rows, group, day) or is_overdue_by(rows, group, program, day)
+}
+
+// Every visit has been delivered, abandoned or replaced by a repeat, and not all were replaced.
+spec fn is_complete_by(rows: Observations, group: Group, day: Day) -> Bool {
+  is_settled = every id: Text {
+    if rows.row(id) is some(row) and row.group(id) == group {
+      (row.delivered_on is some(on) and on <= day)
+        or (row.failure is some(:abandoned_on(on)) and on <= day)
+        or row.failure is some(:repeated_by(_))
+    }
+  }
+
+  has_last_attempt = any id: Text {
+    rows.row(id) is some(row)
+      and row.group(id) == group
+      and row.failure is not some(:repeated_by(_))
+  }
+
+  is_settled and has_last_attempt
+}
+
+spec fn is_overdue_by(rows: Observations, group: Group, program: Program, day: Day) -> Bool {
+  any id: Text {
+    rows.row(id) is some(row)
+      and row.group(id) == group
+      and row.delivered_on is some(on)
+      and Int(day) - Int(on) >= program.series_limit_days
+  }
+}
