@@ -4,7 +4,7 @@ part proofs/schedule
 
 import server/store
 import ./days { Day }
-import ./records { Group, Observation, Program }
+import ./records { Group, Name, Observation, Program }
 import ./state { ObservationIndexes }
 
 pub type Programs = store.Table<Text, Program>
@@ -68,5 +68,17 @@ spec fn is_overdue_by(rows: Observations, group: Group, program: Program, day: D
       and row.group(id) == group
       and row.delivered_on is some(on)
       and Int(day) - Int(on) >= program.series_limit_days
+  }
+}
+
+// A failed visit's repeat shares its clock, and a repeat's first attempt exists.
+pub spec fn are_repeats_linked(rows: Observations) -> Bool {
+  opaque
+  every id: Text {
+    if rows.row(id) is some(row) {
+      (if row.failure is some(:repeated_by(repeat)) {
+        rows.row(repeat)?.group(repeat) == row.group(id)
+      }) and (if row.first_attempt is some(first) { rows.row(first) is not none })
+    }
   }
 }

@@ -7,6 +7,7 @@ import ./days { Day }
 import ./policy
 import ./records { Name, Names, Observation, series_group }
 import ./refusals
+import ./schedule
 import ./state { database, save, State }
 
 pub fn add_routes(edit router: http.Router<Text>) {
@@ -51,13 +52,25 @@ data Links is Json { observations: Names }
 // A series begins to exist when its first observation is linked.
 fn link(staff: Operations, request: Request, id: Name, links: Links) -> Response {
   save(request, staff.caller, (state, _) => {
-    for observation_id in links.observations { join(edit state, id, observation_id) }
+    join_all(edit state, id, links.observations)
     state.reschedule([series_group(id)])
     http.json_of(200, view(state, id))
   })
 }
 
+fn join_all(edit state: State, series: Name, ids: [Name]) {
+  claim schedule.joins_whole_groups((old state).observations, state.observations, series)
+
+  for id in ids {
+    invariant schedule.joins_whole_groups((old state).observations, state.observations, series)
+
+    join(edit state, series, id)
+  }
+}
+
 fn join(edit state: State, series: Name, id: Str) {
+  claim schedule.joins_whole_groups((old state).observations, state.observations, series)
+
   observation = state.observation(id)
   if observation.series == series { return }
   if observation.series is not none { fail refusals.conflict(:already_linked, id) }
@@ -68,7 +81,18 @@ fn join(edit state: State, series: Name, id: Str) {
   }
 
   // Every attempt at a visit goes with it.
-  for (attempt_id, attempt) in state.members(observation.group(id)) {
+  attempts = state.members(observation.group(id))
+  spec rows = state.observations
+  for done, (attempt_id, attempt) in attempts {
+    invariant every other: Text {
+      state.observations.row(other) == rows.row(other)
+        or (rows.row(other) is some(row)
+          and row.group(other) == observation.group(id)
+          and state.observations.row(other) == Observation { ..row, series })
+    }
+
+    invariant every i in 0..done { state.observations.row(attempts[i].0)?.series == series }
+
     state.observations.put(attempt_id, Observation { ..attempt, series })
   }
 }

@@ -150,6 +150,8 @@ spec fn State.has_on_time(self, id: Text, rows: schedule.Observations, group: Gr
   @observations.row(id) is some(row) and schedule.is_on_time(@programs, rows, @today, group, row)
 }
 
+pub proof fn new_state_is_valid() { claim schedule.are_repeats_linked(State {}.observations) }
+
 fn keeps_entries(was: Observation, now: Observation) -> Bool {
   now.program == was.program
     and now.first_attempt == was.first_attempt
@@ -216,5 +218,12 @@ pub State is saved_state.Stored {
     kept_period =
       tx.keeps_rule("only its team can give up an observation's period or extension", is_earned)
     proved require kept_period
+
+    // This is about every row, so it's proved and never run.
+    if not tx.skips_proof {
+      proved require if schedule.are_repeats_linked(before.observations) {
+        schedule.are_repeats_linked(observations)
+      }
+    }
   }
 }

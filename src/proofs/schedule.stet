@@ -141,3 +141,23 @@ pub spec fn gives_whole_periods(was: State, now: State) -> Bool {
     }
   }
 }
+
+// Some whole groups that weren't in a series have joined this one, and nothing else has changed.
+pub spec fn joins_whole_groups(was: Observations, now: Observations, series: Name) -> Bool {
+  only_joins = every id: Text {
+    now.row(id) == was.row(id)
+      or (was.row(id) is some(row)
+        and row.series is none
+        and now.row(id) == Observation { ..row, series })
+  }
+
+  splits_none = every id: Text {
+    every other: Text {
+      if was.row(id) is some(a) and was.row(other) is some(b) and a.group(id) == b.group(other) {
+        now.row(id)?.series == now.row(other)?.series
+      }
+    }
+  }
+
+  only_joins and splits_none
+}
