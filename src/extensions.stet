@@ -7,6 +7,7 @@ import ./access { PolicyOfficer }
 import ./days { Day }
 import ./records { Group, Names, Observation }
 import ./refusals
+import ./schedule
 import ./state { save, State }
 import ./views { ObservationView }
 
@@ -24,6 +25,8 @@ fn grant(officer: PolicyOfficer, request: Request, extension: Extension) -> Resp
 }
 
 fn extend(edit state: State, extension: Extension) {
+  claim if succeeds { schedule.is_kept(old state, state) }
+
   Extension { observations, until } = extension
   if until <= state.today {
     fail error.with_field(error.bad_request("must be in the future"), "until")
@@ -31,6 +34,14 @@ fn extend(edit state: State, extension: Extension) {
 
   var groups = Set<Group>()
   for id in observations {
+    invariant every other: Text {
+      state.observations.row(other) == (old state).observations.row(other)
+        or (state.observations.row(other) is some(row)
+          and (old state).observations.row(other) is some(was)
+          and row == Observation { ..was, extended_until: until }
+          and groups.has(row.group(other)))
+    }
+
     observation = state.observation(id)
     if observation.is_public(state.today) { fail refusals.conflict(:already_public, id) }
     if observation.extended_until is some(granted) and granted > until {
@@ -41,5 +52,6 @@ fn extend(edit state: State, extension: Extension) {
     groups.add(observation.group(id))
   }
 
+  prove schedule.disturbs_only(old state, state, groups.keys())
   state.reschedule(groups.keys())
 }

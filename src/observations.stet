@@ -7,6 +7,7 @@ import ./access { Operations }
 import ./days { Day }
 import ./records { Name, Observation }
 import ./refusals
+import ./schedule
 import ./state { database, save, State }
 import ./views { ObservationView }
 
@@ -29,7 +30,9 @@ data NewObservation is Json { id: Name, program: Name }
 
 fn record(staff: Operations, request: Request, new: NewObservation) -> Response {
   save(request, staff.caller, (state, _) => {
+    spec was = state
     add(edit state, new.id, Observation { program: new.program })
+    proof schedule.kept_if_undisturbed(was, state)
     http.json_of(201, views.observation(state, new.id))
   })
 }
@@ -48,19 +51,24 @@ data Delivery is Json { on: Day? }
 
 fn deliver(staff: Operations, request: Request, id: Name, delivery: Delivery) -> Response {
   save(request, staff.caller, (state, _) => {
-    var observation = state.observation(id)
-    if observation.delivered_on is not none { fail refusals.conflict(:already_delivered, id) }
-
-    on = delivery.on else state.today
-    if on > state.today {
-      fail error.with_field(error.bad_request("can't be in the future"), "on")
-    }
-
-    observation.delivered_on = on
-    state.observations.put(id, observation)
-    state.reschedule([observation.group(id)])
+    mark_delivered(edit state, id, delivery.on else state.today)
     http.json_of(200, views.observation(state, id))
   })
+}
+
+fn mark_delivered(edit state: State, id: Name, on: Day) {
+  claim if succeeds { schedule.is_kept(old state, state) }
+
+  var observation = state.observation(id)
+  if observation.delivered_on is not none { fail refusals.conflict(:already_delivered, id) }
+  if on > state.today {
+    fail error.with_field(error.bad_request("can't be in the future"), "on")
+  }
+
+  observation.delivered_on = on
+  state.observations.put(id, observation)
+  prove schedule.disturbs_only(old state, state, [observation.group(id)])
+  state.reschedule([observation.group(id)])
 }
 
 // `repeat` is the id for a new attempt, or null to give up. It can't be left out, since giving up
@@ -75,22 +83,29 @@ fn record_failure(
 ) -> Response {
   repeat = error.check_field("repeat", report.repeat, "is needed, and is null if there's no repeat")
   save(request, staff.caller, (state, _) => {
-    var failed = state.observation(id)
-    if failed.failure is not none { fail refusals.conflict(:already_failed, id) }
-
-    if repeat is some(repeat_id) {
-      first_attempt = failed.first_attempt else id
-      attempt = Observation { program: failed.program, series: failed.series, first_attempt }
-      add(edit state, repeat_id, attempt)
-      failed.failure = :repeated_by(repeat_id)
-    } else {
-      failed.failure = :abandoned_on(state.today)
-    }
-
-    state.observations.put(id, failed)
-    state.reschedule([failed.group(id)])
+    mark_failed(edit state, id, repeat)
     http.json_of(200, views.observation(state, id))
   })
+}
+
+fn mark_failed(edit state: State, id: Name, repeat: Name?) {
+  claim if succeeds { schedule.is_kept(old state, state) }
+
+  var failed = state.observation(id)
+  if failed.failure is not none { fail refusals.conflict(:already_failed, id) }
+
+  if repeat is some(repeat_id) {
+    first_attempt = failed.first_attempt else id
+    attempt = Observation { program: failed.program, series: failed.series, first_attempt }
+    add(edit state, repeat_id, attempt)
+    failed.failure = :repeated_by(repeat_id)
+  } else {
+    failed.failure = :abandoned_on(state.today)
+  }
+
+  state.observations.put(id, failed)
+  prove schedule.disturbs_only(old state, state, [failed.group(id)])
+  state.reschedule([failed.group(id)])
 }
 
 // Reprocessed data comes from the same exposures, so it keeps their dates.
@@ -99,8 +114,10 @@ fn reprocess(staff: Operations, request: Request, id: Name) -> Response {
     var observation = state.observation(id)
     if observation.delivered_on is none { fail refusals.conflict(:no_data, id) }
 
+    spec was = state
     observation.times_reprocessed += 1
     state.observations.put(id, observation)
+    proof schedule.kept_if_undisturbed(was, state)
     http.json_of(200, views.observation(state, id))
   })
 }

@@ -3,8 +3,9 @@ import json { Json }
 import server/http { Request, Response, SignedIn }
 import server/verbs { Verbs }
 import ./access { PolicyOfficer }
-import ./records { Days, Name, Program }
-import ./state { database, save }
+import ./records { Days, Group, Name, Program }
+import ./schedule
+import ./state { database, save, State }
 
 pub fn add_routes(edit router: http.Router<Text>) {
   router.read("GET /programs/:id", show)
@@ -22,11 +23,36 @@ fn set_terms(officer: PolicyOfficer, request: Request, id: Name, terms: Terms) -
   save(request, officer.caller, (state, _) => {
     Terms { team, period_days, series_limit_days } = terms
     status: u16 = if state.programs.has(id) { 200 } else { 201 }
-    state.programs.put(id, Program { team, period_days, series_limit_days })
-
-    rows = state.observations.all_with_key(it => it.program, id)
-    groups = Set.of(rows.map(row => row.value().group(row.key())))
-    state.reschedule(groups.keys())
+    apply_terms(edit state, id, Program { team, period_days, series_limit_days })
     http.json_of(status, terms)
   })
+}
+
+fn apply_terms(edit state: State, id: Name, program: Program) {
+  claim if succeeds { schedule.is_kept(old state, state) }
+
+  state.programs.put(id, program)
+  groups = groups_in(state, id)
+  prove schedule.disturbs_only(old state, state, groups)
+  state.reschedule(groups)
+}
+
+fn groups_in(state: State, program: Str) -> List<Group> {
+  claim every id: Text {
+    if state.observations.row(id) is some(row) and row.program == program {
+      result.has(row.group(id))
+    }
+  }
+
+  rows = state.observations.all_with_key(it => it.program, program).to_list()
+  prove every id: Text {
+    if state.observations.row(id) is some(row) and row.program == program {
+      any (listed, _) in rows { listed == id }
+    }
+  }
+
+  groups = rows.map(((id, row)) => row.group(id))
+  prove every i in 0..rows.size { groups[i] == rows[i].1.group(rows[i].0) }
+  prove every (id, row) in rows { groups.has(row.group(id)) }
+  Set.of(groups).keys()
 }

@@ -5,10 +5,54 @@ part proofs/schedule
 import server/store
 import ./days { Day }
 import ./records { Group, Name, Observation, Program }
-import ./state { ObservationIndexes }
+import ./state { ObservationIndexes, State }
 
 pub type Programs = store.Table<Text, Program>
 pub type Observations = store.Table<Text, Observation, store.InMemory, ObservationIndexes>
+
+pub spec fn is_valid(state: State) -> Bool {
+  are_repeats_linked(state.observations)
+    and are_dates_right(state.observations, state.programs, state.observations, state.today)
+}
+
+// What every change has to prove. The change may have moved the date on, so it goes by the new one.
+pub spec fn is_kept(was: State, now: State) -> Bool {
+  if are_repeats_linked(was.observations)
+      and are_dates_right(was.observations, was.programs, was.observations, now.today) {
+    are_dates_right(was.observations, now.programs, now.observations, now.today)
+  }
+}
+
+// Whatever was public in `earlier` keeps its release. Everything else is on time, even if it's
+// being released this very moment, unless it has just been waived.
+pub spec fn are_dates_right(
+  earlier: Observations,
+  programs: Programs,
+  rows: Observations,
+  today: Day,
+) -> Bool {
+  opaque
+  every id: Text {
+    if rows.row(id) is some(row) {
+      if earlier.row(id)?.release is some(release) and release.on <= today {
+        row.release == release
+      } else {
+        is_on_time(programs, rows, today, row.group(id), row)
+          or (row.release is some(release) and release.is_waived and release.on == today)
+      }
+    }
+  }
+}
+
+// A new server is valid, and this carries what State.rules proves of each change on to the next.
+pub proof fn stays_valid(was: State, now: State) {
+  require is_valid(was)
+  require now.today >= was.today, are_repeats_linked(now.observations), is_kept(was, now)
+  claim are_dates_right(was.observations, now.programs, now.observations, now.today)
+  claim is_valid(now)
+
+  prove are_dates_right(was.observations, was.programs, was.observations, now.today)
+}
 
 // Whether a member of `group` has the very release that's due to it. Its clock starts once its data
 // is in and its group has stopped waiting, and it's released as soon as its period and any

@@ -107,7 +107,11 @@ pub fn State.members(self, group: Group) -> List<(Text, Observation)> {
 // Brings these groups' releases up to date. Call it after changing anything that they depend on.
 pub fn State.reschedule(edit self, groups: [Group]) {
   claim schedule.moves_only(old self, self, groups), schedule.gives_whole_periods(old self, self)
-  claim if succeeds { schedule.is_rescheduled(old self, self, groups) }
+  claim if succeeds {
+    every was: State {
+      if schedule.disturbs_only(was, old self, groups) { schedule.is_kept(was, self) }
+    }
+  }
 
   for done, group in groups {
     invariant schedule.moves_only(old self, self, groups[..done])
@@ -116,6 +120,12 @@ pub fn State.reschedule(edit self, groups: [Group]) {
     spec rows = @observations
     @reschedule_group(group)
     proof schedule.releases_are_independent(@programs, rows, @observations, @today)
+  }
+
+  prove every was: State {
+    if schedule.disturbs_only(was, old self, groups) { schedule.is_kept(was, self) }
+  } by {
+    schedule.kept_by_rescheduling(was, old self, self, groups)
   }
 }
 
@@ -150,7 +160,7 @@ spec fn State.has_on_time(self, id: Text, rows: schedule.Observations, group: Gr
   @observations.row(id) is some(row) and schedule.is_on_time(@programs, rows, @today, group, row)
 }
 
-pub proof fn new_state_is_valid() { claim schedule.are_repeats_linked(State {}.observations) }
+pub proof fn new_state_is_valid() { claim schedule.is_valid(State {}) }
 
 fn keeps_entries(was: Observation, now: Observation) -> Bool {
   now.program == was.program
@@ -219,8 +229,9 @@ pub State is saved_state.Stored {
       tx.keeps_rule("only its team can give up an observation's period or extension", is_earned)
     proved require kept_period
 
-    // This is about every row, so it's proved and never run.
+    // These are about every row, so they're proved and never run.
     if not tx.skips_proof {
+      proved require schedule.is_kept(before, after)
       proved require if schedule.are_repeats_linked(before.observations) {
         schedule.are_repeats_linked(observations)
       }

@@ -6,6 +6,7 @@ import ./access { Team }
 import ./holds { is_free, is_public_on }
 import ./records { Name, Names, Observation, Product, ProductKey, Release, team_user }
 import ./refusals
+import ./schedule
 import ./state { save, State }
 import ./views { Version }
 
@@ -81,6 +82,8 @@ fn waive(edit state: State, user_id: Str, chosen: [Name]) -> List<Text> {
     }
   }
 
+  claim if succeeds { schedule.is_kept(old state, state) }
+
   var released = List<Text>()
   for id in chosen {
     observation = state.observation(id)
@@ -95,6 +98,12 @@ fn waive(edit state: State, user_id: Str, chosen: [Name]) -> List<Text> {
     released.push(id)
   }
 
+  proof schedule.releases_are_independent(
+    state.programs,
+    (old state).observations,
+    state.observations,
+    state.today,
+  )
   released
 }
 

@@ -2,7 +2,6 @@
 part of schedule
 
 import ../policy
-import ../state { State }
 
 // `members` has all of the group's rows, and no others.
 pub spec fn lists_group(members: [(Text, Observation)], rows: Observations, group: Group) -> Bool {
@@ -160,4 +159,47 @@ pub spec fn joins_whole_groups(was: Observations, now: Observations, series: Nam
   }
 
   only_joins and splits_none
+}
+
+// An edit has moved no release, and has changed nothing that a date outside `groups` depends on.
+pub spec fn disturbs_only(was: State, now: State, groups: [Group]) -> Bool {
+  now.today == was.today and every id: Text {
+    if now.observations.row(id) is some(row) {
+      old_row = was.observations.row(id)
+      is_undisturbed = old_row is some(earlier)
+        and earlier.extended_until == row.extended_until
+        and was.programs.row(earlier.program) == now.programs.row(row.program)
+        and is_same_group(was.observations, now.observations, row.group(id))
+
+      row.release == old_row?.release
+        and if row.delivered_on is none {
+          old_row?.delivered_on is none
+        } else {
+          groups.has(row.group(id)) or is_undisturbed
+        }
+    }
+  }
+}
+
+// It's enough to reschedule the groups that an edit disturbed.
+pub proof fn kept_by_rescheduling(was: State, edited: State, now: State, groups: [Group]) {
+  require disturbs_only(was, edited, groups)
+  require moves_only(edited, now, groups), is_rescheduled(edited, now, groups)
+  claim is_kept(was, now)
+
+  releases_are_independent(now.programs, edited.observations, now.observations, now.today)
+  prove every group: Group {
+    if is_same_group(was.observations, edited.observations, group) {
+      waits_as_long(was.observations, edited.observations, group)
+    }
+  } by {
+    same_group_waits_as_long(was.observations, edited.observations, group)
+  }
+}
+
+// Cite this after an edit that no date depends on.
+pub proof fn kept_if_undisturbed(was: State, now: State) {
+  claim if disturbs_only(was, now, []) { is_kept(was, now) }
+
+  if disturbs_only(was, now, []) { kept_by_rescheduling(was, now, now, []) }
 }
