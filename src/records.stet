@@ -71,6 +71,13 @@ pub fn Observation.group(self, id: Str) -> Group {
   if @series is some(series) { series_group(series) } else { ("visit", @first_attempt else id) }
 }
 
+// The claims about dates use `group` too, so this says what it has to mean.
+pub proof fn who_shares_a_clock(a_id: Name, a: Observation, b_id: Name, b: Observation) {
+  claim (a.group(a_id) == b.group(b_id))
+    == (a.series == b.series
+      and (a.series is not none or (a.first_attempt else a_id) == (b.first_attempt else b_id)))
+}
+
 // One version of a product. `sources` are all the observations whose data is in it, in id order.
 pub data Product { sources: Names, recorded_on: Day }
 

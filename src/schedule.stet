@@ -4,6 +4,7 @@ part proofs/schedule
 
 import server/store
 import ./days { Day }
+import ./holds { is_public_on }
 import ./records { Group, Name, Observation, Program }
 import ./state { ObservationIndexes, State }
 
@@ -52,6 +53,51 @@ pub proof fn stays_valid(was: State, now: State) {
   claim is_valid(now)
 
   prove are_dates_right(was.observations, was.programs, was.observations, now.today)
+}
+
+// Unless it's waived, data that wasn't public yet has no date before its extension is over, or less
+// than a whole period after it was delivered and its group stopped waiting.
+pub proof fn is_never_early(was: State, now: State, id: Text, row: Observation, program: Program) {
+  require are_dates_right(was.observations, now.programs, now.observations, now.today)
+  require now.observations.row(id) == row, now.programs.row(row.program) == program
+  require not is_public_on(was, id, now.today)
+  claim if row.release is some(release) and not release.is_waived {
+    (row.extended_until else release.on) <= release.on
+      and row.delivered_on is some(delivery)
+      and delivery <= release.clock_start
+      and has_stopped_waiting(now.observations, row.group(id), program, release.clock_start)
+      and Int(release.on) - Int(release.clock_start) >= program.period_days
+  }
+
+  release = row.release else return
+  if release.is_waived { return }
+  prove is_on_time(now.programs, now.observations, now.today, row.group(id), row)
+  delivery = row.delivered_on else return
+  prove delivery <= release.clock_start by {
+    cases has_stopped_waiting(now.observations, row.group(id), program, release.clock_start)
+  }
+}
+
+// However its series goes, only an extension keeps delivered data exclusive for longer than the
+// limit and a period together.
+pub proof fn is_never_late(now: State, id: Text, row: Observation, program: Program) {
+  require is_valid(now)
+  require now.observations.row(id) == row, now.programs.row(row.program) == program
+  claim if row.delivered_on is some(delivery)
+      and Int(now.today) - Int(delivery) >= program.series_limit_days + program.period_days
+      and (row.extended_until else now.today) <= now.today {
+    is_public_on(now, id, now.today)
+  }
+
+  delivery = row.delivered_on else return
+  if Int(now.today) - Int(delivery) >= program.series_limit_days {
+    prove has_stopped_waiting(
+      now.observations,
+      row.group(id),
+      program,
+      delivery + Day(program.series_limit_days),
+    )
+  }
 }
 
 // Whether a member of `group` has the very release that's due to it. Its clock starts once its data

@@ -190,6 +190,10 @@ pub State is saved_state.Stored {
     kept_date = tx.keeps_rule("the date never goes back", today >= before.today)
     proved require kept_date
 
+    is_real_day = today == before.today or today <= day_of(tx.now)
+    kept_pace = tx.keeps_rule("the date never moves ahead of the clock", is_real_day)
+    proved require kept_pace
+
     stays_public = observations.all_changes(before.observations, (_, was, now) => {
       old_row = was else return true
       not old_row.is_public(today) or (now is some(row) and row.release == old_row.release)

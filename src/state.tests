@@ -27,9 +27,10 @@ fn sample() -> State {
   state
 }
 
+// By the clock, day 6 has just begun.
 fn is_allowed(user_id: Str, make_edit: fn(edit State)) -> Bool {
   before = sample()
-  var after = copy before, tx = saved_state.fake_tx(user_id, Moment.epoch())
+  var after = copy before, tx = saved_state.fake_tx(user_id, Moment.epoch() + 24h * 6)
   make_edit(edit after)
   saved_state.run_rules(before, after, edit tx)
   tx.broken_rule is none
@@ -42,6 +43,10 @@ fn may_set(user_id: Str, id: Str, release: Release?) -> Bool {
 test "the date never goes back" {
   expect is_allowed("", state => state.today = 6)
   expect not is_allowed("", state => state.today = 4)
+}
+
+test "the date never moves ahead of the clock" {
+  expect not is_allowed("", state => state.today = 7)
 }
 
 test "a public observation keeps its release" {

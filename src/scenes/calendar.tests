@@ -1,5 +1,5 @@
 import server/scenarios { day, hour, kill, move_clock, start, wait }
-import ./helpers { operations, pass_days, with_server }
+import ./helpers { deliver, extend, operations, pass_days, plan, standing, with_server }
 
 with scenarios
 
@@ -32,5 +32,17 @@ test "the date waits for a clock that was set back" {
     expect today() == "2027-03-06"
     pass_days(4)
     expect today() == "2027-03-07"
+  })
+}
+
+test "a write goes by the new day, even before the midnight job has run" {
+  with_server(() => {
+    plan("red", 1, ["a", "b"])
+    deliver("a")
+    move_clock(day)
+    expect today() == "2027-03-01"
+    expect extend(["a"], until: "2027-04-01").text_at("error") == "already_public"
+    deliver("b")
+    expect standing("b") == "exclusive 2027-03-03"
   })
 }
