@@ -2,7 +2,7 @@
 import json { Json }
 import server/http
 import ./days { Day }
-import ./holds
+import ./holds { is_free, is_public_on }
 import ./records { Failure, Group, Names, Observation, Product, ProductKey }
 import ./state { State }
 
@@ -31,6 +31,13 @@ pub data ObservationView {
 pub ObservationView is Json { writes_null = true }
 
 pub fn observation(state: State, id: Str) -> ObservationView {
+  claim succeeds == (state.observations.row(id) is not none)
+  claim if succeeds {
+    result.id == id
+      and (result.status is :public) == is_public_on(state, id, state.today)
+      and result.release_on == state.observations.row(id)?.release?.on
+  }
+
   row = state.observation(id)
   status = status_of(row, state.today)
   ObservationView {
@@ -80,6 +87,11 @@ pub data ProductView {
 pub ProductView is Json { writes_null = true }
 
 pub fn product(state: State, key: ProductKey, row: Product) -> ProductView {
+  claim if succeeds { (result.status is :public) == is_free(state, row) }
+  claim if succeeds and holds.outlook(state, row) returns expected {
+    result.release_on == expected.release_on and result.held_by?.id == expected.held_by
+  }
+
   (id, version) = key
   outlook = holds.outlook(state, row)
   ProductView {
