@@ -31,6 +31,9 @@ pub fn compare(archive: Archive, through: Int, page_size: Int) {
   future = archive.after_days(horizon)
   for i in 0..archive.visits.size { compare_visit(archive, future, i) }
   for i in 0..archive.products.size { compare_product(archive, future, i) }
+  for series in Set.of(archive.visits.filter_map(visit => visit.series)) {
+    compare_series(archive, series)
+  }
 
   expect listed_releases("", 200) == upcoming(archive, future, future.today)
   expect listed_releases(date(through), page_size) == upcoming(archive, future, through)
@@ -62,6 +65,27 @@ fn compare_visit(archive: Archive, future: Archive, index: Int) {
     expect reply.json_at("clock_starts_on")
       == date_json(days.first_where(day => archive.had_clock_started(visit, day)))
   }
+}
+
+fn compare_series(archive: Archive, series: Int) {
+  reply = operations().get("/series/s{series}")
+  linked = visit_ids(archive, i => archive.visits[i].series == series)
+  awaited = visit_ids(archive, i => linked.has("v{i}") and is_awaited(archive.visits[i]))
+  expect reply.json_at("observations") == json.encode(linked)
+  expect reply.json_at("waiting_for") == json.encode(awaited)
+
+  members = archive.visits.filter(visit => visit.series == series)
+  first_delivery = members.filter_map(visit => visit.delivered).min()
+  limit_on = first_delivery.map(day => day + archive.terms[members[0].program].limit)
+  expect reply.json_at("limit_on") == date_json(limit_on)
+
+  // A series has no dates until it has data.
+  days =
+    first_delivery.map(first => List.filled_by(archive.today + horizon, i => first + i)) else []
+  finished_on = days.first_where(day => members.all(visit => visit.is_settled_by(day)))
+  started_on = days.first_where(day => members.any(visit => archive.had_clock_started(visit, day)))
+  expect reply.json_at("finished_on") == date_json(finished_on)
+  expect reply.json_at("clock_starts_on") == date_json(started_on)
 }
 
 // The first by id of the inputs that are released on the same day as a held product, or that have

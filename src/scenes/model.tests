@@ -38,12 +38,13 @@ pub fn Visit.shares_clock_with(self, other: Visit) -> Bool {
   other.first_attempt == @first_attempt or (@series is not none and other.series == @series)
 }
 
+pub fn Visit.is_settled_by(self, day: Int) -> Bool {
+  @is_repeated or happened_by(@delivered, day) or happened_by(@abandoned, day)
+}
+
 pub fn Archive.had_clock_started(self, visit: Visit, day: Int) -> Bool {
   linked = @visits.filter(other => visit.shares_clock_with(other))
-  is_complete = linked.all(other => {
-    other.is_repeated or happened_by(other.delivered, day) or happened_by(other.abandoned, day)
-  })
-
+  is_complete = linked.all(other => other.is_settled_by(day))
   is_overdue = linked.any(other => happened_by(other.delivered, day - @terms[visit.program].limit))
   happened_by(visit.delivered, day) and (is_complete or is_overdue)
 }
