@@ -1,5 +1,9 @@
-import server/scenarios { day, hour, kill, move_clock, start, wait }
-import ./helpers { deliver, extend, operations, pass_days, plan, standing, with_server }
+import server/scenarios {
+  DiskFault, becomes_true, day, hour, kill, main_host, move_clock, set_disk_fault, start, wait,
+}
+import ./helpers {
+  deliver, extend, operations, pass_days, plan, sign_in_team, standing, waive, with_server,
+}
 
 with scenarios
 
@@ -44,5 +48,31 @@ test "a write goes by the new day, even before the midnight job has run" {
     expect extend(["a"], until: "2027-04-01").text_at("error") == "already_public"
     deliver("b")
     expect standing("b") == "exclusive 2027-03-03"
+  })
+}
+
+test "a full disk refuses writes, but doesn't hold up a release" {
+  with_server(() => {
+    plan("red", 1, ["a"])
+    deliver("a")
+    red = sign_in_team("red")
+
+    // Unlike set_disk_fault(:full), this leaves the store its reserve.
+    main_host().edit_disk(disk => disk.free_bytes = 0)
+    expect waive(red, ["a"]).status() == 507
+    pass_days(1)
+    expect standing("a") == "public 2027-03-02"
+  })
+}
+
+test "a release waits while the date can't be saved at all, and follows when it can" {
+  with_server(() => {
+    plan("red", 1, ["a"])
+    deliver("a")
+    set_disk_fault(each(DiskFault.full, :error))
+    pass_days(1)
+    expect standing("a") == "exclusive 2027-03-02"
+    set_disk_fault(:ok)
+    expect becomes_true(1m, () => standing("a") == "public 2027-03-02")
   })
 }

@@ -49,3 +49,12 @@ test "only its team can waive an observation, and a refusal releases nothing" {
     expect standing("x") == "exclusive 2027-03-21"
   })
 }
+
+test "a waiver lists each product once, in order of id" {
+  with_server(() => {
+    set_up()
+    expect combine("only-b", ["b"]).status() == 201
+    expect waive(sign_in_team("red"), ["b", "a"]).json_at("products")
+      == `[{"id":"a-and-b","version":1},{"id":"only-a","version":1},{"id":"only-b","version":1}]`
+  })
+}
