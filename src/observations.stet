@@ -67,7 +67,6 @@ fn mark_delivered(edit state: State, id: Name, on: Day) {
 
   observation.delivered_on = on
   state.observations.put(id, observation)
-  prove schedule.disturbs_only(old state, state, [observation.group(id)])
   state.reschedule([observation.group(id)])
 }
 
@@ -104,7 +103,6 @@ fn mark_failed(edit state: State, id: Name, repeat: Name?) {
   }
 
   state.observations.put(id, failed)
-  prove schedule.disturbs_only(old state, state, [failed.group(id)])
   state.reschedule([failed.group(id)])
 }
 

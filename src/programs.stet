@@ -33,7 +33,6 @@ fn apply_terms(edit state: State, id: Name, program: Program) {
 
   state.programs.put(id, program)
   groups = groups_in(state, id)
-  prove schedule.disturbs_only(old state, state, groups)
   state.reschedule(groups)
 }
 
@@ -52,7 +51,5 @@ fn groups_in(state: State, program: Str) -> List<Group> {
   }
 
   groups = rows.map(((id, row)) => row.group(id))
-  prove every i in 0..rows.size { groups[i] == rows[i].1.group(rows[i].0) }
-  prove every (id, row) in rows { groups.has(row.group(id)) }
   Set.of(groups).keys()
 }

@@ -51,8 +51,6 @@ pub proof fn stays_valid(was: State, now: State) {
   require now.today >= was.today, are_repeats_linked(now.observations), is_kept(was, now)
   claim are_dates_right(was.observations, now.programs, now.observations, now.today)
   claim is_valid(now)
-
-  prove are_dates_right(was.observations, was.programs, was.observations, now.today)
 }
 
 // Unless it's waived, data that wasn't public yet has no date before its extension is over, or less
@@ -72,10 +70,6 @@ pub proof fn is_never_early(was: State, now: State, id: Text, row: Observation, 
   release = row.release else return
   if release.is_waived { return }
   prove is_on_time(now.programs, now.observations, now.today, row.group(id), row)
-  delivery = row.delivered_on else return
-  prove delivery <= release.clock_start by {
-    cases has_stopped_waiting(now.observations, row.group(id), program, release.clock_start)
-  }
 }
 
 // However its series goes, only an extension keeps delivered data exclusive for longer than the

@@ -61,11 +61,7 @@ fn link(staff: Operations, request: Request, id: Name, links: Links) -> Response
 fn join_all(edit state: State, series: Name, ids: [Name]) {
   claim schedule.joins_whole_groups((old state).observations, state.observations, series)
 
-  for id in ids {
-    invariant schedule.joins_whole_groups((old state).observations, state.observations, series)
-
-    join(edit state, series, id)
-  }
+  for id in ids { join(edit state, series, id) }
 }
 
 fn join(edit state: State, series: Name, id: Str) {

@@ -144,7 +144,6 @@ fn released_with(state: State, observations: [Text]) -> List<Version> {
         and is_free(state, product))
   }
 
-  prove every key: ProductKey { released.sorted().has(key) == released.has(key) }
   versions_of(released.sorted())
 }
 

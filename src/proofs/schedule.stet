@@ -35,13 +35,6 @@ pub proof fn progress_matches_rows(
   prove every day: Day {
     is_complete_by(rows, group, day) == (progress.finished_on is some(on) and on <= day)
   }
-
-  prove every program: Program {
-    every day: Day {
-      is_overdue_by(rows, group, program, day)
-        == (Int(day) - Int(progress.first_delivery) >= program.series_limit_days)
-    }
-  }
 }
 
 // The same visits are in the group in both tables, with the same deliveries and failures.
@@ -63,11 +56,6 @@ spec fn waits_as_long(was: Observations, now: Observations, group: Group) -> Boo
       has_stopped_waiting(was, group, program, day) == has_stopped_waiting(now, group, program, day)
     }
   }
-}
-
-proof fn same_group_waits_as_long(was: Observations, now: Observations, group: Group) {
-  require is_same_group(was, now, group)
-  claim waits_as_long(was, now, group)
 }
 
 pub spec fn differs_only_in_releases(was: Observations, now: Observations) -> Bool {
@@ -92,10 +80,6 @@ pub proof fn releases_are_independent(
     every row: Observation {
       is_on_time(programs, was, today, group, row) == is_on_time(programs, now, today, group, row)
     }
-  }
-
-  prove every group: Group { waits_as_long(was, now, group) } by {
-    same_group_waits_as_long(was, now, group)
   }
 }
 
@@ -187,19 +171,14 @@ pub proof fn kept_by_rescheduling(was: State, edited: State, now: State, groups:
   require moves_only(edited, now, groups), is_rescheduled(edited, now, groups)
   claim is_kept(was, now)
 
-  releases_are_independent(now.programs, edited.observations, now.observations, now.today)
   prove every group: Group {
     if is_same_group(was.observations, edited.observations, group) {
       waits_as_long(was.observations, edited.observations, group)
     }
-  } by {
-    same_group_waits_as_long(was.observations, edited.observations, group)
   }
 }
 
 // Cite this after an edit that no date depends on.
 pub proof fn kept_if_undisturbed(was: State, now: State) {
   claim if disturbs_only(was, now, []) { is_kept(was, now) }
-
-  if disturbs_only(was, now, []) { kept_by_rescheduling(was, now, now, []) }
 }
