@@ -19,6 +19,7 @@ SPEC.md doesn't settle these. Each says what the service does until the owner de
 
 ## Other rules
 - The service's date follows the machine's clock forward and never back. If the clock is wrongly set ahead, what that releases stays public, and the date stands still until real time catches up.
+- A new day is saved before it's shown. A full disk doesn't hold that up while the store's reserve lasts, but if nothing can be written, releases wait until the disk works again.
 - Nothing is released in the past. If a late entry or a shorter period means that data is overdue, its release date is the day of that change.
 - A delivery can't be dated in the future. A failure is dated the day it's recorded.
 - A failed visit may still deliver data, before or after its failure is recorded. A series stops waiting for an abandoned visit on the day it's abandoned.
@@ -29,3 +30,4 @@ SPEC.md doesn't settle these. Each says what the service does until the owner de
 - If the policy officer gives a program to another team, the right to waive goes with it.
 - A product waits for the very observations that it lists, and not their repeats. If one fails with no data, that version never gets a date, and staff reprocess the product with the repeat.
 - If several inputs are equally late, the one whose id sorts first holds the product back.
+- A key is never sent twice, so a retry of the request that issued it gets 409 `already_done`.

@@ -56,13 +56,25 @@ Ids are 1 to 64 of `a-z`, `0-9`, `-` and `_`. A period or a limit is 0 to 36,525
 
 ## What's proved, and what's tested
 
-Proved for every route, and also checked before each change is saved (src/state.stet):
-- A public observation keeps its release date, a product's version never changes, and the service's date never goes back.
+**Proved for every route and job, and also checked before each change is saved** (src/state.stet):
+- A public observation keeps its release date, and a product's version never changes.
+- The service's date never goes back, and never moves to a day that the machine's clock hasn't reached.
+- An observation is never removed or moved to another program. Its delivery, failure and series stay as they were recorded, and its extension never gets shorter.
 - Whenever an observation is given a release date, that's at least a whole period after its delivery and no earlier than its extension, unless its own team waived it.
 
-Proved of the calculations:
-- Given the visits that share a clock, it starts just when the observation's data is in and they're complete or past their limit. The release is the first day, from today on, that the period and any extension allow (src/policy.stet).
-- A product is public just when all the observations recorded for it are. Its date is the last of theirs, or the day it was recorded if that's later. The one named as holding it back isn't public, and none of the others is later (src/holds.stet).
-- Waiving succeeds just when every chosen observation is the team's and has a release date. It then makes them public, and it changes no other observation (src/waivers.stet).
+**Proved for every route and job, but not checked as the server runs** (src/schedule.stet). These proofs start from an empty store, so they say nothing of data that an older build saved.
+- After each change, every delivered observation that wasn't already public has exactly the date that's due to it, unless that change waived it. Its clock starts once its data is in and the visits that share it are complete or past their limit. It's released on the first day, from today on, that the period and any extension allow. So a route that saves a period, an extension, a link or a repeat has to recalculate all that it affects.
+- However its series goes, only an extension keeps data exclusive for longer after its delivery than the limit and a period together.
+- A failed visit's repeat exists, and shares its clock.
 
-Only tested: finding the visits that share a clock, recalculating their dates after each change, gathering a product's observations from its inputs, the lists in a waiver's reply and in `/releases`, the rest of each reply, sign-in and roles. The tests in src/scenes compare the server with a plain day-by-day model, and try races, crashes and disk faults. test/largest.stet takes the built server to its limits.
+**Proved of the functions that the routes call.** That each route calls them, with what the request said, is only tested.
+- A product is saved with every observation that it lists and all those in each product that it lists, and no others. So at any later time it's public just when all those inputs are (src/products.stet).
+- A product's date is the last of its observations', or the day it was recorded if that's later. The one named as holding it back isn't public, and none of the others is later (src/holds.stet).
+- Waiving goes through just when every chosen observation is the team's and has a release date. It then makes them public, and changes no other observation. Its reply lists exactly the observations that became public, and the products that were waiting only on those (src/waivers.stet).
+- An observation or a product is shown as `public` just when it is, with the `release_on` and the `held_by` that are described above (src/views.stet).
+
+The proofs are about calls that return, and assume that the store's tables and indexes work as documented.
+
+**Only tested:** that other valid requests are accepted and saved as they were sent, the other refusals and limits, `/releases`, `/series` and the rest of each reply, the order and pages of lists, which of several equally late inputs is named, turning the clock into a date and moving it on at midnight, sign-in, roles, and that a team's key stays secret.
+
+The tests in src/scenes compare the server with a plain day-by-day model after each step of a history. Every run has a hundred fixed histories, and some generated ones, of which `stet test --thorough` draws more. Other scenes try races, crashes and disk faults, and test/largest.stet takes the built server to its limits.
