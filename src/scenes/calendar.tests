@@ -1,8 +1,10 @@
 import server/scenarios {
-  DiskFault, becomes_true, day, hour, kill, main_host, move_clock, set_disk_fault, start, wait,
+  DiskFault, becomes_true, day, hour, kill, move_clock, program_is_running, set_disk_fault, start,
+  wait,
 }
 import ./helpers {
-  deliver, extend, operations, pass_days, plan, sign_in_team, standing, waive, with_server,
+  clear_disk, deliver, extend, fill_disk, operations, pass_days, plan, sign_in_team, standing,
+  waive, with_server,
 }
 
 with scenarios
@@ -56,9 +58,7 @@ test "a full disk refuses writes, but doesn't hold up a release" {
     plan("red", 1, ["a"])
     deliver("a")
     red = sign_in_team("red")
-
-    // Unlike set_disk_fault(:full), this leaves the store its reserve.
-    main_host().edit_disk(disk => disk.free_bytes = 0)
+    fill_disk()
     expect waive(red, ["a"]).status() == 507
     pass_days(1)
     expect standing("a") == "public 2027-03-02"
@@ -74,5 +74,21 @@ test "a release waits while the date can't be saved at all, and follows when it 
     expect standing("a") == "exclusive 2027-03-02"
     set_disk_fault(:ok)
     expect becomes_true(1m, () => standing("a") == "public 2027-03-02")
+  })
+}
+
+test "the server starts on a full disk, and a release follows when there's room" {
+  with_server(() => {
+    plan("red", 1, ["a"])
+    deliver("a")
+    fill_disk()
+    kill()
+    move_clock(day)
+    start([])
+    expect program_is_running()
+    expect standing("a") == "exclusive 2027-03-02"
+
+    clear_disk()
+    expect becomes_true(2m, () => standing("a") == "public 2027-03-02")
   })
 }

@@ -1,7 +1,7 @@
 // Steps that the scenes share. A scene runs the real server on a simulated network, disk and
 // clock, starting on the morning of 2027-03-01.
 import json
-import server/scenarios { Reply, TestClient, as_user, day, move_clock, wait }
+import server/scenarios { Reply, TestClient, as_user, day, main_host, move_clock, wait }
 import ../main
 
 pub fn with_server(scene: fn()) {
@@ -32,6 +32,11 @@ pub fn pass_days(count: Int) {
   move_clock(day * count)
   wait(3s)
 }
+
+// Unlike set_disk_fault(:full), this leaves the store its reserve.
+pub fn fill_disk() { main_host().edit_disk(disk => disk.free_bytes = 0) }
+
+pub fn clear_disk() { main_host().edit_disk(disk => disk.free_bytes = 1 << 40) }
 
 pub fn try_observe(program: Str, id: Str) -> Reply {
   operations().post("/observations", json.object().put("id", id).put("program", program).finish())
