@@ -4,12 +4,10 @@ import server/scenarios {
 }
 import ./helpers {
   clear_disk, deliver, extend, fill_disk, operations, pass_days, plan, sign_in_team, standing,
-  waive, with_server,
+  waive, today, with_server,
 }
 
 with scenarios
-
-fn today() -> Text { operations().get("/today").text_at("today") }
 
 test "the date changes at midnight UTC" {
   with_server(() => {

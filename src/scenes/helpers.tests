@@ -27,6 +27,8 @@ pub fn set_terms(program: Str, team: Str, period: Int, limit: Int = 100) -> Repl
   officer().put("/programs/{program}", terms.finish())
 }
 
+pub fn today() -> Text { operations().get("/today").text_at("today") }
+
 // Moves the clock, and gives the server a moment to notice.
 pub fn pass_days(count: Int) {
   move_clock(day * count)
