@@ -11,9 +11,9 @@ import ./state { database, State }
 pub fn add_routes(edit router: http.Router<Text>) {
   router.read("GET /today", show)
   router.background(() => jobs.every(database, "new day", 24h, begin_day))
+  router.background(catch_up)  // It's restarted until it works, in case it failed at startup.
 }
 
-// Call this before serving, since days may have passed while the server was stopped.
 pub fn catch_up() { database.change(rules.no_caller(), begin_day) }
 
 fn begin_day(edit state: State, edit tx: Tx) {

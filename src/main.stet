@@ -47,7 +47,12 @@ fn main() {
   // Check the settings first, since opening the data may upgrade it, and that can't be undone.
   http_config.validate(host)
   with saved_state.Store = database.open() {
-    calendar.catch_up()
+    // Days may have passed while it was stopped. If the new date can't be saved yet, replies go by
+    // the old one until it can.
+    calendar.catch_up() catch e {
+      Log.line("releases are waiting for the date to be saved: {e}")
+    }
+
     cores.each(config.core_count(port), _ => {
       http.serve(
         host,

@@ -4,15 +4,11 @@ import json
 import server/scenarios { Reply, TestClient, as_user, day, main_host, move_clock, wait }
 import ../main
 
-pub fn with_server(scene: fn()) {
-  scenarios.run(
-    main.main,
-    settings: [
-      "OPERATIONS_TOKENS=olga:operations-test-token", "POLICY_TOKENS=paul:policy-test-token",
-    ],
-    scene,
-  )
-}
+pub const staff_settings: List<Text> = [
+  "OPERATIONS_TOKENS=olga:operations-test-token", "POLICY_TOKENS=paul:policy-test-token",
+]
+
+pub fn with_server(scene: fn()) { scenarios.run(main.main, settings: staff_settings, scene) }
 
 pub fn with_token(name: Str, token: Str) -> TestClient {
   as_user(name).with_header("authorization", "Bearer {token}")

@@ -2,10 +2,12 @@
 // jumps either way.
 import random
 import server/scenarios {
-  becomes_true, day, kill, move_clock, power_loss, program_is_running, start, wait,
+  becomes_true, checkpoint, day, kill, move_clock, power_loss, program_is_running, set_disk_fault,
+  start, wait,
 }
+import ../main
 import ./comparisons { date }
-import ./helpers { clear_disk, fill_disk, operations, today, with_server }
+import ./helpers { clear_disk, fill_disk, operations, staff_settings, today, with_server }
 
 with scenarios
 
@@ -32,5 +34,23 @@ test "whatever happens to its machine, the server answers, and its date catches 
       earlier = replace(edit shown, today())
       expect earlier <= shown <= date(latest)
     }
+  })
+}
+
+// The midnight job has no missed run to make up for yet, so it wouldn't set the date.
+test "a disk that fails during the very first start doesn't leave the server without a date" {
+  scenarios.run(main.main, autostart: false, settings: staff_settings, () => {
+    since = checkpoint()
+    set_disk_fault(:error_after(each(0..20)), optional: true)
+    start([])
+    set_disk_fault(:ok)
+
+    // It can't go on if it couldn't even create its store.
+    if not program_is_running() {
+      expect since.exit_codes() == [1] and not since.was_logged("releases are waiting")
+      start([])
+    }
+
+    expect becomes_true(2m, () => today() == "2027-03-01")
   })
 }
