@@ -1,4 +1,4 @@
-import server/scenarios { kill, start }
+import server/scenarios { day, kill, move_clock, start }
 import ./helpers {
   deliver, extend, link, operations, pass_days, plan, set_terms, standing, with_server,
 }
@@ -53,5 +53,18 @@ test "operations staff can't grant an extension" {
     plan("red", 10, ["a"])
     extension = `{"observations":["a"],"until":"2027-04-01"}`
     expect operations().post("/extensions", extension).status() == 403
+  })
+}
+
+test "data that a refusal has called public stays public" {
+  with_server(() => {
+    plan("red", 1, ["a"])
+    deliver("a")
+    move_clock(day)  // The midnight job hasn't noticed yet.
+    expect extend(["a"], until: "2027-04-01").text_at("error") == "already_public"
+
+    pass_days(-1)
+    expect extend(["a"], until: "2027-04-01").status() == 409
+    expect standing("a") == "public 2027-03-02"
   })
 }
