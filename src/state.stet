@@ -194,6 +194,11 @@ pub State is saved_state.Stored {
     kept_pace = tx.keeps_rule("the date never moves ahead of the clock", is_real_day)
     proved require kept_pace
 
+    // A refusal would show the new day and then discard it.
+    is_apart = today == before.today or tx.user_id == ""
+    kept_apart = tx.keeps_rule("a caller's change never moves the date", is_apart)
+    proved require kept_apart
+
     stays_public = observations.all_changes(before.observations, (_, was, now) => {
       old_row = was else return true
       not old_row.is_public(today) or (now is some(row) and row.release == old_row.release)

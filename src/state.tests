@@ -49,6 +49,10 @@ test "the date never moves ahead of the clock" {
   expect not is_allowed("", state => state.today = 7)
 }
 
+test "a caller's change never moves the date" {
+  expect not is_allowed(each("olga", "team:red"), state => state.today = 6)
+}
+
 test "a public observation keeps its release" {
   expect may_set("paul", "exclusive", released_on(30))
   expect not may_set("paul", "public", released_on(30))
