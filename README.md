@@ -58,7 +58,7 @@ Ids are 1 to 64 of `a-z`, `0-9`, `-` and `_`. A period or a limit is 0 to 36,525
 
 **Proved for every route and job, and also checked before each change is saved** (src/state.stet):
 - A public observation keeps its release date, and a product's version never changes.
-- The service's date never goes back, and never moves to a day that the machine's clock hasn't reached.
+- The service's date never goes back, and never moves to a day that the machine's clock hasn't reached. It never moves as part of a caller's change.
 - An observation is never removed or moved to another program. Its delivery, failure and series stay as they were recorded, and its extension never gets shorter.
 - Whenever an observation is given a release date, that's at least a whole period after its delivery and no earlier than its extension, unless its own team waived it.
 

@@ -16,7 +16,7 @@ import ./programs
 import ./refusals
 import ./releases
 import ./series
-import ./state { database }
+import ./state { catch_up, database }
 import ./teams
 import ./waivers
 
@@ -49,7 +49,7 @@ fn main() {
   with saved_state.Store = database.open() {
     // Days may have passed while it was stopped. If the new date can't be saved yet, replies go by
     // the old one until it can.
-    calendar.catch_up() catch e {
+    catch_up() catch e {
       Log.line("releases are waiting for the date to be saved: {e}")
     }
 

@@ -1,6 +1,7 @@
 // The stored data, and the rules that every change to it follows.
 import error
 import server/http { Request, Response, SignedIn }
+import server/rules
 import server/saved_state { Tx }
 import server/store
 import ./days { Day, day_of }
@@ -64,13 +65,19 @@ pub fn save(
   caller: SignedIn<Text>,
   change: saved_state.Edit<State, Response>,
 ) -> Response {
-  database.write(request, caller, (state, tx) => {
-    state.advance_to(tx.now)
-    change(edit state, edit tx)
-  })
+  catch_up()
+  database.write(request, caller, change)
 }
 
-pub fn State.advance_to(edit self, now: Moment) { @today = max(@today, day_of(now)) }
+// Saves the clock's date, if that's a new day.
+pub fn catch_up() {
+  if database.state().today < day_of(Clock.now()) { database.change(rules.no_caller(), begin_day) }
+}
+
+pub fn begin_day(edit state: State, edit tx: Tx) {
+  tx.allow_when_full()  // A full disk shouldn't hold up releases.
+  state.today = max(state.today, day_of(tx.now))
+}
 
 pub fn State.team_with_key(self, hash: Str) -> Text? {
   (team, _) = try @key_hashes.find(it => it.hash, hash)

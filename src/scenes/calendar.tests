@@ -67,9 +67,11 @@ test "a release waits while the date can't be saved at all, and follows when it 
   with_server(() => {
     plan("red", 1, ["a"])
     deliver("a")
-    set_disk_fault(each(DiskFault.full, :error))
+    (fault, status) = each((DiskFault.full, 507), (DiskFault.error, 503))
+    set_disk_fault(fault)
     pass_days(1)
     expect standing("a") == "exclusive 2027-03-02"
+    expect extend(["a"], until: "2027-04-01").status() == status
     set_disk_fault(:ok)
     expect becomes_true(1m, () => standing("a") == "public 2027-03-02")
   })
