@@ -1,6 +1,6 @@
 import server/scenarios { day, kill, move_clock, start }
 import ./helpers {
-  deliver, extend, link, operations, pass_days, plan, set_terms, standing, with_server,
+  deliver, extend, fill_disk, link, operations, pass_days, plan, set_terms, standing, with_server,
 }
 
 with scenarios
@@ -66,5 +66,17 @@ test "data that a refusal has called public stays public" {
     pass_days(-1)
     expect extend(["a"], until: "2027-04-01").status() == 409
     expect standing("a") == "public 2027-03-02"
+  })
+}
+
+test "a full disk, which doesn't stop a release, doesn't stop an extension either" {
+  with_server(() => {
+    plan("red", 1, ["a", "b"])
+    for id in ["a", "b"] { deliver(id) }
+    fill_disk()
+    expect extend(["a"], until: "2027-04-01").status() == 200
+    pass_days(1)
+    expect standing("a") == "exclusive 2027-04-01"
+    expect standing("b") == "public 2027-03-02"
   })
 }
