@@ -2,12 +2,15 @@
 // jumps either way.
 import random
 import server/scenarios {
-  becomes_true, checkpoint, day, kill, move_clock, power_loss, program_is_running, set_disk_fault,
-  start, wait,
+  becomes_true, checkpoint, day, kill, move_clock, power_loss, program_is_running, served_routes,
+  set_disk_fault, start, wait,
 }
 import ../main
 import ./comparisons { date }
-import ./helpers { clear_disk, fill_disk, operations, staff_settings, today, with_server }
+import ./helpers {
+  clear_disk, deliver, extend, fill_disk, officer, pass_days, plan, set_terms, sign_in_team,
+  staff_settings, standing, today, try_observe, waive, with_server,
+}
 
 with scenarios
 
@@ -52,5 +55,31 @@ test "a disk that fails during the very first start doesn't leave the server wit
     }
 
     expect becomes_true(2m, () => today() == "2027-03-01")
+  })
+}
+
+test "every route of the policy officer's works on a full disk, and the other writes wait" {
+  with_server(() => {
+    plan("red", 1, ["a"])
+    deliver("a")
+    red = sign_in_team("red")
+    fill_disk()
+    expect try_observe("red", "b").status() == 507 and waive(red, ["a"]).status() == 507
+
+    for (method, pattern) in served_routes() {
+      match "{method} {pattern}" {
+        "POST /extensions" => expect extend(["a"], until: "2027-04-01").status() == 200
+        "PUT /programs/:id" => expect set_terms("red", "red", period: 10).status() == 200
+        "POST /teams/:id/key" => expect officer().post("/teams/red/key", "").status() == 201
+        // A new write of the officer's fails here, until it has a case above.
+        else => if method != "GET" {
+          expect officer().call(method, pattern.replace(":id", "a"), "").status() == 403
+        }
+      }
+    }
+
+    pass_days(1)
+    expect standing("a") == "exclusive 2027-04-01"
+    expect red.get("/today").status() == 401
   })
 }
