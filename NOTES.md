@@ -20,6 +20,7 @@ SPEC.md doesn't settle these. Each says what the service does until the owner de
 ## Other rules
 - The service's date follows the machine's clock forward and never back. If the clock is wrongly set ahead, what that releases stays public, and the date stands still until real time catches up.
 - A new day is saved before it's shown. A full disk doesn't hold that up while the store's reserve lasts, but if nothing can be written, releases wait until the disk works again. That includes a server that's started on a full disk, which answers reads by the last date that it saved.
+- The policy officer's changes may use that reserve too, and very many of them can use it up. Other writes get 507 on a full disk.
 - A write that beats the midnight job saves the new day first. If it's then refused, its reply has an `x-partly-done` header, though only the date has changed.
 - Nothing is released in the past. If a late entry or a shorter period means that data is overdue, its release date is the day of that change.
 - A delivery can't be dated in the future. A failure is dated the day it's recorded.

@@ -11,6 +11,10 @@ import ./state { database }
 
 type Role = team | operations | policy_officer
 
+// Changes by this role, or a later one, may use the store's reserve. Releases go on when the disk
+// is full, so the policy officer has to be able to put one off.
+pub const reserve_role = Int(Role.policy_officer)
+
 pub type StaffTokens { operations: config.Tokens, policy: config.Tokens }
 
 pub fn StaffTokens.from_env() -> StaffTokens {

@@ -41,6 +41,7 @@ fn main() {
   http_config = http.Config {
     max_body: 262_144,
     cpu: 5s,  // Most kinds of write can move the dates of a whole program.
+    staff_role: access.reserve_role,
     logged_params: ["id"],
   }
 
