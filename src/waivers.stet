@@ -24,6 +24,8 @@ fn submit(team: Team, request: Request, waiver: Waiver) -> Response {
 }
 
 fn carry_out(edit state: State, user_id: Str, chosen: [Name]) -> Released {
+  claim succeeds == every id in chosen { may_waive(old state, user_id, id) }
+
   // The reply lists just the observations and the products that the waiver made public.
   claim if succeeds {
     every id: Text {
