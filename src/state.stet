@@ -233,9 +233,12 @@ pub State is saved_state.Stored {
       release = row.release else return true
       if was?.release == release { return true }
 
-      program = programs.get(row.program) else return false
-      if release.is_waived { return tx.user_id == team_user(program.team) }
+      if release.is_waived {
+        return before.programs.get(row.program) is some(terms)
+          and tx.user_id == team_user(terms.team)
+      }
 
+      program = programs.get(row.program) else return false
       delivered_on = row.delivered_on else return false
       release.on >= delivered_on + Day(program.period_days)
         and release.on >= (row.extended_until else release.on)

@@ -74,6 +74,13 @@ test "only its team can give up an observation's period or extension" {
   expect not may_set("olga", "extended", released_on(19))
 }
 
+test "a team can't waive data by taking over its program in the same change" {
+  expect not is_allowed("team:blue", state => {
+    _ = state.programs.update("p", program => { program.team = "blue" })
+    _ = state.observations.update("exclusive", row => { row.release = released_on(5, true) })
+  })
+}
+
 fn may_edit(id: Str, make_edit: fn(edit Observation)) -> Bool {
   is_allowed("olga", state => _ = state.observations.update(id, make_edit))
 }
