@@ -6,8 +6,13 @@ SPEC.md doesn't settle these. Each says what the service does until the owner de
 - **Where does a series' limit count from?** From the series' first delivery. When it runs out, the clocks start, and the team still gets its whole period.
 - **What if a public product is reprocessed with data that's still exclusive?** Reprocessing makes a new version with a date of its own. The public version stays public, and the new one waits.
 - **Does a new period apply to data that's already delivered?** Yes, unless it's public. So a shorter period can release data at once.
-- **Can a wrong entry be corrected?** A program's can. A delivery, a failure, a link, an extension or a waiver can't, so a delivery that's dated a year early by mistake may release its data for good.
+- **Can a wrong entry be corrected?** A program's can. A delivery, a failure, a link, an extension or a waiver can't, so a delivery that's dated a year early by mistake may release its data for good. Any past date is taken, even 0027-01-08, and it also brings forward the limit of the whole series. The alternative is to refuse a delivery that's older than some number of days.
 - **Who may see dates?** Everyone who is signed in sees those of every program, since one team's product can wait on another's observation.
+- **Does a product wait for a failed visit, or for its repeat?** It waits for the very observations that it lists. If one fails with no data, that version never gets a date, and staff reprocess the product with the repeat. The alternative is to refuse a product until its inputs have data.
+- **Should a large jump of the machine's clock be trusted?** It is. If the clock is wrongly set ahead, what that releases stays public, and the date stands still until real time catches up. The alternative is for an operator to confirm any jump of over a few days, including after a long stop.
+- **How large can the archive get?** Nothing limits the total. A waiver and `/releases` read every input of each product that they touch. With 24,000 products of 1,000 observations each, a page of releases takes 4 to 7 s, and a waiver that touches them all keeps other writes waiting for 5 s and is then refused. A team can send it in parts, but can also repeat it as often as it likes. The alternatives are a lower limit on products, or a rate limit for each team.
+- **May a repeat take a program past 10,000 observations?** No. In a full program a failed visit can only be abandoned, so the data that shares its clock doesn't wait for a repeat.
+- **Should releases pause while operations can't write?** They don't. On a full disk, data can be released although staff tried to record a failure or a link that would have held it. The policy officer can still extend it.
 
 ## Rules that must always hold
 1. A team gets its whole period, and any extension, unless it waives them itself.
@@ -18,7 +23,7 @@ SPEC.md doesn't settle these. Each says what the service does until the owner de
 6. The observation named as holding a product back is the last of its inputs to become public.
 
 ## Other rules
-- The service's date follows the machine's clock forward and never back. If the clock is wrongly set ahead, what that releases stays public, and the date stands still until real time catches up.
+- The service's date follows the machine's clock forward and never back.
 - A new day is saved before it's shown. A full disk doesn't hold that up while the store's reserve lasts, but if nothing can be written, releases wait until the disk works again. That includes a server that's started on a full disk, which answers reads by the last date that it saved.
 - The policy officer's changes may use that reserve too, and very many of them can use it up. Other writes get 507 on a full disk.
 - A write that beats the midnight job saves the new day first. If it's then refused, its reply has an `x-partly-done` header, though only the date has changed.
@@ -30,6 +35,5 @@ SPEC.md doesn't settle these. Each says what the service does until the owner de
 - An extension is refused for public data, for a day that isn't in the future, or if it would shorten an earlier one. It may be granted before delivery, and covers only the observations that it lists.
 - A team can only waive delivered data. A waiver overrides an extension, and leaves the rest of a series as it was. Waiving public data does nothing.
 - If the policy officer gives a program to another team, the right to waive goes with it.
-- A product waits for the very observations that it lists, and not their repeats. If one fails with no data, that version never gets a date, and staff reprocess the product with the repeat.
 - If several inputs are equally late, the one whose id sorts first holds the product back.
 - A key is never sent twice, so a retry of the request that issued it gets 409 `already_done`.

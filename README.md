@@ -50,9 +50,11 @@ Each of the two settings is a comma-separated list of `name:token`. The server l
 
 Dates are UTC days, such as `2027-03-01`, and data is public from the start of `release_on`. For an observation that's `awaiting_series`, that's the date it gets if the series never finishes. A product has no date while one of its inputs has no data.
 
-Lists take `?limit=` (50, up to 200) and `?from=`, which is the last page's `next`. A refused request changes nothing, and gets an `error` code, a `message`, and usually the `id` or `field` at fault. A write with an `Idempotency-Key` header is safe to retry.
+Lists take `?limit=` (50, up to 200) and `?from=`, which is the last page's `next`. Any other `from` gets the first page. A release whose date changes while you read the pages may be listed twice or missed.
 
-Ids are 1 to 64 of `a-z`, `0-9`, `-` and `_`. A period or a limit is 0 to 36,525 days. A program may have 10,000 observations, a request or a product may list 1,000, and an observation may be in 1,000 product versions.
+A refused request changes nothing, and gets an `error` code, a `message`, and usually the `id` or `field` at fault. A write with an `Idempotency-Key` header is safe to retry for a day. The retry gets the first reply, or 409 `already_done` if that was over 1 MiB.
+
+Ids are 1 to 64 of `a-z`, `0-9`, `-` and `_`. A period or a limit is 0 to 36,525 days. A program may have 10,000 observations, a link, an extension or a waiver may list 1,000, a product may be made from 1,000 in all, and an observation may be in 1,000 product versions. A write that needs over 5 s of CPU gets 422, and has to be sent in parts.
 
 ## What's proved, and what's tested
 
@@ -73,8 +75,8 @@ Ids are 1 to 64 of `a-z`, `0-9`, `-` and `_`. A period or a limit is 0 to 36,525
 - Waiving goes through just when every chosen observation is the team's and has a release date. It then makes them public, and changes no other observation. Its reply lists exactly the observations that became public, and the products that were waiting only on those (src/waivers.stet).
 - An observation or a product is shown as `public` just when it is, with the `release_on` and the `held_by` that are described above (src/views.stet).
 
-The proofs are about calls that return, and assume that the store's tables and indexes work as documented.
+The proofs are about calls that return, so a request may still be refused for lack of disk, memory or CPU time. They assume that the store's tables and indexes work as documented.
 
-**Only tested:** that other valid requests are accepted and saved as they were sent, the other refusals and limits, `/releases`, `/series` and the rest of each reply, the order and pages of lists, which of several equally late inputs is named, turning the clock into a date and moving it on at midnight, sign-in, roles, and that a team's key stays secret.
+**Only tested:** that other valid requests are accepted and saved as they were sent, the other refusals and limits, `/releases`, `/series` and the rest of each reply, the order and pages of lists, which of several equally late inputs is named, turning the clock into a date and moving it on at midnight, what works on a full disk, sign-in, roles (including that only the policy officer changes periods and extensions), and that a team's key stays secret.
 
 The tests in src/scenes compare the server with a plain day-by-day model after each step of a history. Every run has a hundred fixed histories, and some generated ones, of which `stet test --thorough` draws more. Other scenes try races, crashes and disk faults, and test/largest.stet takes the built server to its limits.

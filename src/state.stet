@@ -59,7 +59,7 @@ ProductIndexes is store.Indexes<ProductKey, Product> {
 
 pub const database = saved_state.Database<State>.new()
 
-// Makes a request's change. It moves the date on first, in case the midnight job is running late.
+// Makes a request's change. It saves any new day first, in case the midnight job is running late.
 pub fn save(
   request: Request,
   caller: SignedIn<Text>,
