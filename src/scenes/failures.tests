@@ -49,6 +49,21 @@ test "a series stops waiting on the day that a visit is abandoned" {
   })
 }
 
+test "a series that was abandoned before its first data came is dated from that delivery" {
+  with_server(() => {
+    plan("red", 10, ["a"])
+    expect link("s", ["a"]).status() == 200
+    expect report_failure("a", repeat: none).status() == 200
+    pass_days(20)
+    deliver("a")
+    expect standing("a") == "exclusive 2027-03-31"
+
+    series = operations().get("/series/s")
+    expect series.text_at("clock_starts_on") == "2027-03-21"
+    expect series.text_at("finished_on") == "2027-03-21"
+  })
+}
+
 test "data that's found to have failed after its release stays public" {
   with_server(() => {
     plan("red", 10, ["a"])
