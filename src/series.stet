@@ -28,6 +28,11 @@ data SeriesView {
 SeriesView is Json { writes_null = true }
 
 fn view(state: State, id: Str) -> SeriesView {
+  // None of a series' dates comes before it has data.
+  claim if succeeds and result.finished_on is some(day) { has_data_by(state, id, day) }
+  claim if succeeds and result.limit_on is some(day) { has_data_by(state, id, day) }
+  claim if succeeds and result.clock_starts_on is some(day) { has_data_by(state, id, day) }
+
   members = state.members(series_group(id))
   [(_, first), ..] = members else fail refusals.unknown("series", id)
   program = state.program(first.program)
@@ -40,6 +45,15 @@ fn view(state: State, id: Str) -> SeriesView {
     finished_on: progress?.finished_on,
     limit_on: progress?.limit(program),
     clock_starts_on: progress?.clock_start(program),
+  }
+}
+
+spec fn has_data_by(state: State, series: Str, day: Day) -> Bool {
+  any id: Text {
+    state.observations.row(id) is some(row)
+      and row.group(id) == series_group(series)
+      and row.delivered_on is some(on)
+      and on <= day
   }
 }
 
