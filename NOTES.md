@@ -29,7 +29,7 @@ SPEC.md doesn't settle these. Each says what the service does until the owner de
 - A write that beats the midnight job saves the new day first. If it's then refused, its reply has an `x-partly-done` header, though only the date has changed.
 - Nothing is released in the past. If a late entry or a shorter period means that data is overdue, its release date is the day of that change.
 - A delivery can't be dated in the future. A failure is dated the day it's recorded.
-- A failed visit may still deliver data, before or after its failure is recorded. A series stops waiting for an abandoned visit on the day it's abandoned.
+- A failed visit may still deliver data, before or after its failure is recorded. A series stops waiting for an abandoned visit on the day it's abandoned, but has no dates before its first delivery.
 - A series lies within one program, an observation is in at most one series, and linking one attempt at a visit links them all.
 - A new link or repeat recalculates the clocks of all the data that shares them and isn't public. It can stop a running clock, and linking older data brings the limit forward.
 - An extension is refused for public data, for a day that isn't in the future, or if it would shorten an earlier one. It may be granted before delivery, and covers only the observations that it lists.

@@ -74,9 +74,10 @@ Ids are 1 to 64 of `a-z`, `0-9`, `-` and `_`. A period or a limit is 0 to 36,525
 - A product's date is the last of its observations', or the day it was recorded if that's later. The one named as holding it back isn't public, and none of the others is later (src/holds.stet).
 - Waiving goes through just when every chosen observation is the team's and has a release date. It then makes them public, and changes no other observation. Its reply lists exactly the observations that became public, and the products that were waiting only on those (src/waivers.stet).
 - An observation or a product is shown as `public` just when it is, with the `release_on` and the `held_by` that are described above (src/views.stet).
+- None of the dates that are shown for a series is before its first delivery (src/series.stet).
 
 The proofs are about calls that return, so a request may still be refused for lack of disk, memory or CPU time. They assume that the store's tables and indexes work as documented.
 
-**Only tested:** that other valid requests are accepted and saved as they were sent, the other refusals and limits, `/releases`, `/series` and the rest of each reply, the order and pages of lists, which of several equally late inputs is named, turning the clock into a date and moving it on at midnight, what works on a full disk, sign-in, roles (including that only the policy officer changes periods and extensions), and that a team's key stays secret.
+**Only tested:** that other valid requests are accepted and saved as they were sent, the other refusals and limits, `/releases`, a series' exact dates and the rest of each reply, the order and pages of lists, which of several equally late inputs is named, turning the clock into a date and moving it on at midnight, what works on a full disk, sign-in, roles (including that only the policy officer changes periods and extensions), and that a team's key stays secret.
 
 The tests in src/scenes compare the server with a plain day-by-day model after each step of a history. Every run has a hundred fixed histories, and some generated ones, of which `stet test --thorough` draws more. Other scenes try races, crashes and disk faults, and test/largest.stet takes the built server to its limits.

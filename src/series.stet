@@ -37,14 +37,20 @@ fn view(state: State, id: Str) -> SeriesView {
   [(_, first), ..] = members else fail refusals.unknown("series", id)
   program = state.program(first.program)
   progress = policy.progress_of(members.map(((_, member)) => member))
+
+  // A series that was abandoned may have stopped waiting before it had any data.
   SeriesView {
     id,
     program: first.program,
     observations: members.map(((name, _)) => name),
     waiting_for: members.filter(((_, member)) => member.is_awaited()).map(((name, _)) => name),
-    finished_on: progress?.finished_on,
+    finished_on: if progress is some(known) {
+      known.finished_on.map(day => max(day, known.first_delivery))
+    } else {
+      none
+    },
     limit_on: progress?.limit(program),
-    clock_starts_on: progress?.clock_start(program),
+    clock_starts_on: progress.map(known => max(known.clock_start(program), known.first_delivery)),
   }
 }
 
