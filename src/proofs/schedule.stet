@@ -171,6 +171,7 @@ pub proof fn kept_by_rescheduling(was: State, edited: State, now: State, groups:
   require moves_only(edited, now, groups), is_rescheduled(edited, now, groups)
   claim is_kept(was, now)
 
+  // The groups that the edit left alone wait as long as before, so their dates are still right.
   prove every group: Group {
     if is_same_group(was.observations, edited.observations, group) {
       waits_as_long(was.observations, edited.observations, group)
