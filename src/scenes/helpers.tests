@@ -1,6 +1,6 @@
 // Steps that the scenes share. A scene runs the real server on a simulated network, disk and
 // clock, starting on the morning of 2027-03-01.
-import json
+import json { Json }
 import server/scenarios { Reply, TestClient, as_user, day, main_host, move_clock, wait }
 import ../main
 
@@ -50,8 +50,10 @@ pub fn deliver(id: Str) {
   expect operations().post("/observations/{id}/delivery", `{}`).status() == 200
 }
 
-pub fn deliver_on(id: Str, date: Str) -> Reply {
-  operations().post("/observations/{id}/delivery", json.object().put("on", date).finish())
+data Delivery is Json { on: Text, backdated: Bool? }
+
+pub fn deliver_on(id: Str, date: Str, backdated: Bool? = none) -> Reply {
+  operations().post("/observations/{id}/delivery", json.encode(Delivery { on: date, backdated }))
 }
 
 // An observation's status and release date, as in "exclusive 2027-03-11".
