@@ -47,18 +47,27 @@ fn add(edit state: State, id: Name, observation: Observation) {
   state.observations.insert(id, observation)
 }
 
-data Delivery is Json { on: Day? }
+data Delivery is Json { on: Day?, backdated: Bool = false }
 
 fn deliver(staff: Operations, request: Request, id: Name, delivery: Delivery) -> Response {
   save(request, staff.caller, (state, _) => {
-    mark_delivered(edit state, id, delivery.on else state.today)
+    mark_delivered(edit state, id, delivery)
     http.json_of(200, views.observation(state, id))
   })
 }
 
-fn mark_delivered(edit state: State, id: Name, on: Day) {
+fn mark_delivered(edit state: State, id: Name, delivery: Delivery) {
   claim if succeeds { schedule.is_kept(old state, state) }
 
+  // It saves the day that was sent, which is over 30 days ago only if the request said so.
+  claim if succeeds {
+    state.observations.row(id)?.delivered_on is some(saved)
+      and saved == (delivery.on else state.today)
+      and 0 <= saved <= state.today
+      and (delivery.backdated or Int(state.today) - Int(saved) <= 30)
+  }
+
+  on = delivery.on else state.today
   var observation = state.observation(id)
   if observation.delivered_on is not none { fail refusals.conflict(:already_delivered, id) }
   if on > state.today {

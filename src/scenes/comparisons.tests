@@ -39,6 +39,11 @@ pub fn compare(archive: Archive, through: Int, page_size: Int) {
   expect listed_releases(date(through), page_size) == upcoming(archive, future, through)
 }
 
+// Each day from `first` to the horizon.
+fn days_from(archive: Archive, first: Int) -> List<Int> {
+  List.filled_by(archive.today + horizon - first, i => first + i)
+}
+
 fn is_awaited(visit: Visit) -> Bool {
   visit.delivered is none and visit.abandoned is none and not visit.is_repeated
 }
@@ -61,7 +66,7 @@ fn compare_visit(archive: Archive, future: Archive, index: Int) {
 
   expect reply.json_at("waiting_for") == (awaited.first().map(id => json.quote(id)) else "null")
   if visit.released is none and visit.delivered is some(delivered) {
-    days = List.filled_by(horizon, i => delivered + i)
+    days = days_from(archive, delivered)
     expect reply.json_at("clock_starts_on")
       == date_json(days.first_where(day => archive.had_clock_started(visit, day)))
   }
@@ -80,8 +85,7 @@ fn compare_series(archive: Archive, series: Int) {
   expect reply.json_at("limit_on") == date_json(limit_on)
 
   // A series has no dates until it has data.
-  days =
-    first_delivery.map(first => List.filled_by(archive.today + horizon, i => first + i)) else []
+  days = first_delivery.map(first => days_from(archive, first)) else []
   finished_on = days.first_where(day => members.all(visit => visit.is_settled_by(day)))
   started_on = days.first_where(day => members.any(visit => archive.had_clock_started(visit, day)))
   expect reply.json_at("finished_on") == date_json(finished_on)

@@ -74,8 +74,12 @@ fn take_step(edit archive: Archive, edit rng: Rng, teams: [TestClient], step: St
   (program, team) = (archive.visits[visit].program, archive.team_of(visit))
   match step {
     :deliver => for each_visit in [visit, other] {
-      on = archive.today - rng.below(3)
-      expect_outcome(deliver_on("v{each_visit}", date(on)), archive.deliver(each_visit, on))
+      age = if rng.below(5) == 0 { 29 + rng.below(4) } else { rng.below(3) }
+      (on, is_backdated) = (archive.today - age, rng.below(2) == 0)
+      expect_outcome(
+        deliver_on("v{each_visit}", date(on), is_backdated),
+        archive.deliver(each_visit, on, is_backdated),
+      )
     }
     :fail_visit => {
       repeat = if rng.below(3) > 0 { some("v{archive.visits.size}") } else { none }

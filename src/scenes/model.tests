@@ -87,8 +87,11 @@ pub fn Archive.team_of(self, visit: Int) -> Int { @terms[@visits[visit].program]
 
 // Each of the rest returns false if the request should be refused.
 
-pub fn Archive.deliver(edit self, visit: Int, on: Int) -> Bool {
-  if @visits[visit].delivered is not none { return false }
+pub fn Archive.deliver(edit self, visit: Int, on: Int, is_backdated: Bool) -> Bool {
+  if @visits[visit].delivered is not none or (@today - on > 30 and not is_backdated) {
+    return false
+  }
+
   @visits[visit].delivered = on
   true
 }
