@@ -6,7 +6,7 @@ SPEC.md doesn't settle these. Each says what the service does until the owner de
 - **Where does a series' limit count from?** From the series' first delivery. When it runs out, the clocks start, and the team still gets its whole period.
 - **What if a public product is reprocessed with data that's still exclusive?** Reprocessing makes a new version with a date of its own. The public version stays public, and the new one waits.
 - **Does a new period apply to data that's already delivered?** Yes, unless it's public. So a shorter period can release data at once.
-- **Can a wrong entry be corrected?** A program's can. A delivery, a failure, a link, an extension or a waiver can't, so a delivery that's dated a year early by mistake may release its data for good. Any past date is taken, even 0027-01-08, and it also brings forward the limit of the whole series. The alternative is to refuse a delivery that's older than some number of days.
+- **Can a wrong entry be corrected?** A program's can. A delivery, a failure, a link, an extension or a waiver can't.
 - **Who may see dates?** Everyone who is signed in sees those of every program, since one team's product can wait on another's observation.
 - **Does a product wait for a failed visit, or for its repeat?** It waits for the very observations that it lists. If one fails with no data, that version never gets a date, and staff reprocess the product with the repeat. The alternative is to refuse a product until its inputs have data.
 - **Should a large jump of the machine's clock be trusted?** It is. If the clock is wrongly set ahead, what that releases stays public, and the date stands still until real time catches up. The alternative is for an operator to confirm any jump of over a few days, including after a long stop.
@@ -21,6 +21,7 @@ SPEC.md doesn't settle these. Each says what the service does until the owner de
 4. Anything already public stays public, whatever is reprocessed, extended or recorded later.
 5. Waiving access releases exactly that team's chosen observations, and the products that were waiting only on them.
 6. The observation named as holding a product back is the last of its inputs to become public.
+7. No delivery more than 30 days old is saved unless its request says that it's backdated.
 
 ## Other rules
 - The service's date follows the machine's clock forward and never back.
@@ -28,7 +29,8 @@ SPEC.md doesn't settle these. Each says what the service does until the owner de
 - The policy officer's changes may use that reserve too, and very many of them can use it up. Other writes get 507 on a full disk.
 - A write that beats the midnight job saves the new day first. If it's then refused, its reply has an `x-partly-done` header, though only the date has changed.
 - Nothing is released in the past. If a late entry or a shorter period means that data is overdue, its release date is the day of that change.
-- A delivery can't be dated in the future. A failure is dated the day it's recorded.
+- A delivery's date is judged last, so an observation that's unknown or already delivered is refused as that.
+- A failure is dated the day it's recorded.
 - A failed visit may still deliver data, before or after its failure is recorded. A series stops waiting for an abandoned visit on the day it's abandoned, but has no dates before its first delivery.
 - A series lies within one program, an observation is in at most one series, and linking one attempt at a visit links them all.
 - A new link or repeat recalculates the clocks of all the data that shares them and isn't public. It can stop a running clock, and linking older data brings the limit forward.

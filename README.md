@@ -34,7 +34,7 @@ Each of the two settings is a comma-separated list of `name:token`. The server l
 | | `POST /extensions` | `observations`, and `until`, the earliest day for their release |
 | | `POST /teams/:id/key` | Replies once with the team's `key`, which replaces its last |
 | Operations | `POST /observations` | `id`, `program` |
-| | `POST /observations/:id/delivery` | `on`, which defaults to today |
+| | `POST /observations/:id/delivery` | `on`, which defaults to today, and `"backdated": true` if that's over 30 days ago |
 | | `POST /observations/:id/failure` | `repeat`: the id for a new attempt, or null to abandon the visit |
 | | `POST /observations/:id/reprocessing` | No body. No date changes |
 | | `POST /series/:id/observations` | `observations` to link, in a new or an existing series |
@@ -56,6 +56,12 @@ A refused request changes nothing, and gets an `error` code, a `message`, and us
 
 Ids are 1 to 64 of `a-z`, `0-9`, `-` and `_`. A period or a limit is 0 to 36,525 days. A program may have 10,000 observations, a link, an extension or a waiver may list 1,000, a product may be made from 1,000 in all, and an observation may be in 1,000 product versions. A write that needs over 5 s of CPU gets 422, and has to be sent in parts.
 
+## Wrong dates
+
+A release can't be taken back, so a date that's far from the service's has to be vouched for.
+
+**A delivery** that's dated more than 30 days before the service's date gets 409 `old_delivery`, unless it's `backdated`, as when old records are loaded. A date in the future or before 1970 always gets 400. A slip within the 30 days is still trusted, and can release data early.
+
 ## What's proved, and what's tested
 
 **Proved for every route and job, and also checked before each change is saved** (src/state.stet):
@@ -70,6 +76,7 @@ Ids are 1 to 64 of `a-z`, `0-9`, `-` and `_`. A period or a limit is 0 to 36,525
 - A failed visit's repeat exists, and shares its clock.
 
 **Proved of the functions that the routes call.** That each route calls them, with what the request said, is only tested.
+- A delivery is saved with the day that was sent, or else today. That's never before 1970 or in the future, and it's over 30 days ago only if the request said `backdated` (src/observations.stet). That no other route saves a delivery is only tested.
 - A product is saved with every observation that it lists and all those in each product that it lists, and no others. So at any later time it's public just when all those inputs are (src/products.stet).
 - A product's date is the last of its observations', or the day it was recorded if that's later. The one named as holding it back isn't public, and none of the others is later (src/holds.stet).
 - Waiving goes through just when every chosen observation is the team's and has a release date. It then makes them public, and changes no other observation. Its reply lists exactly the observations that became public, and the products that were waiting only on those (src/waivers.stet).

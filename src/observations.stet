@@ -14,6 +14,9 @@ import ./views { ObservationView }
 // A change to a program's terms may rewrite all of these while other writers wait.
 const max_per_program = 10_000
 
+// A delivery that's more days old than this may be a typing slip, which could release its data.
+const max_trusted_age: Day = 30
+
 pub fn add_routes(edit router: http.Router<Text>) {
   router.read("GET /observations/:id", show)
   router.write("POST /observations", record)
@@ -67,11 +70,20 @@ fn mark_delivered(edit state: State, id: Name, delivery: Delivery) {
       and (delivery.backdated or Int(state.today) - Int(saved) <= 30)
   }
 
-  on = delivery.on else state.today
   var observation = state.observation(id)
   if observation.delivered_on is not none { fail refusals.conflict(:already_delivered, id) }
+
+  on = delivery.on else state.today
   if on > state.today {
     fail error.with_field(error.bad_request("can't be in the future"), "on")
+  }
+
+  if on < 0 {
+    fail error.with_field(error.bad_request("can't be before 1970"), "on")
+  }
+
+  if state.today - on > max_trusted_age and not delivery.backdated {
+    fail refusals.conflict(:old_delivery, id)
   }
 
   observation.delivered_on = on

@@ -7,6 +7,7 @@ pub table Conflict  | explanation: Str {
   id_taken          | "is already in use"
   program_full      | "has as many observations as a program may"
   already_delivered | "already has its data"
+  old_delivery      | "can't be delivered over 30 days ago unless backdated is true"
   no_data           | "has no data"
   already_failed    | "has already failed"
   already_linked    | "is in another series"

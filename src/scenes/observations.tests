@@ -29,7 +29,7 @@ test "a delivery can be recorded late, but not early or twice" {
     expect deliver_on("a", "2027-02-27").text_at("release_on") == "2027-03-09"
     expect deliver_on("a", "2027-03-01").text_at("error") == "already_delivered"
 
-    expect deliver_on("old", "1999-01-01").status() == 200
+    expect deliver_on("old", "1999-01-01", backdated: true).status() == 200
     expect standing("old") == "public 2027-03-01"
   })
 }
