@@ -26,9 +26,15 @@ pub fn set_terms(program: Str, team: Str, period: Int, limit: Int = 100) -> Repl
 pub fn today() -> Text { operations().get("/today").text_at("today") }
 
 // Moves the clock, and gives the server a moment to notice.
-pub fn pass_days(count: Int) {
-  move_clock(day * count)
+pub fn jump_clock(days: Int) {
+  move_clock(day * days)
   wait(3s)
+}
+
+// Moves the clock no more than a week ahead at a time, so that the server trusts it.
+pub fn pass_days(count: Int) {
+  jump_clock(min(count, 7))
+  if count > 7 { pass_days(count - 7) }
 }
 
 // Unlike set_disk_fault(:full), this leaves the store its reserve.
