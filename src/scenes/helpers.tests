@@ -25,6 +25,17 @@ pub fn set_terms(program: Str, team: Str, period: Int, limit: Int = 100) -> Repl
 
 pub fn today() -> Text { operations().get("/today").text_at("today") }
 
+// The service's date and any unconfirmed one, as in "2027-03-01 null".
+pub fn dates_in(reply: Reply) -> Text {
+  "{reply.text_at("today")} {reply.json_at("unconfirmed").replace(`"`, "")}"
+}
+
+pub fn dates() -> Text { dates_in(operations().get("/today")) }
+
+pub fn confirm(client: TestClient, date: Str) -> Reply {
+  client.post("/today", json.object().put("today", date).finish())
+}
+
 // Moves the clock, and gives the server a moment to notice.
 pub fn jump_clock(days: Int) {
   move_clock(day * days)
