@@ -9,7 +9,7 @@ import server/verbs { NoDatabase }
 import ./records { team_user }
 import ./state { database }
 
-type Role = team | operations | policy_officer
+pub type Role = team | operations | policy_officer
 
 // Changes by this role, or a later one, may use the store's reserve. Releases go on when the disk
 // is full, so the policy officer has to be able to put one off.

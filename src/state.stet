@@ -4,6 +4,7 @@ import server/http { Request, Response, SignedIn }
 import server/rules
 import server/saved_state { Tx }
 import server/store
+import ./access { Role }
 import ./days { Day, day_of }
 import ./policy
 import ./records { Group, Observation, Product, ProductKey, Program, team_user }
@@ -78,6 +79,10 @@ pub fn begin_day(edit state: State, edit tx: Tx) {
   tx.allow_when_full()  // A full disk shouldn't hold up releases.
   state.today = max(state.today, day_of(tx.now))
 }
+
+// A new store is at day 0. So is one whose clock said 1970-01-01, which counts as a date once there
+// are observations to protect.
+fn State.has_date(self) -> Bool { @today != 0 or @observations.size() > 0 }
 
 pub fn State.team_with_key(self, hash: Str) -> Text? {
   (team, _) = try @key_hashes.find(it => it.hash, hash)
@@ -200,6 +205,11 @@ pub State is saved_state.Stored {
     is_real_day = today == before.today or today <= day_of(tx.now)
     kept_pace = tx.keeps_rule("the date never moves ahead of the clock", is_real_day)
     proved require kept_pace
+
+    is_confirmed = tx.role == Int(Role.policy_officer) and today == day_of(tx.now)
+    is_trusted = today <= before.today + 7 or is_confirmed or not before.has_date()
+    kept_trust = tx.keeps_rule("only the policy officer moves the date by over 7 days", is_trusted)
+    proved require kept_trust
 
     // A refusal would show the new day and then discard it.
     is_apart = today == before.today or tx.user_id == ""

@@ -49,6 +49,27 @@ test "the date never moves ahead of the clock" {
   expect not is_allowed("", state => state.today = 7)
 }
 
+fn may_move(before: State, to: Day, clock: Int, user_id: Str = "", role: Int = 0) -> Bool {
+  var after = copy before, tx = saved_state.fake_tx(user_id, Moment.epoch() + 24h * clock, role)
+  after.today = to
+  saved_state.run_rules(before, after, edit tx)
+  tx.broken_rule is none
+}
+
+test "only the policy officer moves the date by over 7 days, and only to the clock's" {
+  expect may_move(sample(), to: 12, clock: 13)
+  expect not may_move(sample(), to: 13, clock: 13)
+
+  role = each(Role.all)
+  expect may_move(sample(), to: 13, clock: 13, "anyone", Int(role)) == (role is :policy_officer)
+  expect not may_move(sample(), to: 13, clock: 14, "anyone", Int(role))
+}
+
+test "a new store takes any date, unless it was used on 1970-01-01" {
+  expect may_move(State {}, to: 20_000, clock: 20_000)
+  expect not may_move(State { ..sample(), today: 0 }, to: 20_000, clock: 20_000)
+}
+
 test "a caller's change never moves the date" {
   expect not is_allowed(each("olga", "team:red"), state => state.today = 6)
 }

@@ -8,8 +8,8 @@ import server/scenarios {
 import ../main
 import ./comparisons { date }
 import ./helpers {
-  clear_disk, deliver, extend, fill_disk, officer, pass_days, plan, set_terms, sign_in_team,
-  staff_settings, standing, today, try_observe, waive, with_server,
+  clear_disk, confirm, dates, deliver, extend, fill_disk, officer, pass_days, plan, set_terms,
+  sign_in_team, staff_settings, standing, today, try_observe, waive, with_server,
 }
 
 with scenarios
@@ -36,6 +36,38 @@ test "whatever happens to its machine, the server answers, and its date catches 
       if not is_full { expect becomes_true(2m, () => today() >= date(clock)) }
       earlier = replace(edit shown, today())
       expect earlier <= shown <= date(latest)
+    }
+  })
+}
+
+test "however the clock jumps, the date follows it by up to 7 days, and further once confirmed" {
+  set_time_limit(5m)
+  var rng = random.new(each(0..40))
+  leads = [-400, -1, 0, 1, 2, 7, 8, 9, 400]
+  with_server(() => {
+    var clock = 0, saved = 0
+    for _ in 0..12 {
+      is_stopped = rng.below(3) == 0
+      if is_stopped { power_loss() }
+
+      earlier = replace(edit clock, saved + leads[rng.below(leads.size)])
+      move_clock(day * (clock - earlier))
+      if is_stopped { start([]) } else { wait(3s) }
+
+      is_trusted = clock - saved <= 7
+      if is_trusted { saved = max(saved, clock) }
+      expect today() == date(saved)
+
+      // The officer's other changes confirm nothing.
+      expect officer().post("/teams/red/key", "").status() == 201
+      expect dates() == "{date(saved)} {if is_trusted { "null" } else { date(clock) }}"
+
+      if rng.below(2) == 0 {
+        named = clock + rng.below(3) - 1
+        expect confirm(officer(), date(named)).status() == if named == clock { 200 } else { 409 }
+        if named == clock { saved = max(saved, clock) }
+        expect today() == date(saved)
+      }
     }
   })
 }
