@@ -9,7 +9,6 @@ SPEC.md doesn't settle these. Each says what the service does until the owner de
 - **Can a wrong entry be corrected?** A program's can. A delivery, a failure, a link, an extension or a waiver can't.
 - **Who may see dates?** Everyone who is signed in sees those of every program, since one team's product can wait on another's observation.
 - **Does a product wait for a failed visit, or for its repeat?** It waits for the very observations that it lists. If one fails with no data, that version never gets a date, and staff reprocess the product with the repeat. The alternative is to refuse a product until its inputs have data.
-- **Should a large jump of the machine's clock be trusted?** It is. If the clock is wrongly set ahead, what that releases stays public, and the date stands still until real time catches up. The alternative is for an operator to confirm any jump of over a few days, including after a long stop.
 - **How large can the archive get?** Nothing limits the total. A waiver and `/releases` read every input of each product that they touch. With 24,000 products of 1,000 observations each, a page of releases takes 4 to 7 s, and a waiver that touches them all keeps other writes waiting for 5 s and is then refused. A team can send it in parts, but can also repeat it as often as it likes. The alternatives are a lower limit on products, or a rate limit for each team.
 - **May a repeat take a program past 10,000 observations?** No. In a full program a failed visit can only be abandoned, so the data that shares its clock doesn't wait for a repeat.
 - **Should releases pause while operations can't write?** They don't. On a full disk, data can be released although staff tried to record a failure or a link that would have held it. The policy officer can still extend it.
@@ -22,9 +21,13 @@ SPEC.md doesn't settle these. Each says what the service does until the owner de
 5. Waiving access releases exactly that team's chosen observations, and the products that were waiting only on them.
 6. The observation named as holding a product back is the last of its inputs to become public.
 7. No delivery more than 30 days old is saved unless its request says that it's backdated.
+8. Once the service has a date, that never moves on by more than 7 days at once unless the policy officer confirmed the very day that it moves to.
 
 ## Other rules
-- The service's date follows the machine's clock forward and never back.
+- The service's date never goes back. If the clock is behind it, the date waits and writes go on.
+- The 7 days count from the last date that was saved, so a disk that can't be written for longer needs a confirmation too.
+- While the date is unconfirmed, a write's caller, path and fields' types are checked first. The 503 comes before its other refusals, such as an unknown id, a product with no inputs, or a delivery that's in the future or before 1970.
+- A store whose clock says 1970-01-01 counts as having no date until it has an observation.
 - A new day is saved before it's shown. A full disk doesn't hold that up while the store's reserve lasts, but if nothing can be written, releases wait until the disk works again. That includes a server that's started on a full disk, which answers reads by the last date that it saved.
 - The policy officer's changes may use that reserve too, and very many of them can use it up. Other writes get 507 on a full disk.
 - A write that beats the midnight job saves the new day first. If it's then refused, its reply has an `x-partly-done` header, though only the date has changed.

@@ -33,6 +33,7 @@ Each of the two settings is a comma-separated list of `name:token`. The server l
 | Policy officer | `PUT /programs/:id` | `team`, `period_days`, `series_limit_days` |
 | | `POST /extensions` | `observations`, and `until`, the earliest day for their release |
 | | `POST /teams/:id/key` | Replies once with the team's `key`, which replaces its last |
+| | `POST /today` | `today`, the clock's date, to confirm a jump. Replies as `GET /today` does |
 | Operations | `POST /observations` | `id`, `program` |
 | | `POST /observations/:id/delivery` | `on`, which defaults to today, and `"backdated": true` if that's over 30 days ago |
 | | `POST /observations/:id/failure` | `repeat`: the id for a new attempt, or null to abandon the visit |
@@ -45,14 +46,15 @@ Each of the two settings is a comma-separated list of `name:token`. The server l
 | | `GET /products`, `/products/:id` | Versions, each with `status` (`held` or `public`), `release_on` and `held_by` |
 | | `GET /observations/:id` | Its dates, and a `status`: `no_data`, `awaiting_series`, `exclusive` or `public` |
 | | `GET /series/:id` | Its dates, and the visits that it's `waiting_for` |
-| | `GET /programs/:id`, `/today` | A program's terms, and the service's date |
+| | `GET /programs/:id` | Its terms |
+| | `GET /today` | `today`, the service's date, and `unconfirmed`, which is null unless the clock has jumped |
 | Anyone | `GET /healthz` | |
 
 Dates are UTC days, such as `2027-03-01`, and data is public from the start of `release_on`. For an observation that's `awaiting_series`, that's the date it gets if the series never finishes. A product has no date while one of its inputs has no data.
 
 Lists take `?limit=` (50, up to 200) and `?from=`, which is the last page's `next`. Any other `from` gets the first page. A release whose date changes while you read the pages may be listed twice or missed.
 
-A refused request changes nothing, and gets an `error` code, a `message`, and usually the `id` or `field` at fault. A write with an `Idempotency-Key` header is safe to retry for a day. The retry gets the first reply, or 409 `already_done` if that was over 1 MiB.
+A refused request changes nothing, and gets an `error` code, a `message`, and usually the `id` or `field` at fault. A write with an `Idempotency-Key` header is safe to retry for a day by the machine's clock, so a jump can cut that short. The retry gets the first reply, or 409 `already_done` if that was over 1 MiB.
 
 Ids are 1 to 64 of `a-z`, `0-9`, `-` and `_`. A period or a limit is 0 to 36,525 days. A program may have 10,000 observations, a link, an extension or a waiver may list 1,000, a product may be made from 1,000 in all, and an observation may be in 1,000 product versions. A write that needs over 5 s of CPU gets 422, and has to be sent in parts.
 
@@ -62,11 +64,20 @@ A release can't be taken back, so a date that's far from the service's has to be
 
 **A delivery** that's dated more than 30 days before the service's date gets 409 `old_delivery`, unless it's `backdated`, as when old records are loaded. A date in the future or before 1970 always gets 400. A slip within the 30 days is still trusted, and can release data early.
 
+**The machine's clock** isn't followed while it's more than 7 days after the service's date, even after a long stop. A new store takes whatever date the clock has. While a jump is unconfirmed:
+- `GET /today` shows the clock's date as `unconfirmed`. `/healthz` stays at 200, so monitor that field.
+- Reads and the policy officer's changes go by the saved date. Writes by operations and teams get 503 `date_unconfirmed`.
+- If the clock is wrong, put it right, and the service goes on by itself.
+- If it's right, the policy officer sends its date to `POST /today`, which releases all that has come due. Any other date gets 409 `wrong_date`.
+
+A clock that slips by up to 7 days at a time is still trusted, and what that releases stays public.
+
 ## What's proved, and what's tested
 
 **Proved for every route and job, and also checked before each change is saved** (src/state.stet):
 - A public observation keeps its release date, and a product's version never changes.
-- The service's date never goes back, and never moves to a day that the machine's clock hasn't reached. It never moves as part of a caller's change.
+- The service's date never goes back, and never moves to a day that the machine's clock hasn't reached. No caller's change moves it, except the policy officer's.
+- Once the service has a date, only the policy officer's change moves it by more than 7 days, and only to the clock's date.
 - An observation is never removed or moved to another program. Its delivery, failure and series stay as they were recorded, and its extension never gets shorter.
 - Whenever an observation is given a release date, that's at least a whole period after its delivery and no earlier than its extension, unless its own team waived it.
 
@@ -77,6 +88,7 @@ A release can't be taken back, so a date that's far from the service's has to be
 
 **Proved of the functions that the routes call.** That each route calls them, with what the request said, is only tested.
 - A delivery is saved with the day that was sent, or else today. That's never before 1970 or in the future, and it's over 30 days ago only if the request said `backdated` (src/observations.stet). That no other route saves a delivery is only tested.
+- Following the clock never moves an existing date by more than 7 days. Confirming a day goes through just when it's the clock's date, and moves the service's on to that very day, or leaves it if it's later (src/state.stet). It's also proved that only `POST /today` confirms, and only the day that it was sent.
 - A product is saved with every observation that it lists and all those in each product that it lists, and no others. So at any later time it's public just when all those inputs are (src/products.stet).
 - A product's date is the last of its observations', or the day it was recorded if that's later. The one named as holding it back isn't public, and none of the others is later (src/holds.stet).
 - Waiving goes through just when every chosen observation is the team's and has a release date. It then makes them public, and changes no other observation. Its reply lists exactly the observations that became public, and the products that were waiting only on those (src/waivers.stet).
@@ -85,6 +97,6 @@ A release can't be taken back, so a date that's far from the service's has to be
 
 The proofs are about calls that return, so a request may still be refused for lack of disk, memory or CPU time. They assume that the store's tables and indexes work as documented.
 
-**Only tested:** that other valid requests are accepted and saved as they were sent, the other refusals and limits, `/releases`, a series' exact dates and the rest of each reply, the order and pages of lists, which of several equally late inputs is named, turning the clock into a date and moving it on at midnight, what works on a full disk, sign-in, roles (including that only the policy officer changes periods and extensions), and that a team's key stays secret.
+**Only tested:** that other valid requests are accepted and saved as they were sent, the other refusals and limits, `/releases`, a series' exact dates and the rest of each reply, the order and pages of lists, which of several equally late inputs is named, turning the clock into a date and moving it on when it should, what's shown and refused while the date is unconfirmed, what works on a full disk, sign-in, roles (including that only the policy officer changes periods and extensions), and that a team's key stays secret.
 
 The tests in src/scenes compare the server with a plain day-by-day model after each step of a history. Every run has a hundred fixed histories, and some generated ones, of which `stet test --thorough` draws more. Other scenes try races, crashes and disk faults, and test/largest.stet takes the built server to its limits.

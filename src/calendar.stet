@@ -1,17 +1,41 @@
-// Keeps the saved date up with the clock, and shows it.
+// Keeps the saved date up with the clock, shows it, and lets the policy officer confirm a jump.
 import json { Json }
-import server/http { SignedIn }
+import tasks
+import server/http { Request, Response, SignedIn }
 import server/jobs
 import server/verbs { Verbs }
-import ./days { Day }
-import ./state { begin_day, catch_up, database }
+import ./access { PolicyOfficer }
+import ./days { Day, day_of }
+import ./state { begin_day, catch_up, database, save, State }
 
 pub fn add_routes(edit router: http.Router<Text>) {
   router.read("GET /today", show)
+  router.write("POST /today", confirm)
   router.background(() => jobs.every(database, "new day", 24h, begin_day))
-  router.background(catch_up)  // It's restarted until it works, in case it failed at startup.
+  router.background(follow_clock)  // It's restarted if a day can't be saved.
 }
 
-data Today is Json { today: Day }
+// The midnight job doesn't notice a wrong clock being put right, or a date that failed at startup.
+fn follow_clock() {
+  while tasks.sleep(1s) is :woke { catch_up() }
+}
 
-fn show(_: SignedIn<Text>) -> Today { Today { today: database.state().today } }
+data Today { today: Day, unconfirmed: Day? }
+Today is Json { writes_null = true }
+
+fn view(state: State, clock: Day) -> Today {
+  Today { today: state.today, unconfirmed: if state.doubts(clock) { clock } else { none } }
+}
+
+fn show(_: SignedIn<Text>) -> Today { view(database.state(), day_of(Clock.now())) }
+
+data Confirmation is Json { today: Day }
+
+fn confirm(officer: PolicyOfficer, request: Request, confirmation: Confirmation) -> Response {
+  claim before State.confirm_day(_, named, _) { named == confirmation.today }
+
+  save(request, officer.caller, (state, tx) => {
+    state.confirm_day(confirmation.today, tx)
+    http.json_of(200, view(state, day_of(tx.now)))
+  })
+}

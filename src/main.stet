@@ -20,6 +20,9 @@ import ./state { catch_up, database }
 import ./teams
 import ./waivers
 
+// State.rules can't tell a confirmation from the policy officer's other changes.
+claim never uses state.State.confirm_day except [calendar.confirm]
+
 fn add_routes(edit router: http.Router<Text>) {
   calendar.add_routes(edit router)
   extensions.add_routes(edit router)

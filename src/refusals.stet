@@ -29,6 +29,17 @@ pub fn not_yours(id: Str) -> error.Error {
   about(id, "belongs to another team", error.forbidden(code: "not_yours"))
 }
 
+pub fn wrong_date() -> error.Error {
+  error.conflict("That isn't the date by the machine's clock.", code: "wrong_date")
+}
+
+pub fn date_unconfirmed() -> error.Error {
+  error.with_client_message(
+    error.unavailable(code: "date_unconfirmed"),
+    "The machine's clock is over 7 days ahead, and the policy officer hasn't confirmed its date.",
+  )
+}
+
 fn about(id: Str, explanation: Str, take failure: error.Error) -> error.Error {
   error.with_sentence(failure, `{id} {explanation}`, [("id", id), ("explanation", explanation)])
 }

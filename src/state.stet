@@ -60,6 +60,9 @@ ProductIndexes is store.Indexes<ProductKey, Product> {
 
 pub const database = saved_state.Database<State>.new()
 
+// A clock that's more days ahead than this may be wrong, which could release data early.
+const max_trusted_jump: Day = 7
+
 // Makes a request's change. It saves any new day first, in case the midnight job is running late.
 pub fn save(
   request: Request,
@@ -67,18 +70,44 @@ pub fn save(
   change: saved_state.Edit<State, Response>,
 ) -> Response {
   catch_up()
-  database.write(request, caller, change)
+  database.write(request, caller, (state, tx) => {
+    if state.doubts(day_of(tx.now)) and not is_by_officer(tx) { fail refusals.date_unconfirmed() }
+    change(edit state, edit tx)
+  })
 }
 
-// Saves the clock's date, if that's a new day.
+fn is_by_officer(tx: Tx) -> Bool { tx.role == Int(Role.policy_officer) }
+
+// Saves the clock's date, if that's a new day which needs no confirming.
 pub fn catch_up() {
-  if database.state().today < day_of(Clock.now()) { database.change(rules.no_caller(), begin_day) }
+  if database.state().may_begin(day_of(Clock.now())) {
+    database.change(rules.no_caller(), begin_day)
+  }
 }
 
 pub fn begin_day(edit state: State, edit tx: Tx) {
+  // Whoever's change this is part of, it confirms nothing.
+  claim if (old state).has_date() { Int(state.today) - Int((old state).today) <= 7 }
+
   tx.allow_when_full()  // A full disk shouldn't hold up releases.
-  state.today = max(state.today, day_of(tx.now))
+  clock = day_of(tx.now)
+  if state.may_begin(clock) { state.today = clock }
 }
+
+fn State.may_begin(self, clock: Day) -> Bool { clock > @today and not @doubts(clock) }
+
+// Catches up with the clock however far ahead it is, if `named` is its date.
+pub fn State.confirm_day(edit self, named: Day, tx: Tx) {
+  require is_by_officer(tx)
+  claim succeeds == (named == day_of(tx.now))
+  claim @today == if succeeds and named > old @today { named } else { old @today }
+
+  if named != day_of(tx.now) { fail refusals.wrong_date() }
+  @today = max(@today, named)
+}
+
+// Whether the clock's date has to wait for the policy officer to confirm it.
+pub fn State.doubts(self, clock: Day) -> Bool { @has_date() and clock > @today + max_trusted_jump }
 
 // A new store is at day 0. So is one whose clock said 1970-01-01, which counts as a date once there
 // are observations to protect.
@@ -206,14 +235,14 @@ pub State is saved_state.Stored {
     kept_pace = tx.keeps_rule("the date never moves ahead of the clock", is_real_day)
     proved require kept_pace
 
-    is_confirmed = tx.role == Int(Role.policy_officer) and today == day_of(tx.now)
+    is_confirmed = is_by_officer(tx) and today == day_of(tx.now)
     is_trusted = today <= before.today + 7 or is_confirmed or not before.has_date()
     kept_trust = tx.keeps_rule("only the policy officer moves the date by over 7 days", is_trusted)
     proved require kept_trust
 
-    // A refusal would show the new day and then discard it.
-    is_apart = today == before.today or tx.user_id == ""
-    kept_apart = tx.keeps_rule("a caller's change never moves the date", is_apart)
+    // A refusal would show the new day and then discard it. A confirmation refuses before it moves.
+    is_apart = today == before.today or tx.user_id == "" or is_confirmed
+    kept_apart = tx.keeps_rule("no caller but the policy officer moves the date", is_apart)
     proved require kept_apart
 
     stays_public = observations.all_changes(before.observations, (_, was, now) => {

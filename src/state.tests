@@ -70,7 +70,7 @@ test "a new store takes any date, unless it was used on 1970-01-01" {
   expect not may_move(State { ..sample(), today: 0 }, to: 20_000, clock: 20_000)
 }
 
-test "a caller's change never moves the date" {
+test "no caller but the policy officer moves the date" {
   expect not is_allowed(each("olga", "team:red"), state => state.today = 6)
 }
 

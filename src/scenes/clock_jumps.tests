@@ -1,7 +1,8 @@
-import server/scenarios { anonymous, day, hour, kill, move_clock, start, wait }
+import tasks
+import server/scenarios { anonymous, day, hour, kill, move_clock, served_routes, start, wait }
 import ./helpers {
-  combine, confirm, dates, dates_in, deliver, extend, jump_clock, officer, operations, plan,
-  product_standing, sign_in_team, standing, waive, with_server,
+  combine, confirm, dates, dates_in, deliver, extend, fill_disk, jump_clock, listing, officer,
+  operations, plan, product_standing, set_terms, sign_in_team, standing, waive, with_server,
 }
 
 with scenarios
@@ -96,5 +97,82 @@ test "once the clock is put right, the date goes on with no write or restart" {
     expect dates() == "2027-03-02 null"
     wait(hour * 15, jumps: 5)
     expect dates() == "2027-03-03 null"
+  })
+}
+
+// A body that the route would accept, or none if the route is the policy officer's.
+fn sample_body(pattern: Str) -> Text? {
+  match pattern {
+    "/observations" => `{"id":"b","program":"red"}`
+    "/observations/:id/delivery" => `{"on":"2027-03-09"}`
+    "/observations/:id/failure" => `{"repeat":null}`
+    "/observations/:id/reprocessing" => ""
+    "/products" => `{"id":"m","observations":["a"]}`
+    "/products/:id/reprocessing" | "/series/:id/observations" | "/waivers" => listing(["a"])
+    else => none
+  }
+}
+
+test "while the date is unconfirmed, every write waits but the policy officer's" {
+  with_server(() => {
+    plan("red", 10, ["a"])
+    jump_clock(8)
+    red = sign_in_team("red")
+    for (method, pattern) in served_routes() {
+      if method == "GET" { continue }
+
+      (path, body) = (pattern.replace(":id", "a"), sample_body(pattern))
+      statuses = [operations(), red].map(client => client.call(method, path, body else "").status())
+
+      // A new write for operations or teams fails here, until it has a sample.
+      expect statuses.max() == if body is none { 403 } else { 503 }
+    }
+
+    expect operations().post("/observations", `{"id":"b"}`).status() == 400
+    expect waive(red, []).status() == 400
+    expect set_terms("red", "red", period: 20).status() == 200
+    expect extend(["a"], until: "2027-03-02").status() == 200
+  })
+}
+
+test "a write that had to wait can be sent again with its idempotency key" {
+  with_server(() => {
+    plan("red", 10, ["a"])
+    olga = operations().with_header("idempotency-key", "k")
+    jump_clock(8)
+    expect olga.post("/observations/a/delivery", `{}`).status() == 503
+    expect confirm(officer(), "2027-03-09").status() == 200
+    expect olga.post("/observations/a/delivery", `{}`).text_at("delivered_on") == "2027-03-09"
+  })
+}
+
+test "a jump can be confirmed on a full disk" {
+  with_server(() => {
+    fill_disk()
+    jump_clock(20)
+    expect dates_in(confirm(officer(), "2027-03-21")) == "2027-03-21 null"
+  })
+}
+
+test "writes that race with a confirmation come wholly before or after it" {
+  with_server(() => {
+    plan("red", 10, ["a", "b"])
+    deliver("a")
+    jump_clock(20)
+    (confirmation, (extension, delivery)) = simulate(
+      only: [],
+      () => tasks.all(
+        () => confirm(officer(), "2027-03-21"),
+        () => tasks.all(
+          () => extend(["a"], until: "2027-04-01"),
+          () => operations().post("/observations/b/delivery", `{}`),
+        ),
+      ),
+    )
+
+    expect dates_in(confirmation) == "2027-03-21 null"
+    expect "{extension.status()} {standing("a")}" is "200 exclusive 2027-04-01"
+      | "409 public 2027-03-11"
+    expect "{delivery.status()} {standing("b")}" is "200 exclusive 2027-03-31" | "503 no_data null"
   })
 }

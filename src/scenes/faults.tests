@@ -4,8 +4,8 @@ import server/access_test { Customer }
 import server/request_search
 import server/scenarios { Reply, TestClient, anonymous, served_routes }
 import ./helpers {
-  combine, deliver, extend, link, listing, officer, operations, plan, product_standing,
-  report_failure, sign_in_team, standing, waive, with_server,
+  combine, confirm, deliver, extend, link, listing, officer, operations, plan, product_standing,
+  report_failure, sign_in_team, standing, today, waive, with_server,
 }
 
 with scenarios
@@ -93,6 +93,7 @@ fn set_up_team(name: Str) -> Customer {
   expect extend([ids[1]], until: "2027-03-05").status() == 200
   expect combine(team, ids).status() == 201
   expect operations().post("/products/{team}/reprocessing", listing(ids[1..])).status() == 201
+  expect confirm(officer(), today()).status() == 200
 
   member = sign_in_team(team)
   expect waive(member, [ids[2]]).status() == 200
@@ -100,5 +101,6 @@ fn set_up_team(name: Str) -> Customer {
 }
 
 test "no sequence of requests breaks a rule or gets a 500" (seed: request_search.Seed) {
-  request_search.run(with_server, seed, set_up_team)
+  // The search can't guess the clock's date after a jump, so machine.tests draws confirmations.
+  request_search.run(with_server, seed, set_up_team, except: ["POST /today"])
 }

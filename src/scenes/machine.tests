@@ -103,6 +103,7 @@ test "every route of the policy officer's works on a full disk, and the other wr
         "POST /extensions" => expect extend(["a"], until: "2027-04-01").status() == 200
         "PUT /programs/:id" => expect set_terms("red", "red", period: 10).status() == 200
         "POST /teams/:id/key" => expect officer().post("/teams/red/key", "").status() == 201
+        "POST /today" => expect confirm(officer(), "2027-03-01").status() == 200
         // A new write of the officer's fails here, until it has a case above.
         else => if method != "GET" {
           expect officer().call(method, pattern.replace(":id", "a"), "").status() == 403
