@@ -1,17 +1,7 @@
 # Notes
 
 ## Open questions
-SPEC.md doesn't settle these. Each says what the service does until the owner decides.
-
-- **Where does a series' limit count from?** From the series' first delivery. When it runs out, the clocks start, and the team still gets its whole period.
-- **What if a public product is reprocessed with data that's still exclusive?** Reprocessing makes a new version with a date of its own. The public version stays public, and the new one waits.
-- **Does a new period apply to data that's already delivered?** Yes, unless it's public. So a shorter period can release data at once.
-- **Can a wrong entry be corrected?** A program's can. A delivery, a failure, a link, an extension or a waiver can't.
-- **Who may see dates?** Everyone who is signed in sees those of every program, since one team's product can wait on another's observation.
-- **Does a product wait for a failed visit, or for its repeat?** It waits for the very observations that it lists. If one fails with no data, that version never gets a date, and staff reprocess the product with the repeat. The alternative is to refuse a product until its inputs have data.
-- **How large can the archive get?** Nothing limits the total. A waiver and `/releases` read every input of each product that they touch. With 24,000 products of 1,000 observations each, a page of releases takes 4 to 7 s, and a waiver that touches them all keeps other writes waiting for 5 s and is then refused. A team can send it in parts, but can also repeat it as often as it likes. The alternatives are a lower limit on products, or a rate limit for each team.
-- **May a repeat take a program past 10,000 observations?** No. In a full program a failed visit can only be abandoned, so the data that shares its clock doesn't wait for a repeat.
-- **Should releases pause while operations can't write?** They don't. On a full disk, data can be released although staff tried to record a failure or a link that would have held it. The policy officer can still extend it.
+None.
 
 ## Rules that must always hold
 1. A team gets its whole period, and any extension, unless it waives them itself.
@@ -30,15 +20,24 @@ SPEC.md doesn't settle these. Each says what the service does until the owner de
 - A store whose clock says 1970-01-01 counts as having no date until it has an observation.
 - A new day is saved before it's shown. A full disk doesn't hold that up while the store's reserve lasts, but if nothing can be written, releases wait until the disk works again. That includes a server that's started on a full disk, which answers reads by the last date that it saved.
 - The policy officer's changes may use that reserve too, and very many of them can use it up. Other writes get 507 on a full disk.
+- Releases don't pause while operations can't write. On a full disk, data can be released although staff tried to record a failure or a link that would have held it. The policy officer can still extend it.
 - A write that beats the midnight job saves the new day first. If it's then refused, its reply has an `x-partly-done` header, though only the date has changed.
+- A new period applies to data that's already delivered, unless it's public. So a shorter one can release data at once.
 - Nothing is released in the past. If a late entry or a shorter period means that data is overdue, its release date is the day of that change.
+- A program's terms can be corrected. A delivery, a failure, a link, an extension or a waiver can't.
 - A delivery's date is judged last, so an observation that's unknown or already delivered is refused as that.
 - A failure is dated the day it's recorded.
 - A failed visit may still deliver data, before or after its failure is recorded. A series stops waiting for an abandoned visit on the day it's abandoned, but has no dates before its first delivery.
+- A repeat can't take a program past 10,000 observations. In a full program a failed visit can only be abandoned, so the data that shares its clock doesn't wait for a repeat.
+- A series' limit counts from its first delivery. When it runs out, the clocks start, and the team still gets its whole period.
 - A series lies within one program, an observation is in at most one series, and linking one attempt at a visit links them all.
 - A new link or repeat recalculates the clocks of all the data that shares them and isn't public. It can stop a running clock, and linking older data brings the limit forward.
 - An extension is refused for public data, for a day that isn't in the future, or if it would shorten an earlier one. It may be granted before delivery, and covers only the observations that it lists.
 - A team can only waive delivered data. A waiver overrides an extension, and leaves the rest of a series as it was. Waiving public data does nothing.
 - If the policy officer gives a program to another team, the right to waive goes with it.
+- A product waits for the very observations that it lists, and not their repeats. If one fails with no data, that version never gets a date, and staff reprocess the product with the repeat.
+- Reprocessing a product makes a new version with a date of its own. A public version stays public, and the new one waits for any exclusive data in it.
 - If several inputs are equally late, the one whose id sorts first holds the product back.
+- Everyone who is signed in sees the dates of every program, since one team's product can wait on another's observation.
+- There's no quota on the archive's size, or on how often a team may send a waiver.
 - A key is never sent twice, so a retry of the request that issued it gets 409 `already_done`.

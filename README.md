@@ -58,6 +58,8 @@ A refused request changes nothing, and gets an `error` code, a `message`, and us
 
 Ids are 1 to 64 of `a-z`, `0-9`, `-` and `_`. A period or a limit is 0 to 36,525 days. A program may have 10,000 observations, a link, an extension or a waiver may list 1,000, a product may be made from 1,000 in all, and an observation may be in 1,000 product versions. A write that needs over 5 s of CPU gets 422, and has to be sent in parts.
 
+Nothing limits the archive's total size. A waiver and `/releases` read every input of each product that they touch, so they take seconds once that's millions of inputs. With 24,000 products of 1,000 observations each, a page of `/releases` takes 4 to 7 s. A waiver that touches them all keeps other writes waiting for 5 s and then gets 422, but works in parts.
+
 ## Wrong dates
 
 A release can't be taken back, so a date that's far from the service's has to be vouched for.
