@@ -1,17 +1,20 @@
 # Notes
 
 ## Open questions
-None.
+- Should a delivery that's withdrawn and then made again get notice? For now it doesn't, since the second step is an ordinary delivery. So those two steps can release data at once, where correcting the date would have given 14 days. A notice that it already had still holds.
+- Should a correction be listed under every observation that it touched? For now it's listed under the one that it was sent to, and those whose `release_on` changed. So another attempt that left a series with it, or a visit that got notice but kept its date, doesn't list it.
 
 ## Rules that must always hold
 1. A team gets its whole period, and any extension, unless it waives them itself.
 2. A clock starts when all the data that it needs is delivered, and a series that never finishes holds it back no longer than the limit.
 3. A combined product never becomes public before all its inputs do.
-4. Anything already public stays public, whatever is reprocessed, extended or recorded later.
+4. Anything already public stays public, with the same date, whatever is reprocessed, extended, recorded or corrected later.
 5. Waiving access releases exactly that team's chosen observations, and the products that were waiting only on them.
 6. The observation named as holding a product back is the last of its inputs to become public.
 7. No delivery more than 30 days old is saved unless its request says that it's backdated.
 8. Once the service has a date, that never moves on by more than 7 days at once unless the policy officer confirmed the very day that it moves to.
+9. A correction never brings an observation's or a product's release forward to less than 14 days away, and only a waiver releases data before its notice ends.
+10. A recorded delivery, failure or link changes, or an extension shrinks, only by a correction that's on record. Records never change or go.
 
 ## Other rules
 - The service's date never goes back. If the clock is behind it, the date waits and writes go on.
@@ -22,9 +25,12 @@ None.
 - The policy officer's changes may use that reserve too, and very many of them can use it up. Other writes get 507 on a full disk.
 - Releases don't pause while operations can't write. On a full disk, data can be released although staff tried to record a failure or a link that would have held it. The policy officer can still extend it.
 - A write that beats the midnight job saves the new day first. If it's then refused, its reply has an `x-partly-done` header, though only the date has changed.
-- A new period applies to data that's already delivered, unless it's public. So a shorter one can release data at once.
+- A new period applies to data that's already delivered, unless it's public. So a shorter one can release data at once, unless it's under notice.
 - Nothing is released in the past. If a late entry or a shorter period means that data is overdue, its release date is the day of that change.
-- A program's terms can be corrected. A delivery, a failure, a link, an extension or a waiver can't.
+- A program's terms are corrected by setting them again. A waiver is final.
+- A correction is refused for the first of these: a team as its caller, its body, the wrong staff role for its field, an unconfirmed date, an unknown observation, `nothing_to_correct`, its new date, and `already_public`.
+- A correction can't make an entry, so a date for a delivery or an extension that isn't there gets `nothing_to_correct`. `backdated` is ignored unless it comes with a delivery's date.
+- `notice_until` is still shown after it has passed, after a waiver and while the delivery is withdrawn. A date that's brought forward to exactly 14 days away gets no notice.
 - A delivery's date is judged last, so an observation that's unknown or already delivered is refused as that.
 - A failure is dated the day it's recorded.
 - A failed visit may still deliver data, before or after its failure is recorded. A series stops waiting for an abandoned visit on the day it's abandoned, but has no dates before its first delivery.
@@ -32,7 +38,7 @@ None.
 - A series' limit counts from its first delivery. When it runs out, the clocks start, and the team still gets its whole period.
 - A series lies within one program, an observation is in at most one series, and linking one attempt at a visit links them all.
 - A new link or repeat recalculates the clocks of all the data that shares them and isn't public. It can stop a running clock, and linking older data brings the limit forward.
-- An extension is refused for public data, for a day that isn't in the future, or if it would shorten an earlier one. It may be granted before delivery, and covers only the observations that it lists.
+- `POST /extensions` is refused for public data, for a day that isn't in the future, or if it would shorten an earlier one. It may be granted before delivery, and covers only the observations that it lists.
 - A team can only waive delivered data. A waiver overrides an extension, and leaves the rest of a series as it was. Waiving public data does nothing.
 - If the policy officer gives a program to another team, the right to waive goes with it.
 - A product waits for the very observations that it lists, and not their repeats. If one fails with no data, that version never gets a date, and staff reprocess the product with the repeat.
