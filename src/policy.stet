@@ -63,7 +63,8 @@ pub fn release_for(
       (release.on <= day)
         == (today <= day
           and Int(day) - Int(release.clock_start) >= program.period_days
-          and (observation.extended_until else day) <= day)
+          and (observation.extended_until else day) <= day
+          and (observation.notice_until else day) <= day)
     }
   }
 
@@ -79,7 +80,8 @@ pub fn release_for(
   // Data that arrives after the limit has a clock of its own, so that it gets a whole period.
   clock_start = max(try observation.delivered_on, progress.clock_start(program))
   period_end = clock_start + Day(program.period_days)
-  due = max(period_end, observation.extended_until else period_end)
+  access_end = max(period_end, observation.extended_until else period_end)
+  due = max(access_end, observation.notice_until else access_end)
 
   // It has been exclusive until now, even if its period turns out to have ended earlier.
   Release { clock_start, on: max(due, today) }

@@ -34,7 +34,8 @@ pub data Observation {
   times_reprocessed: Size = 0,
   failure: Failure? = none,
   extended_until: Day? = none,
-  release: Release? = none,  // It's saved, since it has to stay as it is once it has happened.
+  release: Release? = none,   // It's saved, since it has to stay as it is once it has happened.
+  notice_until: Day? = none,  // Only a waiver releases it before this day.
 }
 
 // A failed visit is either made again as another observation, or given up.

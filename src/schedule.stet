@@ -53,14 +53,15 @@ pub proof fn stays_valid(was: State, now: State) {
   claim is_valid(now)
 }
 
-// Unless it's waived, data that wasn't public yet has no date before its extension is over, or less
-// than a whole period after it was delivered and its group stopped waiting.
+// Unless it's waived, data that wasn't public yet has no date before its extension and its notice
+// are over, or less than a whole period after it was delivered and its group stopped waiting.
 pub proof fn is_never_early(was: State, now: State, id: Text, row: Observation, program: Program) {
   require are_dates_right(was.observations, now.programs, now.observations, now.today)
   require now.observations.row(id) == row, now.programs.row(row.program) == program
   require not is_public_on(was, id, now.today)
   claim if row.release is some(release) and not release.is_waived {
     (row.extended_until else release.on) <= release.on
+      and (row.notice_until else release.on) <= release.on
       and row.delivered_on is some(delivery)
       and delivery <= release.clock_start
       and has_stopped_waiting(now.observations, row.group(id), program, release.clock_start)
@@ -72,14 +73,15 @@ pub proof fn is_never_early(was: State, now: State, id: Text, row: Observation, 
   prove is_on_time(now.programs, now.observations, now.today, row.group(id), row)
 }
 
-// However its series goes, only an extension keeps delivered data exclusive for longer than the
-// limit and a period together.
+// However its series goes, only an extension or a notice keeps delivered data exclusive for longer
+// than the limit and a period together.
 pub proof fn is_never_late(now: State, id: Text, row: Observation, program: Program) {
   require is_valid(now)
   require now.observations.row(id) == row, now.programs.row(row.program) == program
   claim if row.delivered_on is some(delivery)
       and Int(now.today) - Int(delivery) >= program.series_limit_days + program.period_days
-      and (row.extended_until else now.today) <= now.today {
+      and (row.extended_until else now.today) <= now.today
+      and (row.notice_until else now.today) <= now.today {
     is_public_on(now, id, now.today)
   }
 
@@ -96,7 +98,7 @@ pub proof fn is_never_late(now: State, id: Text, row: Observation, program: Prog
 
 // Whether a member of `group` has the very release that's due to it. Its clock starts once its data
 // is in and its group has stopped waiting, and it's released as soon as its period and any
-// extension are over, but not in the past.
+// extension or notice are over, but not in the past.
 pub spec fn is_on_time(
   programs: Programs,
   rows: Observations,
@@ -109,8 +111,9 @@ pub spec fn is_on_time(
   release = row.release else return false
   program = programs.row(row.program) else return false
   period_end = Int(release.clock_start) + program.period_days
+  held_until = max(Int(row.extended_until else today), Int(row.notice_until else today))
   not release.is_waived
-    and Int(release.on) == max(max(period_end, Int(row.extended_until else today)), Int(today))
+    and Int(release.on) == max(max(period_end, held_until), Int(today))
     and every day: Day {
       (release.clock_start <= day)
         == (delivery <= day and has_stopped_waiting(rows, group, program, day))

@@ -209,10 +209,12 @@ fn keeps_entries(was: Observation, now: Observation) -> Bool {
     and (was.series is none or now.series == was.series)
     and (was.delivered_on is none or now.delivered_on == was.delivered_on)
     and (was.failure is none or now.failure == was.failure)
-    and match was.extended_until {
-      none => true
-      some(granted) => now.extended_until is some(until) and until >= granted
-    }
+    and lasts_as_long(was.extended_until, now.extended_until)
+}
+
+fn lasts_as_long(was: Day?, now: Day?) -> Bool {
+  promised = was else return true
+  now is some(until) and until >= promised
 }
 
 pub State is saved_state.Stored {
@@ -286,6 +288,18 @@ pub State is saved_state.Stored {
     kept_period =
       tx.keeps_rule("only its team can give up an observation's period or extension", is_earned)
     proved require kept_period
+
+    honors_notice = observations.all_changes(before.observations, (_, was, now) => {
+      row = now else return true
+      if was?.release == row.release and was?.notice_until == row.notice_until { return true }
+      if not lasts_as_long(was?.notice_until, row.notice_until) { return false }
+
+      release = row.release else return true
+      release.is_waived or lasts_as_long(row.notice_until, release.on)
+    })
+
+    kept_notice = tx.keeps_rule("only a waiver releases data before its notice ends", honors_notice)
+    proved require kept_notice
 
     // These are about every row, so they're proved and never run.
     if not tx.skips_proof {

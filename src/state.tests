@@ -15,6 +15,8 @@ fn sample() -> State {
   state.observations.put("exclusive", Observation { ..delivered, release: released_on(10) })
   extended = Observation { ..delivered, extended_until: 20, release: released_on(20) }
   state.observations.put("extended", extended)
+  noticed = Observation { ..delivered, notice_until: 15, release: released_on(15) }
+  state.observations.put("noticed", noticed)
   abandoned = Observation {
     program: "p",
     series: "s",
@@ -116,4 +118,21 @@ test "an observation keeps what was recorded of it" {
   expect not may_edit("abandoned", row => row.program = "other")
   expect not may_edit("public", row => row.delivered_on = 1)
   expect not is_allowed("olga", state => state.observations.remove("abandoned"))
+}
+
+test "only a waiver releases data before its notice ends" {
+  expect may_set("team:red", "noticed", released_on(5, is_waived: true))
+  expect may_set("paul", "noticed", released_on(16))
+  expect not may_set("paul", "noticed", released_on(14))
+  expect not may_edit("noticed", row => row.notice_until = 14)
+  expect not may_edit("noticed", row => row.notice_until = none)
+}
+
+test "a notice outlasts a shorter period, and gives way to a longer one" {
+  var state = sample()
+  for (period_days, due) in [(0, 15), (16, 16), (14, 15)] {
+    state.programs.put("p", Program { team: "red", period_days, series_limit_days: 0 })
+    state.reschedule([state.observation("noticed").group("noticed")])
+    expect state.observation("noticed").release == released_on(Day(due))
+  }
 }

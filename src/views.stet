@@ -24,6 +24,7 @@ pub data ObservationView {
   failure: Failure?,
   clock_starts_on: Day?,
   extended_until: Day?,
+  notice_until: Day?,
   is_waived: Bool,
   release_on: Day?,
 }
@@ -55,6 +56,7 @@ pub fn observation(state: State, id: Str) -> ObservationView {
     failure: row.failure,
     clock_starts_on: row.release?.clock_start,
     extended_until: row.extended_until,
+    notice_until: row.notice_until,
     is_waived: row.release?.is_waived == true,
     release_on: row.release?.on,
   }

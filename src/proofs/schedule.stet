@@ -110,7 +110,8 @@ pub spec fn is_rescheduled(was: State, now: State, groups: [Group]) -> Bool {
   }
 }
 
-// Each new release is a whole period after its delivery, and no earlier than its extension.
+// Each new release is a whole period after its delivery, and no earlier than its extension or its
+// notice.
 pub spec fn gives_whole_periods(was: State, now: State) -> Bool {
   every id: Text {
     if now.observations.row(id) is some(row)
@@ -121,6 +122,7 @@ pub spec fn gives_whole_periods(was: State, now: State) -> Bool {
         and row.delivered_on is some(delivery)
         and Int(release.on) - Int(delivery) >= program.period_days
         and release.on >= (row.extended_until else release.on)
+        and release.on >= (row.notice_until else release.on)
     }
   }
 }
@@ -152,6 +154,7 @@ pub spec fn disturbs_only(was: State, now: State, groups: [Group]) -> Bool {
       old_row = was.observations.row(id)
       is_undisturbed = old_row is some(earlier)
         and earlier.extended_until == row.extended_until
+        and earlier.notice_until == row.notice_until
         and was.programs.row(earlier.program) == now.programs.row(row.program)
         and is_same_group(was.observations, now.observations, row.group(id))
 
