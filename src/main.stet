@@ -9,6 +9,7 @@ import server/http
 import server/saved_state
 import ./access { StaffTokens }
 import ./calendar
+import ./corrections
 import ./extensions
 import ./observations
 import ./products
@@ -25,6 +26,7 @@ claim never uses state.State.confirm_day except [calendar.confirm]
 
 fn add_routes(edit router: http.Router<Text>) {
   calendar.add_routes(edit router)
+  corrections.add_routes(edit router)
   extensions.add_routes(edit router)
   observations.add_routes(edit router)
   products.add_routes(edit router)

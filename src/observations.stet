@@ -74,21 +74,23 @@ fn mark_delivered(edit state: State, id: Name, delivery: Delivery) {
   if observation.delivered_on is not none { fail refusals.conflict(:already_delivered, id) }
 
   on = delivery.on else state.today
-  if on > state.today {
-    fail error.with_field(error.bad_request("can't be in the future"), "on")
-  }
-
-  if on < 0 {
-    fail error.with_field(error.bad_request("can't be before 1970"), "on")
-  }
-
-  if state.today - on > max_trusted_age and not delivery.backdated {
-    fail refusals.conflict(:old_delivery, id)
-  }
-
+  check_delivery_date(id, "on", on, delivery.backdated, state.today)
   observation.delivered_on = on
   state.observations.put(id, observation)
   state.reschedule([observation.group(id)])
+}
+
+// `field` is what the request calls the date.
+pub fn check_delivery_date(id: Str, field: Str, on: Day, is_backdated: Bool, today: Day) {
+  if on > today {
+    fail error.with_field(error.bad_request("can't be in the future"), field)
+  }
+
+  if on < 0 {
+    fail error.with_field(error.bad_request("can't be before 1970"), field)
+  }
+
+  if today - on > max_trusted_age and not is_backdated { fail refusals.conflict(:old_delivery, id) }
 }
 
 // `repeat` is the id for a new attempt, or null to give up. It can't be left out, since giving up

@@ -84,3 +84,13 @@ pub data Product { sources: Names, recorded_on: Day }
 
 // A product's id, and a version that counts from 1.
 pub type ProductKey = (Text, Int)
+
+pub type Reason = Text where 1 <= it.char_count() <= 500
+
+// The entry that a correction changed. One that has no value `now` was withdrawn.
+pub type Change = delivered_on(was: Day, now: Day?)
+
+pub data Correction { observation: Name, change: Change, reason: Reason, by: Text, on: Day }
+
+// An observation's release date before and after a correction.
+pub data Effect { was: Day?, now: Day? }

@@ -3,18 +3,19 @@ import error
 import json { Json }
 import server/http { Request, Response }
 
-pub table Conflict  | explanation: Str {
-  id_taken          | "is already in use"
-  program_full      | "has as many observations as a program may"
-  already_delivered | "already has its data"
-  old_delivery      | "can't be delivered over 30 days ago unless backdated is true"
-  no_data           | "has no data"
-  already_failed    | "has already failed"
-  already_linked    | "is in another series"
-  other_program     | "isn't in the same program as the series"
-  already_public    | "is already public"
-  extended_further  | "already has a longer extension"
-  too_many_products | "is in as many products as an observation may be"
+pub table Conflict   | explanation: Str {
+  id_taken           | "is already in use"
+  program_full       | "has as many observations as a program may"
+  already_delivered  | "already has its data"
+  old_delivery       | "can't be delivered over 30 days ago unless backdated is true"
+  no_data            | "has no data"
+  already_failed     | "has already failed"
+  already_linked     | "is in another series"
+  other_program      | "isn't in the same program as the series"
+  already_public     | "is already public"
+  extended_further   | "already has a longer extension"
+  nothing_to_correct | "has no such entry, or already has that value"
+  too_many_products  | "is in as many products as an observation may be"
 }
 
 pub fn conflict(reason: Conflict, id: Str) -> error.Error {

@@ -7,7 +7,7 @@ import server/store
 import ./access { Role }
 import ./days { Day, day_of }
 import ./policy
-import ./records { Group, Observation, Product, ProductKey, Program, team_user }
+import ./records { Correction, Effect, Group, Observation, Product, ProductKey, Program, team_user }
 import ./refusals
 import ./schedule
 
@@ -20,6 +20,10 @@ pub type State {
   pub observations: store.Table<Text, Observation, store.InMemory, ObservationIndexes> =
     store.Table(),
   pub products: store.Table<ProductKey, Product, store.InMemory, ProductIndexes> = store.Table(),
+  pub corrections: store.Table<Int, Correction> = store.Table(),  // numbered from 0
+
+  // By observation and correction, for the one that it was made to and each one that it moved.
+  pub effects: store.Table<(Text, Int), Effect> = store.Table(),
 }
 
 pub State is store.Tables
@@ -203,6 +207,16 @@ spec fn State.has_on_time(self, id: Text, rows: schedule.Observations, group: Gr
 
 pub proof fn new_state_is_valid() { claim schedule.is_valid(State {}) }
 
+// Whether the entries that changed are just those that the correction's record names.
+fn explains(correction: Correction, id: Str, was: Observation, now: Observation) -> Bool {
+  is_named = id == correction.observation
+  match correction.change {
+    :delivered_on(from, to) => is_named
+      and (was.delivered_on, now.delivered_on) == (some(from), to)
+      and keeps_entries(Observation { ..was, delivered_on: to }, now)
+  }
+}
+
 fn keeps_entries(was: Observation, now: Observation) -> Bool {
   now.program == was.program
     and now.first_attempt == was.first_attempt
@@ -228,7 +242,7 @@ pub State is saved_state.Stored {
 
   fn rules(before: State, after: State, edit tx: Tx) {
     // A new table won't compile until it's listed here.
-    State { today, key_hashes: _, programs, observations, products } = after
+    State { today, key_hashes: _, programs, observations, products, corrections, effects } = after
 
     kept_date = tx.keeps_rule("the date never goes back", today >= before.today)
     proved require kept_date
@@ -260,13 +274,23 @@ pub State is saved_state.Stored {
     kept_versions = tx.keeps_rule("a version of a product never changes", is_fixed)
     proved require kept_versions
 
+    has_records = corrections.all_old_rows(before.corrections, _ => false)
+      and effects.all_old_rows(before.effects, _ => false)
+    kept_records = tx.keeps_rule("the record of a correction never changes", has_records)
+    proved require kept_records
+
+    // The correction that this change put on record, if any.
+    number = before.corrections.size()
+    correction = if before.corrections.has(number) { none } else { corrections.get(number) }
+
     // Dates are worked out from these entries, so losing one could release data early.
-    has_entries = observations.all_changes(before.observations, (_, was, now) => {
+    has_entries = observations.all_changes(before.observations, (id, was, now) => {
       old_row = was else return true
-      now is some(row) and keeps_entries(old_row, row)
+      row = now else return false
+      keeps_entries(old_row, row) or (correction is some(made) and explains(made, id, old_row, row))
     })
 
-    kept_entries = tx.keeps_rule("an observation keeps what was recorded of it", has_entries)
+    kept_entries = tx.keeps_rule("an entry changes only by a correction on record", has_entries)
     proved require kept_entries
 
     is_earned = observations.all_changes(before.observations, (_, was, now) => {
@@ -300,6 +324,15 @@ pub State is saved_state.Stored {
 
     kept_notice = tx.keeps_rule("only a waiver releases data before its notice ends", honors_notice)
     proved require kept_notice
+
+    gives_notice = correction is none
+      or observations.all_changes(before.observations, (_, was, now) => {
+        release = now?.release else return true
+        release.on >= today + 14 or (was?.release is some(planned) and release.on >= planned.on)
+      })
+
+    gave_notice = tx.keeps_rule("a correction gives 14 days' notice", gives_notice)
+    proved require gave_notice
 
     // These are about every row, so they're proved and never run.
     if not tx.skips_proof {

@@ -1,6 +1,6 @@
 // These break each rule in `State.rules` on purpose. The routes never do, so nothing else would
 // notice if a rule were weakened.
-import ./records { Release }
+import ./records { Change, Name, Release }
 
 fn released_on(day: Day, is_waived: Bool = false) -> Release {
   Release { clock_start: 0, on: day, is_waived }
@@ -26,7 +26,14 @@ fn sample() -> State {
 
   state.observations.put("abandoned", abandoned)
   state.products.put(("m", 1), Product { sources: ["public"], recorded_on: 0 })
+  record(edit state, "exclusive", :delivered_on(0, 1))
+  state.effects.put(("exclusive", 0), Effect { was: 10, now: 11 })
   state
+}
+
+fn record(edit state: State, observation: Name, change: Change) {
+  correction = Correction { observation, change, reason: "typo", by: "olga", on: 5 }
+  state.corrections.insert(state.corrections.size(), correction)
 }
 
 // By the clock, day 6 has just begun.
@@ -135,4 +142,42 @@ test "a notice outlasts a shorter period, and gives way to a longer one" {
     state.reschedule([state.observation("noticed").group("noticed")])
     expect state.observation("noticed").release == released_on(Day(due))
   }
+}
+
+// The record says that `change` was made to the observation `named`.
+fn may_correct(named: Name, change: Change, id: Str, make_edit: fn(edit Observation)) -> Bool {
+  is_allowed("olga", state => {
+    record(edit state, named, change)
+    _ = state.observations.update(id, make_edit)
+  })
+}
+
+test "a delivery changes only as a new record says" {
+  expect may_correct("public", :delivered_on(0, 1), "public", row => row.delivered_on = 1)
+  expect not may_correct("public", :delivered_on(0, 2), "public", row => row.delivered_on = 1)
+  expect not may_correct("public", :delivered_on(2, 1), "public", row => row.delivered_on = 1)
+  expect not may_correct("noticed", :delivered_on(0, 1), "public", row => row.delivered_on = 1)
+  expect not may_edit("exclusive", row => row.delivered_on = 1)
+  expect not may_correct("extended", :delivered_on(0, 1), "extended", row => {
+    row.delivered_on = 1
+    row.extended_until = none
+  })
+}
+
+test "a correction gives 14 days' notice" {
+  on = each(Day(18), Day(19))
+  var before = sample(), tx = saved_state.fake_tx("olga", Moment.epoch() + 24h * 5)
+  _ = before.observations.update("exclusive", row => { row.release = released_on(30) })
+
+  var after = copy before
+  record(edit after, "public", :delivered_on(0, 1))
+  _ = after.observations.update("exclusive", row => { row.release = released_on(on) })
+  saved_state.run_rules(before, after, edit tx)
+  expect (tx.broken_rule is none) == (on == 19)
+}
+
+test "the record of a correction never changes" {
+  expect not is_allowed("olga", state => state.corrections.remove(0))
+  expect not is_allowed("olga", state => _ = state.corrections.update(0, row => { row.by = "bo" }))
+  expect not is_allowed("olga", state => state.effects.remove(("exclusive", 0)))
 }

@@ -104,6 +104,7 @@ test "once the clock is put right, the date goes on with no write or restart" {
 fn sample_body(pattern: Str) -> Text? {
   match pattern {
     "/observations" => `{"id":"b","program":"red"}`
+    "/observations/:id/corrections" => `{"reason":"typo","delivered_on":null}`
     "/observations/:id/delivery" => `{"on":"2027-03-09"}`
     "/observations/:id/failure" => `{"repeat":null}`
     "/observations/:id/reprocessing" => ""

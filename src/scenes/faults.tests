@@ -4,8 +4,8 @@ import server/access_test { Customer }
 import server/request_search
 import server/scenarios { Reply, TestClient, anonymous, served_routes }
 import ./helpers {
-  combine, confirm, deliver, extend, link, listing, officer, operations, plan, product_standing,
-  report_failure, sign_in_team, standing, today, waive, with_server,
+  combine, confirm, correct, deliver, extend, link, listing, officer, operations, plan,
+  product_standing, report_failure, sign_in_team, standing, today, waive, with_server,
 }
 
 with scenarios
@@ -91,6 +91,7 @@ fn set_up_team(name: Str) -> Customer {
   for id in ids[1..] { deliver(id) }
   expect report_failure(ids[1], repeat: "{team}-d").status() == 200
   expect extend([ids[1]], until: "2027-03-05").status() == 200
+  expect correct(operations(), ids[1], `"delivered_on":"2027-02-28"`).status() == 200
   expect combine(team, ids).status() == 201
   expect operations().post("/products/{team}/reprocessing", listing(ids[1..])).status() == 201
   expect confirm(officer(), today()).status() == 200

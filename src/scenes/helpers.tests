@@ -119,3 +119,23 @@ pub fn sign_in_team(team: Str) -> TestClient {
 pub fn waive(team: TestClient, observations: [Text]) -> Reply {
   team.post("/waivers", listing(observations))
 }
+
+// `fields` is the body's JSON without its braces or its reason.
+pub fn correct(client: TestClient, id: Str, fields: Str) -> Reply {
+  client.post("/observations/{id}/corrections", "\{\"reason\":\"typo\",{fields}}")
+}
+
+// What a correction moved, as in "a 2028-02-29 to 2028-06-08, b 2028-02-29 to null".
+pub fn moves(reply: Reply, at: Str = "moved") -> Text {
+  lines = List.filled_by(reply.int_at("{at}.size"), i => {
+    parts = ["id", "was", "now"].map(field => reply.json_at("{at}.{i}.{field}"))
+    "{parts[0]} {parts[1]} to {parts[2]}"
+  })
+
+  lines.join(", ").replace(`"`, "")
+}
+
+// One of an observation's fields, as JSON with no quotes.
+pub fn shown(id: Str, field: Str) -> Text {
+  operations().get("/observations/{id}").json_at(field).replace(`"`, "")
+}

@@ -1,0 +1,97 @@
+// The routes by which staff correct a wrong entry, and the record that's kept of it.
+import error
+import json { Json, RawJson }
+import server/http { Request, Response }
+import server/verbs { Verbs }
+import ./access { Operations }
+import ./days { Day }
+import ./entries { Fix }
+import ./notice
+import ./records { Correction, Effect, Group, Name, Reason }
+import ./schedule { Observations }
+import ./state { save, State }
+
+pub fn add_routes(edit router: http.Router<Text>) {
+  router.write("POST /observations/:id/corrections", submit)
+}
+
+// An observation whose release date a correction changed.
+data Move { id: Text, was: Day?, now: Day? }
+Move is Json { writes_null = true }
+
+data CorrectionView is Json {
+  observation: Text,
+  field: Text,
+  was: RawJson,
+  now: RawJson,
+  reason: Text,
+  by: Text,
+  on: Day,
+  moved: List<Move>,
+}
+
+fn view(correction: Correction, take moved: List<Move>) -> CorrectionView {
+  Correction { observation, change, reason, by, on } = correction
+  (was, now) = match change {
+    :delivered_on(from, to) => (json.encode_raw(from), json.encode_raw(to))
+  }
+
+  CorrectionView { observation, field: "delivered_on", was, now, reason, by, on, moved }
+}
+
+data NewCorrection is Json { reason: Reason, delivered_on: Day??, backdated: Bool = false }
+
+fn NewCorrection.fix(self) -> Fix {
+  :delivered_on(error.check_field("delivered_on", @delivered_on, "is needed"), @backdated)
+}
+
+fn submit(staff: Operations, request: Request, id: Name, new: NewCorrection) -> Response {
+  fix = new.fix()
+  save(request, staff.caller, (state, tx) => {
+    http.json_of(200, correct(edit state, id, fix, new.reason, tx.user_id))
+  })
+}
+
+fn correct(edit state: State, id: Name, fix: Fix, reason: Reason, by: Str) -> CorrectionView {
+  earlier = copy state.observations
+  amended = entries.amend(edit state, id, fix)
+  state.reschedule(amended.groups)
+
+  affected = ids_in(state, amended.groups)
+  notice.give(edit state, earlier, affected)
+  moved =
+    affected.filter_map(other => move_of(other, effect_on(other, earlier, state.observations)))
+
+  correction = Correction { observation: id, change: amended.change, reason, by, on: state.today }
+  put_on_record(edit state, correction, earlier, affected)
+  view(correction, moved)
+}
+
+fn ids_in(state: State, groups: [Group]) -> List<Text> {
+  groups.flat_map(group => state.observations.all_with_key(it => it.group, group).keys()).sorted()
+}
+
+fn effect_on(id: Str, was: Observations, now: Observations) -> Effect {
+  Effect { was: was.get(id)?.release?.on, now: now.get(id)?.release?.on }
+}
+
+fn move_of(id: Str, effect: Effect) -> Move? {
+  Effect { was, now } = effect
+  if was == now { none } else { Move { id, was, now } }
+}
+
+fn put_on_record(
+  edit state: State,
+  correction: Correction,
+  earlier: Observations,
+  affected: [Text],
+) {
+  number = state.corrections.size()
+  state.corrections.insert(number, correction)
+  for id in affected {
+    effect = effect_on(id, earlier, state.observations)
+    if id == correction.observation or effect.was != effect.now {
+      state.effects.insert((id, number), effect)
+    }
+  }
+}
