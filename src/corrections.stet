@@ -1,7 +1,7 @@
 // The routes by which staff correct a wrong entry, and the record that's kept of it.
 import error
 import json { Json, RawJson }
-import server/http { Request, Response }
+import server/http { Request, Response, SignedIn }
 import server/verbs { Verbs }
 import ./access { Operations }
 import ./days { Day }
@@ -9,9 +9,11 @@ import ./entries { Fix }
 import ./notice
 import ./records { Correction, Effect, Group, Name, Reason }
 import ./schedule { Observations }
-import ./state { save, State }
+import ./state { database, save, State }
+import ./views { Paging }
 
 pub fn add_routes(edit router: http.Router<Text>) {
+  router.read("GET /observations/:id/corrections", list)
   router.write("POST /observations/:id/corrections", submit)
 }
 
@@ -39,7 +41,27 @@ fn view(correction: Correction, take moved: List<Move>) -> CorrectionView {
   CorrectionView { observation, field: "delivered_on", was, now, reason, by, on, moved }
 }
 
-data NewCorrection is Json { reason: Reason, delivered_on: Day??, backdated: Bool = false }
+data Corrections { corrections: List<CorrectionView>, next: Text? }
+Corrections is Json { writes_null = true }
+
+fn list(_: SignedIn<Text>, request: Request, id: Name, paging: Paging) -> Corrections {
+  database.read(request, state => {
+    _ = state.observation(id)
+    page = state.effects.all().under(id).page(paging.from, paging.limit, ((_, number), effect) => {
+      correction = state.corrections.get(number) else panic("a correction is never removed")
+      some(view(correction, if move_of(id, effect) is some(own) { [own] } else { [] }))
+    })
+
+    Corrections { corrections: page.items, next: page.next }
+  })
+}
+
+data NewCorrection is Json {
+  reason: Reason,
+  delivered_on: Day??,
+  backdated: Bool = false,
+  preview: Bool = false,
+}
 
 fn NewCorrection.fix(self) -> Fix {
   :delivered_on(error.check_field("delivered_on", @delivered_on, "is needed"), @backdated)
@@ -48,6 +70,7 @@ fn NewCorrection.fix(self) -> Fix {
 fn submit(staff: Operations, request: Request, id: Name, new: NewCorrection) -> Response {
   fix = new.fix()
   save(request, staff.caller, (state, tx) => {
+    if new.preview { tx.dry_run() }
     http.json_of(200, correct(edit state, id, fix, new.reason, tx.user_id))
   })
 }

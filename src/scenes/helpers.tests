@@ -139,3 +139,5 @@ pub fn moves(reply: Reply, at: Str = "moved") -> Text {
 pub fn shown(id: Str, field: Str) -> Text {
   operations().get("/observations/{id}").json_at(field).replace(`"`, "")
 }
+
+pub fn corrections_of(id: Str) -> Reply { operations().get("/observations/{id}/corrections") }

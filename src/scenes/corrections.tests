@@ -1,0 +1,68 @@
+import server/scenarios { power_loss, start }
+import ./helpers {
+  combine, correct, corrections_of, deliver, link, moves, operations, pass_days, plan,
+  product_standing, shown, standing, with_server,
+}
+
+with scenarios
+
+const no_corrections = `{"corrections":[],"next":null}`
+
+test "a wrong delivery is previewed and withdrawn, and its record is shown for what it moved" {
+  with_server(() => {
+    plan("red", 365, ["a", "b", "c"])
+    expect link("s", ["a", "b"]).status() == 200
+    for id in ["a", "b"] { deliver(id) }
+    expect operations().post("/observations/b/reprocessing", "").status() == 200
+    expect combine("m", ["a", "b"]).status() == 201
+
+    releases = operations().get("/releases").body
+    preview = correct(operations(), "b", `"delivered_on":null,"preview":true`)
+    record = `{"observation":"b","field":"delivered_on","was":"2027-03-01","now":null,`
+      + `"reason":"typo","by":"olga","on":"2027-03-01",`
+      + `"moved":[{"id":"a","was":"2028-02-29","now":"2028-06-08"}`
+    expect preview.status() == 200
+    expect preview.body == record + `,{"id":"b","was":"2028-02-29","now":null}]}`
+    expect operations().get("/releases").body == releases
+    expect corrections_of("b").body == no_corrections
+
+    expect correct(operations(), "b", `"delivered_on":null`).body == preview.body
+    for is_restarted in [false, true] {
+      if is_restarted {
+        power_loss()
+        start([])
+      }
+
+      expect standing("a") == "awaiting_series 2028-06-08" and shown("a", "waiting_for") == "b"
+      expect standing("b") == "no_data null" and shown("b", "times_reprocessed") == "0"
+      expect product_standing("m") == "held null by b"
+      expect corrections_of("a").json_at("corrections") == "[{record}]}]"
+      expect moves(corrections_of("b"), "corrections.0.moved") == "b 2028-02-29 to null"
+      expect corrections_of("c").body == no_corrections
+    }
+
+    again = correct(operations(), "b", `"delivered_on":null`)
+    expect again.status() == 409 and again.text_at("error") == "nothing_to_correct"
+    expect correct(operations(), "b", `"delivered_on":null,"preview":true`).body == again.body
+
+    pass_days(4)
+    deliver("b")
+    for id in ["a", "b"] { expect standing(id) == "exclusive 2028-03-04" }
+    expect product_standing("m") == "held 2028-03-04 by a"
+  })
+}
+
+test "a preview doesn't use up an idempotency key" {
+  with_server(() => {
+    plan("red", 365, ["a"])
+    deliver("a")
+    olga = operations().with_header("idempotency-key", "k")
+    preview = correct(olga, "a", `"delivered_on":null,"preview":true`)
+    expect correct(olga, "a", `"delivered_on":null`).body == preview.body
+    expect standing("a") == "no_data null"
+  })
+}
+
+test "an unknown observation has no list of corrections" {
+  with_server(() => { expect corrections_of("typo").status() == 404 })
+}
