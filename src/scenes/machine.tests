@@ -33,6 +33,15 @@ test "whatever happens to its machine, the server answers, and its date catches 
       if is_stopped { start([]) } else { wait(3s) }
 
       expect program_is_running()
+
+      // A disk that couldn't be written for over 7 days leaves a jump to confirm.
+      if date(clock - 7) > shown {
+        expect dates() == "{shown} {date(clock)}"
+        if not is_full {
+          expect becomes_true(2m, () => confirm(officer(), date(clock)).status() == 200)
+        }
+      }
+
       if not is_full { expect becomes_true(2m, () => today() >= date(clock)) }
       earlier = replace(edit shown, today())
       expect earlier <= shown <= date(latest)
