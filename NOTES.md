@@ -22,7 +22,7 @@
 - While the date is unconfirmed, a write's caller, path and fields' types are checked first. The 503 comes before its other refusals, such as an unknown id, a product with no inputs, or a delivery that's in the future or before 1970.
 - A store whose clock says 1970-01-01 counts as having no date until it has an observation.
 - A new day is saved before it's shown. A full disk doesn't hold that up while the store's reserve lasts, but if nothing can be written, releases wait until the disk works again. That includes a server that's started on a full disk, which answers reads by the last date that it saved.
-- The policy officer's changes may use that reserve too, and very many of them can use it up. Other writes get 507 on a full disk.
+- The policy officer's changes may use that reserve too, and very many of them can use it up. Other writes get 507 on a full disk. A preview writes nothing, so it doesn't.
 - Releases don't pause while operations can't write. On a full disk, data can be released although staff tried to record a failure or a link that would have held it. The policy officer can still extend it.
 - A write that beats the midnight job saves the new day first. If it's then refused, its reply has an `x-partly-done` header, though only the date has changed.
 - A new period applies to data that's already delivered, unless it's public. So a shorter one can release data at once, unless it's under notice.

@@ -42,7 +42,7 @@ pub fn sign_in(staff: StaffTokens, request: http.SignInRequest) -> auth.SignIn<T
   })
 }
 
-fn require_role(caller: SignedIn<Text>, role: Role) {
+pub fn require_role(caller: SignedIn<Text>, role: Role) {
   if caller.role != Int(role) {
     fail error.forbidden("This needs the role {role}.", code: "wrong_role")
   }
@@ -65,6 +65,20 @@ pub Operations is verbs.Caller<Text> {
   fn admit(take by: SignedIn<Text>, _given: (), edit _tx: NoDatabase) -> Operations {
     require_role(by, :operations)
     Operations { caller: by }
+  }
+}
+
+// Either kind of staff, for a route whose body says which role it needs.
+pub check AnyStaff { pub readonly caller: SignedIn<Text> }
+
+pub AnyStaff is verbs.Caller<Text> {
+  checks = ["staff"]
+  fn admit(take by: SignedIn<Text>, _given: (), edit _tx: NoDatabase) -> AnyStaff {
+    if by.role != Int(Role.operations) and by.role != Int(Role.policy_officer) {
+      fail error.forbidden("This needs a staff role.", code: "wrong_role")
+    }
+
+    AnyStaff { caller: by }
   }
 }
 

@@ -1,13 +1,14 @@
 // The routes by which staff correct a wrong entry, and the record that's kept of it.
 import error
-import json { Json, RawJson }
+import json { Json, RawJson, encode_raw }
 import server/http { Request, Response, SignedIn }
 import server/verbs { Verbs }
-import ./access { Operations }
-import ./days { Day }
+import ./access { AnyStaff, require_role }
+import ./days { Day, day_of }
 import ./entries { Fix }
 import ./notice
 import ./records { Correction, Effect, Group, Name, Reason }
+import ./refusals
 import ./schedule { Observations }
 import ./state { database, save, State }
 import ./views { Paging }
@@ -34,11 +35,12 @@ data CorrectionView is Json {
 
 fn view(correction: Correction, take moved: List<Move>) -> CorrectionView {
   Correction { observation, change, reason, by, on } = correction
-  (was, now) = match change {
-    :delivered_on(from, to) => (json.encode_raw(from), json.encode_raw(to))
+  (field, was, now) = match change {
+    :delivered_on(from, to) => ("delivered_on", encode_raw(from), encode_raw(to))
+    :extended_until(from, to) => ("extended_until", encode_raw(from), encode_raw(to))
   }
 
-  CorrectionView { observation, field: "delivered_on", was, now, reason, by, on, moved }
+  CorrectionView { observation, field, was, now, reason, by, on, moved }
 }
 
 data Corrections { corrections: List<CorrectionView>, next: Text? }
@@ -56,20 +58,31 @@ fn list(_: SignedIn<Text>, request: Request, id: Name, paging: Paging) -> Correc
   })
 }
 
+// An entry's field is left out to keep it, and null to withdraw it.
 data NewCorrection is Json {
   reason: Reason,
   delivered_on: Day??,
   backdated: Bool = false,
+  extended_until: Day??,
   preview: Bool = false,
 }
 
 fn NewCorrection.fix(self) -> Fix {
-  :delivered_on(error.check_field("delivered_on", @delivered_on, "is needed"), @backdated)
+  var fixes = List<Fix>()
+  if @delivered_on is some(on) { fixes.push(:delivered_on(on, @backdated)) }
+  if @extended_until is some(until) { fixes.push(:extended_until(until)) }
+
+  [fix] = fixes else fail error.bad_request("Send exactly one of delivered_on and extended_until.")
+  fix
 }
 
-fn submit(staff: Operations, request: Request, id: Name, new: NewCorrection) -> Response {
+fn submit(staff: AnyStaff, request: Request, id: Name, new: NewCorrection) -> Response {
   fix = new.fix()
+  require_role(staff.caller, fix.role())
   save(request, staff.caller, (state, tx) => {
+    // Even the policy officer waits, since notice from a stale date could already be over.
+    if state.doubts(day_of(tx.now)) { fail refusals.date_unconfirmed() }
+
     if new.preview { tx.dry_run() }
     http.json_of(200, correct(edit state, id, fix, new.reason, tx.user_id))
   })

@@ -88,7 +88,7 @@ pub type ProductKey = (Text, Int)
 pub type Reason = Text where 1 <= it.char_count() <= 500
 
 // The entry that a correction changed. One that has no value `now` was withdrawn.
-pub type Change = delivered_on(was: Day, now: Day?)
+pub type Change = delivered_on(was: Day, now: Day?) | extended_until(was: Day, now: Day?)
 
 pub data Correction { observation: Name, change: Change, reason: Reason, by: Text, on: Day }
 

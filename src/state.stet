@@ -214,6 +214,9 @@ fn explains(correction: Correction, id: Str, was: Observation, now: Observation)
     :delivered_on(from, to) => is_named
       and (was.delivered_on, now.delivered_on) == (some(from), to)
       and keeps_entries(Observation { ..was, delivered_on: to }, now)
+    :extended_until(from, to) => is_named
+      and (was.extended_until, now.extended_until) == (some(from), to)
+      and keeps_entries(Observation { ..was, extended_until: to }, now)
   }
 }
 

@@ -164,6 +164,13 @@ test "a delivery changes only as a new record says" {
   })
 }
 
+test "an extension shrinks only as a new record says" {
+  change = Change.extended_until(30, 25)
+  expect may_correct("abandoned", change, "abandoned", row => row.extended_until = 25)
+  expect not may_correct("abandoned", change, "abandoned", row => row.extended_until = none)
+  expect not may_correct("extended", change, "abandoned", row => row.extended_until = 25)
+}
+
 test "a correction gives 14 days' notice" {
   on = each(Day(18), Day(19))
   var before = sample(), tx = saved_state.fake_tx("olga", Moment.epoch() + 24h * 5)

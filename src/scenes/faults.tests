@@ -78,7 +78,10 @@ test "every route needs a sign-in, and each write is for just one role" {
       path = pattern.replace(":id", "x")
       expect anonymous().call(method, path, "").status() == 401
       admitted = clients.count(client => client.call(method, path, "").status() != 403)
-      expect admitted == if method == "GET" { 3 } else { 1 }
+
+      // A correction's role depends on its body, so corrections.tests tries each kind.
+      writers = if pattern == "/observations/:id/corrections" { 2 } else { 1 }
+      expect admitted == if method == "GET" { 3 } else { writers }
     }
   })
 }

@@ -8,8 +8,8 @@ import server/scenarios {
 import ../main
 import ./comparisons { date }
 import ./helpers {
-  clear_disk, confirm, dates, deliver, extend, fill_disk, officer, pass_days, plan, set_terms,
-  sign_in_team, staff_settings, standing, today, try_observe, waive, with_server,
+  clear_disk, confirm, correct, dates, deliver, extend, fill_disk, officer, operations, pass_days,
+  plan, set_terms, sign_in_team, staff_settings, standing, today, try_observe, waive, with_server,
 }
 
 with scenarios
@@ -101,15 +101,20 @@ test "a disk that fails during the very first start doesn't leave the server wit
 
 test "every route of the policy officer's works on a full disk, and the other writes wait" {
   with_server(() => {
-    plan("red", 1, ["a"])
+    plan("red", 1, ["a", "extended"])
     deliver("a")
+    expect extend(["extended"], until: "2027-04-01").status() == 200
     red = sign_in_team("red")
     fill_disk()
     expect try_observe("red", "b").status() == 507 and waive(red, ["a"]).status() == 507
+    expect correct(operations(), "a", `"delivered_on":null`).status() == 507
+    expect correct(operations(), "a", `"delivered_on":null,"preview":true`).status() == 200
 
     for (method, pattern) in served_routes() {
       match "{method} {pattern}" {
         "POST /extensions" => expect extend(["a"], until: "2027-04-01").status() == 200
+        "POST /observations/:id/corrections" =>
+          expect correct(officer(), "extended", `"extended_until":null`).status() == 200
         "PUT /programs/:id" => expect set_terms("red", "red", period: 10).status() == 200
         "POST /teams/:id/key" => expect officer().post("/teams/red/key", "").status() == 201
         "POST /today" => expect confirm(officer(), "2027-03-01").status() == 200
