@@ -7,7 +7,7 @@ import ./access { AnyStaff, require_role }
 import ./days { Day, day_of }
 import ./entries { Fix }
 import ./notice
-import ./records { Correction, Effect, Group, Name, Reason }
+import ./records { Correction, Effect, Failure, Group, Name, Reason }
 import ./refusals
 import ./schedule { Observations }
 import ./state { database, save, State }
@@ -37,6 +37,8 @@ fn view(correction: Correction, take moved: List<Move>) -> CorrectionView {
   Correction { observation, change, reason, by, on } = correction
   (field, was, now) = match change {
     :delivered_on(from, to) => ("delivered_on", encode_raw(from), encode_raw(to))
+    :failure(from) => ("failure", encode_raw(from), encode_raw<Failure?>(none))
+    :series(from) => ("series", encode_raw(from), encode_raw<Name?>(none))
     :extended_until(from, to) => ("extended_until", encode_raw(from), encode_raw(to))
   }
 
@@ -63,17 +65,30 @@ data NewCorrection is Json {
   reason: Reason,
   delivered_on: Day??,
   backdated: Bool = false,
+  failure: Failure??,
+  series: Name??,
   extended_until: Day??,
   preview: Bool = false,
 }
 
 fn NewCorrection.fix(self) -> Fix {
+  if @failure is some(some(_)) { fail only_withdrawn("failure") }
+  if @series is some(some(_)) { fail only_withdrawn("series") }
+
   var fixes = List<Fix>()
   if @delivered_on is some(on) { fixes.push(:delivered_on(on, @backdated)) }
+  if @failure is not none { fixes.push(:failure) }
+  if @series is not none { fixes.push(:series) }
   if @extended_until is some(until) { fixes.push(:extended_until(until)) }
 
-  [fix] = fixes else fail error.bad_request("Send exactly one of delivered_on and extended_until.")
+  [fix] = fixes else fail error.bad_request(
+    "Send exactly one of delivered_on, failure, series and extended_until."
+  )
   fix
+}
+
+fn only_withdrawn(field: Str) -> error.Error {
+  error.with_field(error.bad_request("can only be null"), field)
 }
 
 fn submit(staff: AnyStaff, request: Request, id: Name, new: NewCorrection) -> Response {

@@ -3,17 +3,17 @@ import error
 import ./access { Role }
 import ./days { Day }
 import ./observations { check_delivery_date }
-import ./records { Change, Group, Name, Observation }
+import ./records { Change, Group, Name, Observation, series_group }
 import ./refusals
 import ./state { State }
 
 // What a correction asks for. With no date, it withdraws the entry.
-pub type Fix = delivered_on(on: Day?, is_backdated: Bool) | extended_until(Day?)
+pub type Fix = delivered_on(on: Day?, is_backdated: Bool) | failure | series | extended_until(Day?)
 
 // An entry is corrected by the role that makes it.
 pub fn Fix.role(self) -> Role {
   match self {
-    :delivered_on(_, _) => :operations
+    :delivered_on(_, _) | :failure | :series => :operations
     :extended_until(_) => :policy_officer
   }
 }
@@ -24,6 +24,8 @@ pub data Amended { change: Change, groups: List<Group> }
 pub fn amend(edit state: State, id: Name, fix: Fix) -> Amended {
   match fix {
     :delivered_on(on, is_backdated) => amend_delivery(edit state, id, on, is_backdated)
+    :failure => withdraw_failure(edit state, id)
+    :series => unlink(edit state, id)
     :extended_until(until) => amend_extension(edit state, id, until)
   }
 }
@@ -49,6 +51,46 @@ fn amend_delivery(edit state: State, id: Name, now: Day?, is_backdated: Bool) ->
 
   state.observations.put(id, observation)
   Amended { change: :delivered_on(was, now), groups: [observation.group(id)] }
+}
+
+fn withdraw_failure(edit state: State, id: Name) -> Amended {
+  observation = state.observation(id)
+  was = observation.failure else fail refusals.conflict(:nothing_to_correct, id)
+
+  var groups: List<Group> = [observation.group(id)]
+  if was is :repeated_by(repeat) {
+    make_own_visit(edit state, repeat)
+    groups.push_unique(state.observation(repeat).group(repeat))
+  }
+
+  state.observations.put(id, Observation { ..observation, failure: none })
+  Amended { change: :failure(was), groups }
+}
+
+// Makes a repeat the first attempt at a new visit, which takes its own repeats with it.
+fn make_own_visit(edit state: State, first: Name) {
+  var id = first
+  loop {
+    attempt = state.observations.get(id) else panic("a repeat is never removed")
+    first_attempt = if id == first { none } else { some(first) }
+    state.observations.put(id, Observation { ..attempt, first_attempt })
+    some(:repeated_by(next)) = attempt.failure else return
+    id = next
+  }
+}
+
+fn unlink(edit state: State, id: Name) -> Amended {
+  observation = state.observation(id)
+  was = observation.series else fail refusals.conflict(:nothing_to_correct, id)
+
+  for (member_id, member) in state.members(series_group(was)) {
+    if member.visit(member_id) == observation.visit(id) {
+      state.observations.put(member_id, Observation { ..member, series: none })
+    }
+  }
+
+  unlinked = Observation { ..observation, series: none }
+  Amended { change: :series(was), groups: [series_group(was), unlinked.group(id)] }
 }
 
 fn amend_extension(edit state: State, id: Name, now: Day?) -> Amended {

@@ -62,6 +62,9 @@ pub fn Observation.settled_on(self) -> Day? {
   }
 }
 
+// Every attempt at a visit goes by the id of the first.
+pub fn Observation.visit(self, id: Str) -> Text { @first_attempt else id }
+
 // Names the observations that share a clock: a series, or else a lone visit and its repeats. They
 // all belong to one program.
 pub type Group = (Text, Text)
@@ -88,7 +91,11 @@ pub type ProductKey = (Text, Int)
 pub type Reason = Text where 1 <= it.char_count() <= 500
 
 // The entry that a correction changed. One that has no value `now` was withdrawn.
-pub type Change = delivered_on(was: Day, now: Day?) | extended_until(was: Day, now: Day?)
+pub type Change =
+  | delivered_on(was: Day, now: Day?)
+  | failure(was: Failure)
+  | series(was: Name)
+  | extended_until(was: Day, now: Day?)
 
 pub data Correction { observation: Name, change: Change, reason: Reason, by: Text, on: Day }
 

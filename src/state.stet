@@ -208,12 +208,31 @@ spec fn State.has_on_time(self, id: Text, rows: schedule.Observations, group: Gr
 pub proof fn new_state_is_valid() { claim schedule.is_valid(State {}) }
 
 // Whether the entries that changed are just those that the correction's record names.
-fn explains(correction: Correction, id: Str, was: Observation, now: Observation) -> Bool {
+fn State.is_explained(
+  self,
+  correction: Correction,
+  id: Str,
+  was: Observation,
+  now: Observation,
+) -> Bool {
   is_named = id == correction.observation
   match correction.change {
     :delivered_on(from, to) => is_named
       and (was.delivered_on, now.delivered_on) == (some(from), to)
       and keeps_entries(Observation { ..was, delivered_on: to }, now)
+    // Later attempts become a visit of their own, so they get a new `first_attempt`.
+    :failure(from) => if is_named {
+      (was.failure, now.failure) == (some(from), none)
+        and keeps_entries(Observation { ..was, failure: none }, now)
+    } else {
+      from is :repeated_by(repeat)
+        and now.visit(id) == repeat
+        and keeps_entries(Observation { ..was, first_attempt: now.first_attempt }, now)
+    }
+    :series(from) => @observations.get(correction.observation)?.visit(correction.observation)
+        == was.visit(id)
+      and (was.series, now.series) == (some(from), none)
+      and keeps_entries(Observation { ..was, series: none }, now)
     :extended_until(from, to) => is_named
       and (was.extended_until, now.extended_until) == (some(from), to)
       and keeps_entries(Observation { ..was, extended_until: to }, now)
@@ -290,7 +309,8 @@ pub State is saved_state.Stored {
     has_entries = observations.all_changes(before.observations, (id, was, now) => {
       old_row = was else return true
       row = now else return false
-      keeps_entries(old_row, row) or (correction is some(made) and explains(made, id, old_row, row))
+      keeps_entries(old_row, row)
+        or (correction is some(made) and before.is_explained(made, id, old_row, row))
     })
 
     kept_entries = tx.keeps_rule("an entry changes only by a correction on record", has_entries)

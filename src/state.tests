@@ -164,6 +164,34 @@ test "a delivery changes only as a new record says" {
   })
 }
 
+test "a failure goes only as a new record says" {
+  expect may_correct(
+    "abandoned",
+    :failure(:abandoned_on(0)),
+    "abandoned",
+    row => row.failure = none,
+  )
+  expect not may_correct(
+    "abandoned",
+    :failure(:abandoned_on(1)),
+    "abandoned",
+    row => row.failure = none,
+  )
+  expect not may_correct(
+    "public",
+    :failure(:abandoned_on(0)),
+    "abandoned",
+    row => row.failure = none,
+  )
+}
+
+test "a link goes only as a new record says" {
+  expect may_correct("abandoned", :series("s"), "abandoned", row => row.series = none)
+  expect not may_correct("abandoned", :series("s"), "abandoned", row => row.series = "other")
+  expect not may_correct("abandoned", :series("other"), "abandoned", row => row.series = none)
+  expect not may_correct("public", :series("s"), "abandoned", row => row.series = none)
+}
+
 test "an extension shrinks only as a new record says" {
   change = Change.extended_until(30, 25)
   expect may_correct("abandoned", change, "abandoned", row => row.extended_until = 25)

@@ -1,7 +1,7 @@
-import server/scenarios { power_loss, start }
+import server/scenarios { Reply, power_loss, start }
 import ./helpers {
-  combine, correct, corrections_of, deliver, link, moves, operations, pass_days, plan,
-  product_standing, shown, standing, with_server,
+  combine, correct, corrections_of, deliver, extend, jump_clock, link, moves, officer, operations,
+  pass_days, plan, product_standing, shown, standing, with_server,
 }
 
 with scenarios
@@ -65,4 +65,62 @@ test "a preview doesn't use up an idempotency key" {
 
 test "an unknown observation has no list of corrections" {
   with_server(() => { expect corrections_of("typo").status() == 404 })
+}
+
+test "a correction that's refused changes nothing" {
+  with_server(() => {
+    plan("red", 365, ["a", "b", "c"])
+    deliver("a")
+    expect extend(["a"], until: "2028-06-01").status() == 200
+
+    bad_bodies = [
+      `{"delivered_on":null}`,
+      `{"reason":"","delivered_on":null}`,
+      `{"reason":"typo"}`,
+      `{"reason":"typo","delivered_on":null,"series":null}`,
+      `{"reason":"typo","series":"s"}`,
+      `{"reason":"typo","failure":{"repeated_by":"b"}}`,
+    ]
+
+    for body in bad_bodies {
+      expect operations().post("/observations/a/corrections", body).status() == 400
+    }
+
+    expect correct(operations(), "typo", `"delivered_on":null`).status() == 404
+    for fields in [`"failure":null`, `"series":null`, `"delivered_on":"2027-03-01"`] {
+      expect_nothing_to_correct(correct(operations(), "a", fields))
+      expect correct(officer(), "a", fields).status() == 403
+    }
+
+    expect_nothing_to_correct(correct(operations(), "b", `"delivered_on":"2027-03-01"`))
+    for id in ["a", "b"] {
+      expect_nothing_to_correct(correct(officer(), id, `"extended_until":"2028-06-01"`))
+    }
+
+    jump_clock(20)
+    for (client, fields) in [
+      (operations(), `"delivered_on":null`),
+      (officer(), `"extended_until":null`),
+    ] {
+      refusal = correct(client, "a", fields)
+      expect refusal.status() == 503 and refusal.text_at("error") == "date_unconfirmed"
+    }
+
+    expect standing("a") == "exclusive 2028-06-01" and corrections_of("a").body == no_corrections
+  })
+}
+
+fn expect_nothing_to_correct(reply: Reply) {
+  expect reply.status() == 409 and reply.text_at("error") == "nothing_to_correct"
+}
+
+test "a reason may have 500 characters, however many bytes they take" {
+  with_server(() => {
+    plan("red", 365, ["a"])
+    deliver("a")
+    for (size, status) in [(501, 400), (500, 200)] {
+      body = "\{\"reason\":\"{"é".repeat(size)}\",\"delivered_on\":null}"
+      expect operations().post("/observations/a/corrections", body).status() == status
+    }
+  })
 }
