@@ -1,17 +1,14 @@
 // Compares what the server shows with the plain archive.
 import json
 import time
-import ./helpers { operations }
-import ./model { Archive, Product, Visit }
-
-// More than any limit and period together.
-const horizon = 20
+import ./helpers { corrections_of, operations }
+import ./model { Archive, Product, Visit, horizon }
 
 pub fn date(day: Int) -> Text {
   (time.Date { year: 2027, month: 3, day: 1 }.plus_days(day) else panic("it's near 2027")).text()
 }
 
-fn date_json(day: Int?) -> Text { day.map(on => json.quote(date(on))) else "null" }
+pub fn date_json(day: Int?) -> Text { day.map(on => json.quote(date(on))) else "null" }
 
 // The ids of the visits at some positions, sorted.
 pub fn visit_ids(archive: Archive, is_wanted: fn(Int) -> Bool) -> List<Text> {
@@ -24,6 +21,19 @@ pub fn versions_json(products: [Product]) -> Text {
   items =
     versions.map(((id, version)) => json.object().put("id", id).put("version", version).finish())
   "[{items.join(",")}]"
+}
+
+pub type Entry = delivered_on | failure | series | extended_until
+
+pub fn entry_json(archive: Archive, index: Int, entry: Entry) -> Text {
+  visit = archive.visits[index]
+  match entry {
+    :delivered_on => date_json(visit.delivered)
+    :failure if visit.is_repeated => "\{\"repeated_by\":\"v{archive.later_attempts(index)[0]}\"}"
+    :failure => visit.abandoned.map(day => "\{\"abandoned_on\":{date_json(day)}}") else "null"
+    :series => visit.series.map(series => json.quote("s{series}")) else "null"
+    :extended_until => date_json(visit.extended_until)
+  }
 }
 
 // The list of releases is read whole, and again in pages as far as the day `through`.
@@ -53,10 +63,14 @@ fn compare_visit(archive: Archive, future: Archive, index: Int) {
   reply = operations().get("/observations/v{index}")
   expect reply.text_at("status") == archive.status(visit)
   expect reply.json_at("release_on") == date_json(future.visits[index].released)
-  expect reply.json_at("delivered_on") == date_json(visit.delivered)
-  expect reply.json_at("extended_until") == date_json(visit.extended_until)
+  for entry in Entry.all {
+    expect reply.json_at(entry.name) == entry_json(archive, index, entry)
+  }
+
+  expect reply.json_at("notice_until") == date_json(visit.notice_until)
   expect reply.json_at("is_waived") == "{visit.is_waived}"
   expect reply.int_at("times_reprocessed") == visit.times_reprocessed
+  expect corrections_of("v{index}").json_at("corrections") == "[{visit.corrections.join(",")}]"
 
   awaited = visit_ids(archive, i => {
     archive.status(visit) == "awaiting_series"

@@ -3,10 +3,10 @@
 import json
 import random { Rng }
 import server/scenarios { Reply, TestClient, power_loss, start }
-import ./comparisons { compare, date, versions_json, visit_ids }
+import ./comparisons { Entry, compare, date, date_json, entry_json, versions_json, visit_ids }
 import ./helpers {
-  deliver_on, extend, link, operations, pass_days, report_failure, set_terms, sign_in_team,
-  try_observe, waive, with_server,
+  correct, deliver_on, extend, link, officer, operations, pass_days, report_failure, set_terms,
+  sign_in_team, try_observe, waive, with_server,
 }
 import ./model { Archive, Product, Terms, Visit }
 
@@ -23,6 +23,7 @@ type Step =
   | waive
   | wait
   | lose_power
+  | correct
 
 fn expect_outcome(reply: Reply, is_accepted: Bool) {
   expect reply.status() == if is_accepted { 200 } else { 409 }
@@ -69,13 +70,70 @@ fn set_terms_both(edit archive: Archive, program: Int, terms: Terms) {
   archive.terms[program] = terms
 }
 
+// Returns the JSON to send after the entry's name, and whether the archive accepted it.
+fn correct_archive(edit archive: Archive, edit rng: Rng, visit: Int, entry: Entry) -> (Text, Bool) {
+  is_withdrawn = rng.below(3) == 0
+  match entry {
+    :delivered_on => {
+      on = if is_withdrawn { none } else { some(archive.today - delivery_age(edit rng)) }
+      is_backdated = rng.below(2) == 0
+      value = "{date_json(on)},\"backdated\":{is_backdated}"
+      (value, archive.correct_delivery(visit, on, is_backdated))
+    }
+    :failure => ("null", archive.withdraw_failure(visit))
+    :series => ("null", archive.unlink(visit))
+    :extended_until => {
+      until = if is_withdrawn { none } else { some(archive.today + 1 + rng.below(19)) }
+      (date_json(until), archive.correct_extension(visit, until))
+    }
+  }
+}
+
+fn correct_both(edit archive: Archive, edit rng: Rng, visit: Int, entry: Entry) {
+  (was, planned) = (entry_json(archive, visit, entry), archive.release_days())
+  (value, is_accepted) = correct_archive(edit archive, edit rng, visit, entry)
+  (client, name) = if entry is :extended_until {
+    (officer(), "paul")
+  } else {
+    (operations(), "olga")
+  }
+
+  preview = correct(client, "v{visit}", "\"preview\":true,\"{entry}\":{value}")
+  reply = correct(client, "v{visit}", "\"{entry}\":{value}")
+  expect preview.body == reply.body
+  expect_outcome(reply, is_accepted)
+  if not is_accepted { return }
+
+  archive.give_notice(planned)
+  fields = "\"observation\":\"v{visit}\",\"field\":\"{entry}\",\"was\":{was},"
+    + "\"now\":{entry_json(archive, visit, entry)},\"reason\":\"typo\",\"by\":\"{name}\","
+    + "\"on\":{date_json(archive.today)}"
+  var moved = List<Text>()
+  for i, day in archive.release_days() {
+    move = "\{\"id\":\"v{i}\",\"was\":{date_json(planned[i])},\"now\":{date_json(day)}}"
+    own: List<Text> = if day == planned[i] { [] } else { [move] }
+    if i == visit or not own.is_empty() {
+      archive.visits[i].corrections.push(record_json(fields, own))
+    }
+
+    moved += own
+  }
+
+  expect reply.body == record_json(fields, moved.sorted())
+}
+
+fn record_json(fields: Str, moved: [Text]) -> Text { "\{{fields},\"moved\":[{moved.join(",")}]}" }
+
+fn delivery_age(edit rng: Rng) -> Int {
+  if rng.below(5) == 0 { 29 + rng.below(4) } else { rng.below(3) }
+}
+
 fn take_step(edit archive: Archive, edit rng: Rng, teams: [TestClient], step: Step) {
   (visit, other) = (rng.below(archive.visits.size), rng.below(archive.visits.size))
   (program, team) = (archive.visits[visit].program, archive.team_of(visit))
   match step {
     :deliver => for each_visit in [visit, other] {
-      age = if rng.below(5) == 0 { 29 + rng.below(4) } else { rng.below(3) }
-      (on, is_backdated) = (archive.today - age, rng.below(2) == 0)
+      (on, is_backdated) = (archive.today - delivery_age(edit rng), rng.below(2) == 0)
       expect_outcome(
         deliver_on("v{each_visit}", date(on), is_backdated),
         archive.deliver(each_visit, on, is_backdated),
@@ -128,6 +186,15 @@ fn take_step(edit archive: Archive, edit rng: Rng, teams: [TestClient], step: St
       power_loss()
       start([])
     }
+    :correct => {
+      entry = Entry.all[rng.below(Entry.all.size)]
+
+      // Most of these have that entry, so that few corrections are refused.
+      choices = List
+        .filled_by(archive.visits.size, i => i)
+        .filter(i => i == visit or entry_json(archive, i, entry) != "null")
+      correct_both(edit archive, edit rng, choices[rng.below(choices.size)], entry)
+    }
   }
 
   archive.release_what_is_due()
@@ -168,6 +235,16 @@ test "the server agrees with an archive that's run a day at a time" (steps: [Ste
 test "the server agrees with the archive over a hundred fixed histories" with scenarios {
   set_time_limit(5m)
   var rng = random.new(each(0..100))
-  steps = List.filled_by(30, _ => Step.all[rng.below(Step.all.size)])
+  choices = Step.all.filter(step => step is not :correct)
+  steps = List.filled_by(30, _ => choices[rng.below(choices.size)])
   run_history(steps, edit rng)
+}
+
+test "the server agrees with the archive over sixty histories with many corrections"
+    with scenarios {
+  set_time_limit(5m)
+  var rng = random.new(each(0..60))
+  kinds: List<Step> = [:deliver, :fail_visit, :link, :extend, :wait]
+  choices = kinds + Step.all + List.filled(8, Step.correct)
+  run_history(List.filled_by(40, _ => choices[rng.below(choices.size)]), edit rng)
 }

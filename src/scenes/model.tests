@@ -1,6 +1,9 @@
 // A slow, plain archive to compare the server with. It calculates no dates: it asks on each day
 // what may be released, and finds a future date by letting days pass. Days count from 0.
 
+// More than any limit and period together, and than any extension or notice.
+pub const horizon = 20
+
 pub data Terms { team: Int, period: Int, limit: Int }
 
 // Programs, visits and versions of products are known by their positions in the Archive.
@@ -13,8 +16,10 @@ pub data Visit {
   is_repeated: Bool = false,
   abandoned: Int? = none,
   extended_until: Int? = none,
+  notice_until: Int? = none,
   is_waived: Bool = false,
   released: Int? = none,
+  corrections: List<Text> = [],  // The JSON of each record that it lists.
 }
 
 pub data Product {
@@ -59,6 +64,7 @@ pub fn Archive.release_what_is_due(edit self) {
   for i, visit in copy @visits {
     is_due = @had_clock_started(visit, @today - @terms[visit.program].period)
       and (visit.extended_until else 0) <= @today
+      and (visit.notice_until else 0) <= @today
     if is_due and visit.released is none { @visits[i].released = @today }
   }
 
@@ -76,6 +82,30 @@ pub fn Archive.after_days(take self, count: Int) -> Archive {
   }
 
   self
+}
+
+// The day that each visit is released if nothing else happens.
+pub fn Archive.release_days(self) -> List<Int?> {
+  var future = self
+  future.release_what_is_due()
+  future.after_days(horizon).visits.map(visit => visit.released)
+}
+
+// `planned` has the release days from before a correction.
+pub fn Archive.give_notice(edit self, planned: [Int?]) {
+  for i, day in @release_days() {
+    if planned[i] is some(was) and day is some(now) and now < was and now - @today < 14 {
+      notice = if was - @today < 14 { was } else { @today + 14 }
+      @visits[i].notice_until = max(notice, @visits[i].notice_until else notice)
+    }
+  }
+}
+
+// A visit's attempts are in the order that they were made.
+pub fn Archive.later_attempts(self, visit: Int) -> List<Int> {
+  List
+    .filled_by(@visits.size, i => i)
+    .filter(i => i > visit and @visits[i].first_attempt == @visits[visit].first_attempt)
 }
 
 pub fn Archive.is_made_from(self, product: Int, visit: Int) -> Bool {
@@ -147,5 +177,42 @@ pub fn Archive.waive(edit self, team: Int, chosen: [Int]) -> Bool {
     }
   }
 
+  true
+}
+
+pub fn Archive.correct_delivery(edit self, visit: Int, on: Int?, is_backdated: Bool) -> Bool {
+  Visit { delivered, released, .. } = @visits[visit]
+  if delivered is none or delivered == on { return false }
+  if on is some(day) and @today - day > 30 and not is_backdated { return false }
+  if released is some(day) and not happened_by(on, day) { return false }
+
+  @visits[visit].delivered = on
+  if on is none { @visits[visit].times_reprocessed = 0 }
+  true
+}
+
+pub fn Archive.withdraw_failure(edit self, visit: Int) -> Bool {
+  if not @visits[visit].is_repeated and @visits[visit].abandoned is none { return false }
+
+  later = @later_attempts(visit)
+  for i in later { @visits[i].first_attempt = later[0] }
+  @visits[visit] = Visit { ..@visits[visit], is_repeated: false, abandoned: none }
+  true
+}
+
+pub fn Archive.unlink(edit self, visit: Int) -> Bool {
+  Visit { first_attempt, series, .. } = @visits[visit]
+  for edit other in @visits {
+    if other.first_attempt == first_attempt { other.series = none }
+  }
+
+  series is not none
+}
+
+pub fn Archive.correct_extension(edit self, visit: Int, until: Int?) -> Bool {
+  Visit { extended_until, released, .. } = @visits[visit]
+  if extended_until is none or extended_until == until or released is not none { return false }
+
+  @visits[visit].extended_until = until
   true
 }
