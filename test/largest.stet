@@ -87,6 +87,55 @@ fn require_conflict(caller: web.Client, path: Url, body: Str) {
   if sent.status() != some(409) { panic("a request over a limit wasn't refused") }
 }
 
+fn correct(caller: web.Client, observation: Int, fields: Str, moved: Int) {
+  body = "\{\"reason\":\"{"🔭".repeat(500)}\",{fields}}"
+  path: Url = "/observations/{name(observation)}/corrections"
+  timed("correct {fields}", () => require_size(send(caller, "POST", path, body), "moved", moved))
+}
+
+// The whole program is in one series. Each of these moves all of it, and the second gives it
+// notice.
+fn correct_series(operations: web.Client) {
+  (withdrawn, ancient) = (program_size - 1, program_size - 2)
+  correct(operations, withdrawn, `"delivered_on":null`, moved: program_size)
+  correct(
+    operations,
+    ancient,
+    `"delivered_on":"1970-01-01","backdated":true`,
+    moved: program_size - 1,
+  )
+  correct(operations, ancient, `"series":null,"preview":true`, moved: program_size - 2)
+  correct(operations, ancient, `"series":null`, moved: program_size - 2)
+}
+
+// Fills a second program with attempts at one visit, and then parts the first from the rest.
+fn correct_attempts(operations: web.Client, officer: web.Client) {
+  first = program_size
+  _ = send(
+    officer,
+    "PUT",
+    "/programs/unlucky",
+    `{"team":"red","period_days":10,"series_limit_days":100}`,
+  )
+  _ = send(
+    operations,
+    "POST",
+    "/observations",
+    json.object().put("id", name(first)).put("program", "unlucky").finish(),
+  )
+  for i in first..first + program_size - 1 {
+    _ = send(
+      operations,
+      "POST",
+      "/observations/{name(i)}/failure",
+      json.object().put("repeat", name(i + 1)).finish(),
+    )
+  }
+
+  _ = send(operations, "POST", "/observations/{name(first)}/delivery", `{}`)
+  correct(operations, first, `"failure":null`, moved: 1)
+}
+
 fn main() {
   var server = start()
   (operations, officer) = (client(operations_token), client(policy_token))
@@ -110,7 +159,9 @@ fn main() {
     },
   )
 
+  correct_series(operations)
   timed("change the period", () => set_period(36_525))
+  timed("fail", () => correct_attempts(operations, officer))
   timed(
     "list releases",
     () => require_size(json.parse(team.get("/releases?limit=200").body), "releases", 200),
@@ -120,6 +171,7 @@ fn main() {
     "extend",
     () => _ = send(officer, "POST", "/extensions", listing(0).put("until", "9999-12-31").finish()),
   )
+  correct(officer, 0, `"extended_until":null`, moved: 1)
   timed(
     "waive",
     () => require_size(
@@ -133,5 +185,6 @@ fn main() {
   timed("restart", () => server = start())
   product = json.parse(team.get("/products/all").body)
   if product.at("products").item(0).at("status").text() != "public" { panic("the waiver is lost") }
+  require_size(json.parse(team.get("/observations/{name(0)}/corrections").body), "corrections", 4)
   if exec.stop(server, :term, 10s) is not :exited(0) { panic("the server didn't stop cleanly") }
 }

@@ -4,8 +4,9 @@ import server/access_test { Customer }
 import server/request_search
 import server/scenarios { Reply, TestClient, anonymous, served_routes }
 import ./helpers {
-  combine, confirm, correct, deliver, extend, link, listing, officer, operations, plan,
-  product_standing, report_failure, sign_in_team, standing, today, waive, with_server,
+  combine, confirm, correct, corrections_of, deliver, extend, link, listing, moves, officer,
+  operations, plan, product_standing, report_failure, shown, sign_in_team, standing, today, waive,
+  with_server,
 }
 
 with scenarios
@@ -65,6 +66,44 @@ test "whatever fails, a waiver is saved whole or not at all, and a retry gets it
     expect standing("a") == standing("b")
     if reply.end is :status(200) { expect standing("a") == "public 2027-03-01" }
     expect waive(red, ["a", "b"]).json_at("observations") == `["a","b"]`
+  })
+}
+
+test "of corrections that race, each is made once, and their records follow on from each other" {
+  with_server(() => {
+    plan("red", 365, ["a"])
+    deliver("a")
+    dates = ["2027-02-20", "2027-02-10", "2027-02-01"]
+    replies = simulate(
+      only: [],
+      () => tasks.map_index(3, i => correct(operations(), "a", "\"delivered_on\":\"{dates[i]}\"")),
+    )
+
+    list = corrections_of("a")
+    var on = "2027-03-01"
+    for i in 0..3 {
+      expect replies.any(reply => reply.body == list.json_at("corrections.{i}"))
+      expect list.text_at("corrections.{i}.was") == on
+      on = list.text_at("corrections.{i}.now")
+    }
+
+    expect list.int_at("corrections.size") == 3 and shown("a", "delivered_on") == on
+  })
+}
+
+test "whatever fails, a correction is saved with its notice and its record, or not at all" {
+  with_server(() => {
+    plan("red", 365, ["a"])
+    deliver("a")
+    olga = operations().with_header("idempotency-key", "k")
+    fields = `"delivered_on":"2020-01-01","backdated":true`
+    reply = simulate(() => correct(olga, "a", fields))
+
+    outcome = "{corrections_of("a").int_at("corrections.size")} {standing("a")}"
+    expect outcome is "0 exclusive 2028-02-29" | "1 exclusive 2027-03-15"
+    if reply.end is :status(200) { expect outcome == "1 exclusive 2027-03-15" }
+    expect moves(correct(olga, "a", fields)) == "a 2028-02-29 to 2027-03-15"
+    expect corrections_of("a").int_at("corrections.size") == 1
   })
 }
 
