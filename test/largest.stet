@@ -108,8 +108,10 @@ fn correct_series(operations: web.Client) {
   correct(operations, ancient, `"series":null`, moved: program_size - 2)
 }
 
-// Fills a second program with attempts at one visit, and then parts the first from the rest.
+// Makes many attempts at one visit, and then parts the first from the rest. A whole program of them
+// takes a minute to record, so that's left to slow/attempts.sh.
 fn correct_attempts(operations: web.Client, officer: web.Client) {
+  attempts = if settings.has("ALL_ATTEMPTS") { program_size } else { 2_000 }
   first = program_size
   _ = send(
     officer,
@@ -123,7 +125,7 @@ fn correct_attempts(operations: web.Client, officer: web.Client) {
     "/observations",
     json.object().put("id", name(first)).put("program", "unlucky").finish(),
   )
-  for i in first..first + program_size - 1 {
+  for i in first..first + attempts - 1 {
     _ = send(
       operations,
       "POST",
