@@ -7,7 +7,7 @@ import ./access { AnyStaff, require_role }
 import ./days { Day, day_of }
 import ./entries { Fix }
 import ./notice
-import ./records { Correction, Effect, Failure, Group, Name, Reason }
+import ./records { Correction, Effect, Failure, Name, Reason }
 import ./refusals
 import ./schedule { Observations }
 import ./state { database, save, State }
@@ -104,22 +104,30 @@ fn submit(staff: AnyStaff, request: Request, id: Name, new: NewCorrection) -> Re
 }
 
 fn correct(edit state: State, id: Name, fix: Fix, reason: Reason, by: Str) -> CorrectionView {
+  // The reply lists just the observations whose dates changed, with their old and new dates.
+  claim if succeeds {
+    lists_moves(result.moved, (old state).observations, state.observations)
+  }
+
+  // Nothing becomes public in the next 14 days that wouldn't have been by then.
+  claim if succeeds { notice.hastens_nothing(old state, state) }
+
   earlier = copy state.observations
   amended = entries.amend(edit state, id, fix)
-  state.reschedule(amended.groups)
-
-  affected = ids_in(state, amended.groups)
-  notice.give(edit state, earlier, affected)
-  moved =
-    affected.filter_map(other => move_of(other, effect_on(other, earlier, state.observations)))
+  affected = notice.reschedule(edit state, earlier, amended.groups)
+  moved = moves_among(affected, earlier, state.observations)
 
   correction = Correction { observation: id, change: amended.change, reason, by, on: state.today }
-  put_on_record(edit state, correction, earlier, affected)
-  view(correction, moved)
-}
+  number = state.corrections.size()
+  state.corrections.insert(number, correction)
+  state.effects.insert((id, number), effect_on(id, earlier, state.observations))
+  for move in moved {
+    if move.id != id {
+      state.effects.insert((move.id, number), Effect { was: move.was, now: move.now })
+    }
+  }
 
-fn ids_in(state: State, groups: [Group]) -> List<Text> {
-  groups.flat_map(group => state.observations.all_with_key(it => it.group, group).keys()).sorted()
+  view(correction, moved)
 }
 
 fn effect_on(id: Str, was: Observations, now: Observations) -> Effect {
@@ -131,18 +139,20 @@ fn move_of(id: Str, effect: Effect) -> Move? {
   if was == now { none } else { Move { id, was, now } }
 }
 
-fn put_on_record(
-  edit state: State,
-  correction: Correction,
-  earlier: Observations,
-  affected: [Text],
-) {
-  number = state.corrections.size()
-  state.corrections.insert(number, correction)
-  for id in affected {
-    effect = effect_on(id, earlier, state.observations)
-    if id == correction.observation or effect.was != effect.now {
-      state.effects.insert((id, number), effect)
-    }
+fn moves_among(ids: [Text], was: Observations, now: Observations) -> List<Move> {
+  claim every move: Move {
+    result.has(move) == (ids.has(move.id) and is_move(move, was, now))
   }
+
+  ids.filter_map(id => move_of(id, effect_on(id, was, now)))
+}
+
+spec fn lists_moves(moves: [Move], was: Observations, now: Observations) -> Bool {
+  every move: Move { moves.has(move) == is_move(move, was, now) }
+}
+
+spec fn is_move(move: Move, was: Observations, now: Observations) -> Bool {
+  move.was != move.now
+    and move.was == was.row(move.id)?.release?.on
+    and move.now == now.row(move.id)?.release?.on
 }

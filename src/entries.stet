@@ -5,6 +5,7 @@ import ./days { Day }
 import ./observations { check_delivery_date }
 import ./records { Change, Group, Name, Observation, series_group }
 import ./refusals
+import ./schedule
 import ./state { State }
 
 // What a correction asks for. With no date, it withdraws the entry.
@@ -22,6 +23,10 @@ pub fn Fix.role(self) -> Role {
 pub data Amended { change: Change, groups: List<Group> }
 
 pub fn amend(edit state: State, id: Name, fix: Fix) -> Amended {
+  claim if succeeds {
+    schedule.is_amended(old state, state, id, result.change, result.groups)
+  }
+
   match fix {
     :delivered_on(on, is_backdated) => amend_delivery(edit state, id, on, is_backdated)
     :failure => withdraw_failure(edit state, id)
@@ -31,6 +36,16 @@ pub fn amend(edit state: State, id: Name, fix: Fix) -> Amended {
 }
 
 fn amend_delivery(edit state: State, id: Name, now: Day?, is_backdated: Bool) -> Amended {
+  claim if succeeds {
+    schedule.is_amended(old state, state, id, result.change, result.groups)
+  }
+
+  // It saves the day that was sent, which is over 30 days ago only if the request said so.
+  claim if succeeds { state.observations.row(id)?.delivered_on == now }
+  claim if succeeds and now is some(saved) {
+    0 <= saved <= state.today and (is_backdated or Int(state.today) - Int(saved) <= 30)
+  }
+
   var observation = state.observation(id)
   was = observation.delivered_on else fail refusals.conflict(:nothing_to_correct, id)
   if now == was { fail refusals.conflict(:nothing_to_correct, id) }
@@ -54,36 +69,68 @@ fn amend_delivery(edit state: State, id: Name, now: Day?, is_backdated: Bool) ->
 }
 
 fn withdraw_failure(edit state: State, id: Name) -> Amended {
+  claim if succeeds {
+    schedule.is_amended(old state, state, id, result.change, result.groups)
+  }
+
   observation = state.observation(id)
   was = observation.failure else fail refusals.conflict(:nothing_to_correct, id)
 
+  restored = Observation { ..observation, failure: none }
+  state.observations.put(id, restored)
   var groups: List<Group> = [observation.group(id)]
   if was is :repeated_by(repeat) {
     make_own_visit(edit state, repeat)
+    if state.observation(id) != restored { panic("a visit's repeats never lead back to it") }
     groups.push_unique(state.observation(repeat).group(repeat))
   }
 
-  state.observations.put(id, Observation { ..observation, failure: none })
   Amended { change: :failure(was), groups }
 }
 
 // Makes a repeat the first attempt at a new visit, which takes its own repeats with it.
 fn make_own_visit(edit state: State, first: Name) {
+  claim schedule.is_split_off((old state).observations, state.observations, first)
+
+  spec var done = List<Name>()
   var id = first
   loop {
+    invariant schedule.is_split_up_to((old state).observations, state.observations, first, done, id)
+
     attempt = state.observations.get(id) else panic("a repeat is never removed")
     first_attempt = if id == first { none } else { some(first) }
     state.observations.put(id, Observation { ..attempt, first_attempt })
     some(:repeated_by(next)) = attempt.failure else return
+    spec done = done + [id]
     id = next
   }
 }
 
 fn unlink(edit state: State, id: Name) -> Amended {
+  claim if succeeds {
+    schedule.is_amended(old state, state, id, result.change, result.groups)
+  }
+
   observation = state.observation(id)
   was = observation.series else fail refusals.conflict(:nothing_to_correct, id)
 
-  for (member_id, member) in state.members(series_group(was)) {
+  members = state.members(series_group(was))
+  spec rows = state.observations
+  for done, (member_id, member) in members {
+    invariant every other: Text {
+      state.observations.row(other) == rows.row(other)
+        or (rows.row(other) is some(row)
+          and row.series == was
+          and row.visit(other) == observation.visit(id)
+          and state.observations.row(other) == Observation { ..row, series: none })
+    }
+
+    invariant every i in 0..done {
+      if members[i].1.visit(members[i].0) == observation.visit(id) {
+        state.observations.row(members[i].0)?.series is none
+      }
+    }
+
     if member.visit(member_id) == observation.visit(id) {
       state.observations.put(member_id, Observation { ..member, series: none })
     }
@@ -94,6 +141,10 @@ fn unlink(edit state: State, id: Name) -> Amended {
 }
 
 fn amend_extension(edit state: State, id: Name, now: Day?) -> Amended {
+  claim if succeeds {
+    schedule.is_amended(old state, state, id, result.change, result.groups)
+  }
+
   observation = state.observation(id)
   was = observation.extended_until else fail refusals.conflict(:nothing_to_correct, id)
   if now == was { fail refusals.conflict(:nothing_to_correct, id) }

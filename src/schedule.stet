@@ -1,11 +1,11 @@
 // What the saved release dates have to be. Only proofs use this. It speaks of whole tables, and
 // relies on neither the indexes nor the arithmetic in policy.stet.
-part proofs/schedule
+part proofs/schedule, proofs/corrections
 
 import server/store
 import ./days { Day }
 import ./holds { is_public_on }
-import ./records { Group, Name, Observation, Program }
+import ./records { Change, Group, Name, Observation, Program, Release }
 import ./state { ObservationIndexes, State }
 
 pub type Programs = store.Table<Text, Program>
@@ -158,14 +158,23 @@ spec fn is_overdue_by(rows: Observations, group: Group, program: Program, day: D
   }
 }
 
-// A failed visit's repeat shares its clock, and a repeat's first attempt exists.
+// A failed visit's repeat is an attempt at the same visit, shares its clock, and replaces no other.
+// A repeat's first attempt exists.
 pub spec fn are_repeats_linked(rows: Observations) -> Bool {
   opaque
   every id: Text {
     if rows.row(id) is some(row) {
       (if row.failure is some(:repeated_by(repeat)) {
         rows.row(repeat)?.group(repeat) == row.group(id)
+          and rows.row(repeat)?.visit(repeat) == row.visit(id)
+          and every other: Text {
+            if is_repeat_of(rows, other, repeat) { other == id }
+          }
       }) and (if row.first_attempt is some(first) { rows.row(first) is not none })
     }
   }
+}
+
+pub spec fn is_repeat_of(rows: Observations, failed: Text, id: Text) -> Bool {
+  rows.row(failed)?.failure is some(:repeated_by(repeat)) and repeat == id
 }

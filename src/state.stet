@@ -7,7 +7,9 @@ import server/store
 import ./access { Role }
 import ./days { Day, day_of }
 import ./policy
-import ./records { Correction, Effect, Group, Observation, Product, ProductKey, Program, team_user }
+import ./records {
+  Change, Correction, Effect, Group, Observation, Product, ProductKey, Program, team_user,
+}
 import ./refusals
 import ./schedule
 
@@ -207,16 +209,17 @@ spec fn State.has_on_time(self, id: Text, rows: schedule.Observations, group: Gr
 
 pub proof fn new_state_is_valid() { claim schedule.is_valid(State {}) }
 
-// Whether the entries that changed are just those that the correction's record names.
-fn State.is_explained(
+// Whether making `change` to the observation `named` is all that happened to the entries of `id`.
+pub fn State.explains(
   self,
-  correction: Correction,
+  named: Str,
+  change: Change,
   id: Str,
   was: Observation,
   now: Observation,
 ) -> Bool {
-  is_named = id == correction.observation
-  match correction.change {
+  is_named = id == named
+  keeps_entries(was, now) or match change {
     :delivered_on(from, to) => is_named
       and (was.delivered_on, now.delivered_on) == (some(from), to)
       and keeps_entries(Observation { ..was, delivered_on: to }, now)
@@ -229,8 +232,7 @@ fn State.is_explained(
         and now.visit(id) == repeat
         and keeps_entries(Observation { ..was, first_attempt: now.first_attempt }, now)
     }
-    :series(from) => @observations.get(correction.observation)?.visit(correction.observation)
-        == was.visit(id)
+    :series(from) => @observations.get(named)?.visit(named) == was.visit(id)
       and (was.series, now.series) == (some(from), none)
       and keeps_entries(Observation { ..was, series: none }, now)
     :extended_until(from, to) => is_named
@@ -309,8 +311,8 @@ pub State is saved_state.Stored {
     has_entries = observations.all_changes(before.observations, (id, was, now) => {
       old_row = was else return true
       row = now else return false
-      keeps_entries(old_row, row)
-        or (correction is some(made) and before.is_explained(made, id, old_row, row))
+      made = correction else return keeps_entries(old_row, row)
+      before.explains(made.observation, made.change, id, old_row, row)
     })
 
     kept_entries = tx.keeps_rule("an entry changes only by a correction on record", has_entries)
@@ -356,6 +358,14 @@ pub State is saved_state.Stored {
 
     gave_notice = tx.keeps_rule("a correction gives 14 days' notice", gives_notice)
     proved require gave_notice
+
+    is_brief = observations.all_changes(before.observations, (_, was, now) => {
+      until = now?.notice_until else return true
+      was?.notice_until == until or (correction is not none and until <= today + 14)
+    })
+
+    kept_brief = tx.keeps_rule("only a correction gives notice, of 14 days at most", is_brief)
+    proved require kept_brief
 
     // These are about every row, so they're proved and never run.
     if not tx.skips_proof {

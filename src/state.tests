@@ -211,6 +211,12 @@ test "a correction gives 14 days' notice" {
   expect (tx.broken_rule is none) == (on == 19)
 }
 
+test "only a correction gives notice, of 14 days at most" {
+  expect may_correct("public", :series("s"), "abandoned", row => row.notice_until = 19)
+  expect not may_correct("public", :series("s"), "abandoned", row => row.notice_until = 20)
+  expect not may_edit("abandoned", row => row.notice_until = 19)
+}
+
 test "the record of a correction never changes" {
   expect not is_allowed("olga", state => state.corrections.remove(0))
   expect not is_allowed("olga", state => _ = state.corrections.update(0, row => { row.by = "bo" }))

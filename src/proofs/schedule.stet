@@ -147,7 +147,8 @@ pub spec fn joins_whole_groups(was: Observations, now: Observations, series: Nam
   only_joins and splits_none
 }
 
-// An edit has moved no release, and has changed nothing that a date outside `groups` depends on.
+// An edit has moved no release, except by withdrawing data that wasn't public, and has changed
+// nothing that a date outside `groups` depends on.
 pub spec fn disturbs_only(was: State, now: State, groups: [Group]) -> Bool {
   now.today == was.today and every id: Text {
     if now.observations.row(id) is some(row) {
@@ -158,12 +159,13 @@ pub spec fn disturbs_only(was: State, now: State, groups: [Group]) -> Bool {
         and was.programs.row(earlier.program) == now.programs.row(row.program)
         and is_same_group(was.observations, now.observations, row.group(id))
 
-      row.release == old_row?.release
-        and if row.delivered_on is none {
-          old_row?.delivered_on is none
-        } else {
-          groups.has(row.group(id)) or is_undisturbed
-        }
+      is_withdrawn = row.release is none and not is_public_on(was, id, was.today)
+      keeps_release = row.release == old_row?.release
+      if row.delivered_on is none {
+        is_withdrawn or (keeps_release and old_row?.delivered_on is none)
+      } else {
+        keeps_release and (groups.has(row.group(id)) or is_undisturbed)
+      }
     }
   }
 }
