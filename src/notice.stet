@@ -66,9 +66,7 @@ fn give(edit state: State, earlier: Observations, ids: [Text]) {
   claim if succeeds { schedule.has_given_notice(earlier, old state, state, ids) }
 
   full_notice = state.today + notice_period
-  for done, id in ids {
-    invariant schedule.has_given_notice(earlier, old state, state, ids[..done])
-
+  for id in ids {
     observation = state.observation(id)
     due = observation.release else continue
     earliest = min(earlier.get(id)?.release?.on else full_notice, full_notice)

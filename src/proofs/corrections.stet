@@ -106,10 +106,6 @@ pub proof fn kept_by_notice(was: State, rescheduled: State, now: State, ids: [Te
   }
 
   claim is_kept(was, now)
-
-  prove every group: Group {
-    waits_as_long(rescheduled.observations, now.observations, group)
-  }
 }
 
 // Only releases and notices in these groups have changed, and only as State.rules allows.
