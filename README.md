@@ -2,7 +2,7 @@
 
 An HTTP service that works out when astronomers' exclusive access to their observations ends.
 
-- An observation's clock starts when its data is delivered. It's public once its program's period and any extension have passed, or when its team waives them.
+- An observation's clock starts when its data is delivered. It's public once its program's period and any extension or notice have passed, or when its team waives them.
 - Visits that are linked in a series share a clock, and so do a failed visit and its repeats. It starts at the last delivery that they need, or `series_limit_days` after the first if that's sooner. Data that comes later has a clock of its own.
 - A product is public when the last of its inputs is.
 
@@ -41,10 +41,12 @@ Each of the two settings is a comma-separated list of `name:token`. The server l
 | | `POST /series/:id/observations` | `observations` to link, in a new or an existing series |
 | | `POST /products` | `id`, and `observations`, `products` (each an `id` and a `version`) or both |
 | | `POST /products/:id/reprocessing` | All the `observations` and `products` of its next version |
+| Either | `POST /observations/:id/corrections` | `reason`, and the entry to put right (see Corrections) |
 | A team | `POST /waivers` | `observations`. Replies with the `observations` and `products` that became public |
 | Any of them | `GET /releases` | Upcoming releases, soonest first, each an `observation` and the `products` that it frees. `?through=DATE` ends the list |
 | | `GET /products`, `/products/:id` | Versions, each with `status` (`held` or `public`), `release_on` and `held_by` |
 | | `GET /observations/:id` | Its dates, and a `status`: `no_data`, `awaiting_series`, `exclusive` or `public` |
+| | `GET /observations/:id/corrections` | The `corrections` that were made to it or moved it, oldest first |
 | | `GET /series/:id` | Its dates, and the visits that it's `waiting_for` |
 | | `GET /programs/:id` | Its terms |
 | | `GET /today` | `today`, the service's date, and `unconfirmed`, which is null unless the clock has jumped |
@@ -60,6 +62,34 @@ Ids are 1 to 64 of `a-z`, `0-9`, `-` and `_`. A period or a limit is 0 to 36,525
 
 Nothing limits the archive's total size. A waiver and `/releases` read every input of each product that they touch, so they take seconds once that's millions of inputs. With 24,000 products of 1,000 observations each, a page of `/releases` takes 4 to 7 s. A waiver that touches them all keeps other writes waiting for 5 s and then gets 422, but works in parts.
 
+## Corrections
+
+    call $OPS POST /observations/v2b/delivery '{}'
+    call $OPS POST /observations/v2b/corrections '{"reason": "wrong visit", "delivered_on": null}'
+
+On 2027-03-01, that replies with this record:
+
+    {"observation": "v2b", "field": "delivered_on", "was": "2027-03-01", "now": null,
+     "reason": "wrong visit", "by": "olga", "on": "2027-03-01",
+     "moved": [{"id": "v2b", "was": "2028-02-29", "now": null}]}
+
+`moved` has each observation whose `release_on` changed. In an observation's own list of corrections, it has only that one. Add `"preview": true` to get the same reply and save nothing.
+
+A correction has a `reason` of 1 to 500 characters, and exactly one of these:
+
+| Field | Who | Value |
+|-|-|-|
+| `delivered_on` | Operations | A date, which is checked as a delivery's is, including `backdated`. Null withdraws the delivery and its reprocessing |
+| `failure` | Operations | Null withdraws it. Any repeat, with its later attempts, becomes a separate visit in the same series |
+| `series` | Operations | Null unlinks every attempt at the visit. A series that's left empty is unknown, and its id is free |
+| `extended_until` | Policy officer | Any future date, or null to withdraw the extension |
+
+An entry that isn't there, or already has that value, gets 409 `nothing_to_correct`. A withdrawn one can be made again by its usual route. Public data keeps its dates, and gets 409 `already_public` if its delivery would be withdrawn or dated after its release, or its extension corrected. Everything else is dated again by the usual rules.
+
+**Notice.** If a correction would bring a release forward to under 14 days away, it comes in 14 days instead, or stays if it was already sooner. The observation shows that day as `notice_until`, and only its team's waiver releases it before then.
+
+Records are kept for good, in memory, with a row for each observation that moved. A correction that moves a series of 10,000 takes about 0.2 s. A store from before there were corrections opens as it is, but the older build may refuse it afterward, so back it up first.
+
 ## Wrong dates
 
 A release can't be taken back, so a date that's far from the service's has to be vouched for.
@@ -68,7 +98,7 @@ A release can't be taken back, so a date that's far from the service's has to be
 
 **The machine's clock** isn't followed while it's more than 7 days after the service's date, even after a long stop. A new store takes whatever date the clock has. While a jump is unconfirmed:
 - `GET /today` shows the clock's date as `unconfirmed`. `/healthz` stays at 200, so monitor that field.
-- Reads and the policy officer's changes go by the saved date. Writes by operations and teams get 503 `date_unconfirmed`.
+- Reads and the policy officer's changes go by the saved date. Writes by operations and teams, and the policy officer's corrections, get 503 `date_unconfirmed`.
 - If the clock is wrong, put it right, and the service goes on by itself.
 - If it's right, the policy officer sends its date to `POST /today`, which releases all that has come due. Any other date gets 409 `wrong_date`.
 
@@ -80,16 +110,19 @@ A clock that slips by up to 7 days at a time is still trusted, and what that rel
 - A public observation keeps its release date, and a product's version never changes.
 - The service's date never goes back, and never moves to a day that the machine's clock hasn't reached. No caller's change moves it, except the policy officer's.
 - Once the service has a date, only the policy officer's change moves it by more than 7 days, and only to the clock's date.
-- An observation is never removed or moved to another program. Its delivery, failure and series stay as they were recorded, and its extension never gets shorter.
+- An observation is never removed or moved to another program. Its recorded delivery, failure or series changes, or its extension gets shorter, only if the same change saves a correction's record with the old and the new value. That names the observation, or for a link, an attempt at the same visit. No record is changed or removed.
 - Whenever an observation is given a release date, that's at least a whole period after its delivery and no earlier than its extension, unless its own team waived it.
+- A correction gives no observation a date that's under 14 days away and sooner than the one it had.
+- Only a correction gives notice, and for 14 days at most. A notice never gets shorter, and only a waiver gives a release date before it ends.
 
 **Proved for every route and job, but not checked as the server runs** (src/schedule.stet). These proofs start from an empty store, so they say nothing of data that an older build saved.
-- After each change, every delivered observation that wasn't already public has exactly the date that's due to it, unless that change waived it. Its clock starts once its data is in and the visits that share it are complete or past their limit. It's released on the first day, from today on, that the period and any extension allow. So a route that saves a period, an extension, a link or a repeat has to recalculate all that it affects.
-- However its series goes, only an extension keeps data exclusive for longer after its delivery than the limit and a period together.
+- After each change, every delivered observation that wasn't already public has exactly the date that's due to it, unless that change waived it. Its clock starts once its data is in and the visits that share it are complete or past their limit. It's released on the first day, from today on, that the period and any extension or notice allow. So a route that saves a period, an extension, a link or a repeat has to recalculate all that it affects.
+- However its series goes, only an extension or a notice keeps data exclusive for longer after its delivery than the limit and a period together.
 - A failed visit's repeat exists, and shares its clock.
 
 **Proved of the functions that the routes call.** That each route calls them, with what the request said, is only tested.
-- A delivery is saved with the day that was sent, or else today. That's never before 1970 or in the future, and it's over 30 days ago only if the request said `backdated` (src/observations.stet). That no other route saves a delivery is only tested.
+- A delivery is saved with the day that was sent, or else today. That's never before 1970 or in the future, and it's over 30 days ago only if the request said `backdated` (src/observations.stet). The same limits hold for a delivery's corrected date (src/entries.stet). That no other route saves a delivery is only tested.
+- A correction's reply lists exactly the observations whose release dates it changed, with the old and the new date. It brings no product's date forward to under 14 days away (src/corrections.stet and src/notice.stet).
 - Following the clock never moves an existing date by more than 7 days. Confirming a day goes through just when it's the clock's date, and moves the service's on to that very day, or leaves it if it's later (src/state.stet). It's also proved that only `POST /today` confirms, and only the day that it was sent.
 - A product is saved with every observation that it lists and all those in each product that it lists, and no others. So at any later time it's public just when all those inputs are (src/products.stet).
 - A product's date is the last of its observations', or the day it was recorded if that's later. The one named as holding it back isn't public, and none of the others is later (src/holds.stet).
@@ -99,6 +132,6 @@ A clock that slips by up to 7 days at a time is still trusted, and what that rel
 
 The proofs are about calls that return, so a request may still be refused for lack of disk, memory or CPU time. They assume that the store's tables and indexes work as documented.
 
-**Only tested:** that other valid requests are accepted and saved as they were sent, the other refusals and limits, `/releases`, a series' exact dates and the rest of each reply, the order and pages of lists, which of several equally late inputs is named, turning the clock into a date and moving it on when it should, what's shown and refused while the date is unconfirmed, what works on a full disk, sign-in, roles (including that only the policy officer changes periods and extensions), and that a team's key stays secret.
+**Only tested:** that other valid requests are accepted and saved as they were sent, the other refusals and limits, previews, which corrections an observation lists, a record's reason, name and day, that an older store opens, `/releases`, a series' exact dates and the rest of each reply, the order and pages of lists, which of several equally late inputs is named, turning the clock into a date and moving it on when it should, what's shown and refused while the date is unconfirmed, what works on a full disk, sign-in, roles (including that only the policy officer changes periods and extensions), and that a team's key stays secret.
 
-The tests in src/scenes compare the server with a plain day-by-day model after each step of a history. Every run has a hundred fixed histories, and some generated ones, of which `stet test --thorough` draws more. Other scenes try races, crashes and disk faults, and test/largest.stet takes the built server to its limits.
+The tests in src/scenes compare the server with a plain day-by-day model after each step of a history. Every run has 160 fixed histories, 60 of them with corrections, and some generated ones, of which `stet test --thorough` draws more. Other scenes try races, crashes and disk faults, and test/largest.stet takes the built server to its limits. slow/attempts.sh runs that with 10,000 attempts at one visit.
