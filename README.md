@@ -88,6 +88,8 @@ An entry that isn't there, or already has that value, gets 409 `nothing_to_corre
 
 **Notice.** If a correction would bring a release forward to under 14 days away, it comes in 14 days instead, or stays if it was already sooner. The observation shows that day as `notice_until`, and only its team's waiver releases it before then.
 
+**Correct a wrong delivery date directly,** by sending the right one as `delivered_on`. Don't withdraw the delivery and make it again: that gives no new notice, so it can release data at once.
+
 Records are kept for good, in memory, with a row for each observation that moved. A correction that moves a series of 10,000 takes about 0.2 s. A store from before there were corrections opens as it is, but the older build may refuse it afterward, so back it up first.
 
 ## Wrong dates
