@@ -6,22 +6,25 @@ import ./state { State }
 
 pub data Outlook {
   release_on: Day?,  // None while a source has no data.
-  held_by: Text?,    // None once the product is public.
+  held_by: Text?,    // None once all the sources are public, even if an embargo still holds it.
+  is_public: Bool,
 }
-
-pub fn Outlook.is_public(self) -> Bool { @held_by is none }
 
 // Of several sources that are equally late, the first holds the product back.
 pub fn outlook(state: State, product: Product) -> Outlook {
-  // It's public just when all its sources are.
-  claim result.is_public() == every id in product.sources { is_public_on(state, id, state.today) }
+  // It's public just when all its sources are, and no embargo holds it.
+  claim result.is_public == is_free(state, product)
 
-  // Its date is the first on which it exists and all its sources are public.
+  // Its date is the first on which it exists, no embargo holds it and all its sources are public.
   claim every day: Day {
     (result.release_on is some(on) and on <= day)
       == (product.recorded_on <= day
+        and not is_embargoed_on(product, day)
         and every id in product.sources { is_public_on(state, id, day) })
   }
+
+  claim (result.held_by is none)
+    == every id in product.sources { is_public_on(state, id, state.today) }
 
   // What holds it back is a source that isn't public, and once that one is, they all are.
   claim if result.held_by is some(holder) {
@@ -46,7 +49,7 @@ pub fn outlook(state: State, product: Product) -> Outlook {
     }
 
     source = state.observations.get(id) else panic("a product's sources are never removed")
-    release = source.release else return Outlook { release_on: none, held_by: id }
+    release = source.release else return Outlook { release_on: none, held_by: id, is_public: false }
     release_on = max(release_on, release.on)
     if release.on > held_until {
       held_until = release.on
@@ -54,14 +57,22 @@ pub fn outlook(state: State, product: Product) -> Outlook {
     }
   }
 
-  Outlook { release_on, held_by }
+  embargo = product.embargo_until
+    else return Outlook { release_on, held_by, is_public: held_by is none }
+  is_public = held_by is none and embargo <= state.today
+  Outlook { release_on: max(release_on, embargo), held_by, is_public }
 }
 
 pub spec fn is_public_on(state: State, observation: Str, day: Day) -> Bool {
   state.observations.row(observation)?.release is some(release) and release.on <= day
 }
 
-// Nothing holds the product back, since all its sources are public.
+pub spec fn is_embargoed_on(product: Product, day: Day) -> Bool {
+  product.embargo_until is some(until) and day < until
+}
+
+// Neither an embargo nor a source holds the product back.
 pub spec fn is_free(state: State, product: Product) -> Bool {
-  every id in product.sources { is_public_on(state, id, state.today) }
+  not is_embargoed_on(product, state.today)
+    and every id in product.sources { is_public_on(state, id, state.today) }
 }

@@ -5,6 +5,7 @@ import json { Json }
 import server/http { Request, Response, SignedIn }
 import server/verbs { Verbs }
 import ./access { Operations }
+import ./days { Day }
 import ./holds { is_free, is_public_on }
 import ./records { Name, Names, Product, ProductKey }
 import ./refusals
@@ -45,29 +46,42 @@ fn show(_: SignedIn<Text>, request: Request, id: Name, paging: Paging) -> Produc
 
 // What a product is made from.
 data Inputs is Json { observations: List<Name> = [], products: List<Version> = [] }
-data NewProduct is Json { id: Name, inputs: format.Flat<Inputs> }
+data NewVersion is Json { inputs: format.Flat<Inputs>, embargo_until: Day? }
+data NewProduct is Json { id: Name, inputs: format.Flat<Inputs>, embargo_until: Day? }
 
 fn record(staff: Operations, request: Request, new: NewProduct) -> Response {
   save(request, staff.caller, (state, _) => {
     if state.products.count_under(new.id) > 0 { fail refusals.conflict(:id_taken, new.id) }
-    http.json_of(201, add_version(edit state, (new.id, 1), new.inputs.value))
+    http.json_of(201, add_version(edit state, (new.id, 1), new.inputs.value, new.embargo_until))
   })
 }
 
 // Earlier versions keep their own dates, so new inputs can't hide one that's public.
-fn reprocess(staff: Operations, request: Request, id: Name, inputs: Inputs) -> Response {
+fn reprocess(staff: Operations, request: Request, id: Name, new: NewVersion) -> Response {
   save(request, staff.caller, (state, _) => {
     latest = state.products.count_under(id)
     if latest == 0 { fail refusals.unknown("product", id) }
-    http.json_of(201, add_version(edit state, (id, latest + 1), inputs))
+    http.json_of(
+      201,
+      add_version(edit state, (id, latest + 1), new.inputs.value, new.embargo_until),
+    )
   })
 }
 
-fn add_version(edit state: State, key: ProductKey, inputs: Inputs) -> ProductView {
+fn add_version(
+  edit state: State,
+  key: ProductKey,
+  inputs: Inputs,
+  embargo_until: Day?,
+) -> ProductView {
   claim if succeeds {
     state.products.row(key) is some(product)
       and product.recorded_on == state.today
       and are_sources_of(old state, inputs, product.sources)
+  }
+
+  if embargo_until is some(until) and until <= state.today {
+    fail error.with_field(error.bad_request("must be in the future"), "embargo_until")
   }
 
   sources = sources_of(state, inputs)
@@ -78,7 +92,7 @@ fn add_version(edit state: State, key: ProductKey, inputs: Inputs) -> ProductVie
     }
   }
 
-  product = Product { sources, recorded_on: state.today }
+  product = Product { sources, recorded_on: state.today, embargo_until }
   state.products.insert(key, product)
   views.product(state, key, product)
 }

@@ -83,7 +83,11 @@ pub proof fn who_shares_a_clock(a_id: Name, a: Observation, b_id: Name, b: Obser
 }
 
 // One version of a product. `sources` are all the observations whose data is in it, in id order.
-pub data Product { sources: Names, recorded_on: Day }
+pub data Product {
+  sources: Names,
+  recorded_on: Day,
+  embargo_until: Day? = none,  // The earliest day for its release, as staff sent it.
+}
 
 // A product's id, and a version that counts from 1.
 pub type ProductKey = (Text, Int)

@@ -3,7 +3,7 @@ import json { Json }
 import server/http { Request, SignedIn }
 import server/verbs { Verbs }
 import ./days { Day }
-import ./holds
+import ./holds { Outlook }
 import ./records { ProductKey }
 import ./state { database, State }
 import ./views { ObservationView, Paging, Version }
@@ -23,27 +23,29 @@ fn list(_: SignedIn<Text>, request: Request, horizon: Horizon, paging: Paging) -
     var rows = state.observations.all_by(it => it.release_on).after(Int(state.today))
     if horizon.through is some(last_day) { rows = rows.through(Int(last_day)) }
 
-    var holders = Holders()
+    var outlooks = Outlooks()
     page = rows.page(paging.from, paging.limit, (id, _) => {
-      some(Upcoming {
-        observation: views.observation(state, id),
-        products: held_by(state, id, edit holders),
-      })
+      observation = views.observation(state, id)
+      products = freed_by(state, observation, edit outlooks)
+      some(Upcoming { observation, products })
     })
 
     Releases { releases: page.items, next: page.next }
   })
 }
 
-// The holders that this request has worked out, since a product is met once for each source.
-type Holders = Map<ProductKey, Text?>
+// The outlooks that this request has worked out, since a product is met once for each source.
+type Outlooks = Map<ProductKey, Outlook>
 
-fn held_by(state: State, observation: Str, edit holders: Holders) -> List<Version> {
-  var held = List<Version>()
-  for key in state.products_from(observation) {
-    holder = holders.get_or_insert_by(key, () => holds.outlook(state, state.product(key)).held_by)
-    if holder == observation { held.push(Version { id: key.0, version: key.1 }) }
+// An embargo can keep a product past its last observation, which then doesn't free it.
+fn freed_by(state: State, observation: ObservationView, edit outlooks: Outlooks) -> List<Version> {
+  var freed = List<Version>()
+  for key in state.products_from(observation.id) {
+    outlook = outlooks.get_or_insert_by(key, () => holds.outlook(state, state.product(key)))
+    if outlook.held_by == observation.id and outlook.release_on == observation.release_on {
+      freed.push(Version { id: key.0, version: key.1 })
+    }
   }
 
-  held
+  freed
 }

@@ -82,6 +82,7 @@ pub data ProductView {
   version: Int,
   status: ProductStatus,
   release_on: Day?,
+  embargo_until: Day?,
   held_by: ObservationView?,
   observations: Names,
 }
@@ -99,8 +100,9 @@ pub fn product(state: State, key: ProductKey, row: Product) -> ProductView {
   ProductView {
     id,
     version,
-    status: if outlook.is_public() { :public } else { :held },
+    status: if outlook.is_public { :public } else { :held },
     release_on: outlook.release_on,
+    embargo_until: row.embargo_until,
     held_by: if outlook.held_by is some(holder) { observation(state, holder) } else { none },
     observations: row.sources,
   }

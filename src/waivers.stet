@@ -3,7 +3,7 @@ import json { Json }
 import server/http { Request, Response }
 import server/verbs { Verbs }
 import ./access { Team }
-import ./holds { is_free, is_public_on }
+import ./holds { is_embargoed_on, is_free, is_public_on }
 import ./records { Name, Names, Observation, Product, ProductKey, Release, team_user }
 import ./refusals
 import ./schedule
@@ -58,6 +58,7 @@ fn carry_out(edit state: State, user_id: Str, chosen: [Name]) -> Released {
 
 spec fn waits_only_on(state: State, product: Product, chosen: [Name]) -> Bool {
   not is_free(state, product)
+    and not is_embargoed_on(product, state.today)
     and every id in product.sources { chosen.has(id) or is_public_on(state, id, state.today) }
 }
 
@@ -138,7 +139,7 @@ fn released_with(state: State, observations: [Text]) -> List<Version> {
     affected.extend(state.products_from(id))
   }
 
-  released = affected.keys().filter(key => holds.outlook(state, state.product(key)).is_public())
+  released = affected.keys().filter(key => holds.outlook(state, state.product(key)).is_public)
   prove every key: ProductKey {
     released.has(key)
       == (affected.has(key)

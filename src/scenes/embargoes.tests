@@ -1,0 +1,144 @@
+import json
+import server/scenarios { Reply, power_loss, start }
+import ./helpers {
+  combine, correct, deliver, deliver_on, extend, listing, operations, pass_days, plan,
+  product_standing, sign_in_team, standing, waive, with_server,
+}
+
+with scenarios
+
+// The red team has a period of 10 days, and an observation a.
+fn with_observation(scene: fn()) {
+  with_server(() => {
+    plan("red", 10, ["a"])
+    scene()
+  })
+}
+
+fn from_a_until(date: Str) -> json.Writer {
+  observations: List<Text> = ["a"]
+  json.object().put("observations", observations).put("embargo_until", date)
+}
+
+fn record(id: Str, until: Str) -> Reply {
+  operations().post("/products", from_a_until(until).put("id", id).finish())
+}
+
+fn reprocess(id: Str, until: Str) -> Reply {
+  operations().post("/products/{id}/reprocessing", from_a_until(until).finish())
+}
+
+// The newest version's, as JSON with no quotes.
+fn embargo_of(id: Str) -> Text {
+  operations().get("/products/{id}").json_at("products.0.embargo_until").replace(`"`, "")
+}
+
+// The products that /releases lists with a, which has to be its only observation.
+fn listed_with_a() -> List<Text> {
+  reply = operations().get("/releases")
+  expect reply.int_at("releases.size") == 1 and reply.text_at("releases.0.observation.id") == "a"
+  at = "releases.0.products"
+  List.filled_by(reply.int_at("{at}.size"), i => reply.text_at("{at}.{i}.id"))
+}
+
+test "an embargo holds a product after its observations are public" {
+  with_observation(() => {
+    deliver("a")
+    reply = record("m", until: "2027-03-20")
+    expect reply.status() == 201
+    expect reply.body == operations().get("/products").json_at("products.0")
+    expect product_standing("m") == "held 2027-03-20 by a"
+    expect standing("a") == "exclusive 2027-03-11"
+
+    pass_days(10)
+    expect standing("a") == "public 2027-03-11" and product_standing("m") == "held 2027-03-20"
+    pass_days(8)
+    expect product_standing("m") == "held 2027-03-20"
+    power_loss()
+    start([])
+    expect standing("a") == "public 2027-03-11" and product_standing("m") == "held 2027-03-20"
+    pass_days(1)
+    expect product_standing("m") == "public 2027-03-20" and embargo_of("m") == "2027-03-20"
+  })
+}
+
+test "a product is listed with its last observation, unless its embargo ends later" {
+  with_observation(() => {
+    deliver("a")
+    expect record("m", until: "2027-03-05").text_at("release_on") == "2027-03-11"
+    expect record("n", until: "2027-03-11").text_at("release_on") == "2027-03-11"
+    expect record("p", until: "2027-03-12").text_at("release_on") == "2027-03-12"
+    expect combine("q", ["a"]).text_at("release_on") == "2027-03-11"
+    expect listed_with_a() == ["m", "n", "q"]
+
+    expect extend(["a"], until: "2027-04-01").status() == 200
+    for id in ["m", "n", "p", "q"] { expect product_standing(id) == "held 2027-04-01 by a" }
+    expect listed_with_a() == ["m", "n", "p", "q"]
+  })
+}
+
+test "an embargo gives a product no date while an observation has no data" {
+  with_observation(() => {
+    expect record("m", until: "2027-03-20").status() == 201
+    expect product_standing("m") == "held null by a"
+    deliver("a")
+    expect product_standing("m") == "held 2027-03-20 by a"
+    expect correct(operations(), "a", `"delivered_on":null`).status() == 200
+    expect product_standing("m") == "held null by a" and embargo_of("m") == "2027-03-20"
+  })
+}
+
+test "each version has its own embargo, and reprocessing doesn't copy it" {
+  with_observation(() => {
+    expect deliver_on("a", "2027-02-10").text_at("status") == "public"
+    first = record("m", until: "2208-03-20")
+    expect product_standing("m") == "held 2208-03-20"
+    second = reprocess("m", until: "2027-03-20")
+    expect second.int_at("version") == 2 and product_standing("m") == "held 2027-03-20"
+    expect operations().post("/products/m/reprocessing", listing(["a"])).int_at("version") == 3
+    expect product_standing("m") == "public 2027-03-01" and embargo_of("m") == "null"
+
+    versions = operations().get("/products/m")
+    expect versions.json_at("products.1") == second.body
+    expect versions.json_at("products.2") == first.body
+  })
+}
+
+fn expect_bad_embargo(reply: Reply) {
+  expect reply.status() == 400 and reply.text_at("field") == "embargo_until"
+}
+
+test "an embargo is a real day after today, or null" {
+  with_observation(() => {
+    bad_dates = ["2027-03-01", "2027-02-28", "2027-04-31", ""]
+    for date in bad_dates { expect_bad_embargo(record("m", until: date)) }
+    expect operations().get("/products/m").status() == 404
+
+    reply = operations().post("/products", `{"id":"m","observations":["a"],"embargo_until":null}`)
+    expect reply.status() == 201 and reply.json_at("embargo_until") == "null"
+    for date in bad_dates { expect_bad_embargo(reprocess("m", until: date)) }
+    expect reprocess("m", until: "2027-03-02").int_at("version") == 2
+  })
+}
+
+test "an embargo's day is judged after the product's id, and before its inputs" {
+  with_observation(() => {
+    expect reprocess("m", until: "2027-03-01").status() == 404
+    expect_bad_embargo(operations().post("/products", `{"id":"m","embargo_until":"2027-03-01"}`))
+    expect combine("m", ["a"]).status() == 201
+    expect record("m", until: "2027-03-01").text_at("error") == "id_taken"
+  })
+}
+
+test "a waiver releases only the products whose embargoes have ended" {
+  with_observation(() => {
+    deliver("a")
+    expect record("m", until: "2027-03-05").status() == 201
+    expect record("n", until: "2027-03-06").status() == 201
+    pass_days(4)
+    expect waive(sign_in_team("red"), ["a"]).body
+      == `{"observations":["a"],"products":[{"id":"m","version":1}]}`
+    expect product_standing("m") == "public 2027-03-05"
+    expect product_standing("n") == "held 2027-03-06"
+  })
+}
