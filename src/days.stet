@@ -12,5 +12,10 @@ pub Day is Shown, FromText {
 
 pub fn day_of(moment: Moment) -> Day { Day(time.date(moment).day_number()) }
 
+// Returns none only if both are none.
+pub fn later_of(a: Day?, b: Day?) -> Day? {
+  if a is some(first) and b is some(second) { max(first, second) } else { a else b }
+}
+
 expect Day.read("2028-02-28").map(day => (day + 2).text()) == "2028-03-01"
 expect Day.read("2027-02-29") is none

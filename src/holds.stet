@@ -57,7 +57,7 @@ pub fn outlook(state: State, product: Product) -> Outlook {
     }
   }
 
-  embargo = product.embargo_until
+  embargo = product.last_embargo()
     else return Outlook { release_on, held_by, is_public: held_by is none }
   is_public = held_by is none and embargo <= state.today
   Outlook { release_on: max(release_on, embargo), held_by, is_public }
@@ -68,7 +68,8 @@ pub spec fn is_public_on(state: State, observation: Str, day: Day) -> Bool {
 }
 
 pub spec fn is_embargoed_on(product: Product, day: Day) -> Bool {
-  product.embargo_until is some(until) and day < until
+  (product.embargo_until is some(until) and day < until)
+    or (product.inherited_embargo is some(until) and day < until)
 }
 
 // Neither an embargo nor a source holds the product back.

@@ -5,7 +5,7 @@ import json { Json }
 import server/http { Request, Response, SignedIn }
 import server/verbs { Verbs }
 import ./access { Operations }
-import ./days { Day }
+import ./days { Day, later_of }
 import ./holds { is_free, is_public_on }
 import ./records { Name, Names, Product, ProductKey }
 import ./refusals
@@ -92,7 +92,8 @@ fn add_version(
     }
   }
 
-  product = Product { sources, recorded_on: state.today, embargo_until }
+  inherited_embargo = last_embargo_of(state, inputs.products)
+  product = Product { sources, recorded_on: state.today, embargo_until, inherited_embargo }
   state.products.insert(key, product)
   views.product(state, key, product)
 }
@@ -127,6 +128,18 @@ spec fn is_in_any(state: State, versions: [Version], id: Name) -> Bool {
   any input in versions {
     state.products.row((input.id, input.version)) is some(product) and product.sources.has(id)
   }
+}
+
+// An embargo isn't in the sources' dates, so a product has to take that over too.
+fn last_embargo_of(state: State, versions: [Version]) -> Day? {
+  var last: Day? = none
+  for input in versions {
+    embargo = state.products.read((input.id, input.version), product => product.last_embargo())
+      else panic("sources_of has found every input")
+    last = later_of(last, embargo)
+  }
+
+  last
 }
 
 // Whatever becomes of the dates later, a product is public just when each observation and each

@@ -1,6 +1,6 @@
 // What the service keeps about programs and their data.
 import json { Json }
-import ./days { Day }
+import ./days { Day, later_of }
 
 // An id that staff choose. Its characters need no escapes in a URL's path, and it has one spelling.
 pub type Name = Text
@@ -86,8 +86,11 @@ pub proof fn who_shares_a_clock(a_id: Name, a: Observation, b_id: Name, b: Obser
 pub data Product {
   sources: Names,
   recorded_on: Day,
-  embargo_until: Day? = none,  // The earliest day for its release, as staff sent it.
+  embargo_until: Day? = none,      // The earliest day for its release, as staff sent it.
+  inherited_embargo: Day? = none,  // The last embargo of the versions that it's made from.
 }
+
+pub fn Product.last_embargo(self) -> Day? { later_of(@embargo_until, @inherited_embargo) }
 
 // A product's id, and a version that counts from 1.
 pub type ProductKey = (Text, Int)

@@ -1,7 +1,8 @@
 import json
 import server/scenarios { Reply, power_loss, start }
+import ../views { Version }
 import ./helpers {
-  combine, correct, deliver, deliver_on, extend, listing, operations, pass_days, plan,
+  combine, correct, deliver, deliver_on, extend, listing, officer, operations, pass_days, plan,
   product_standing, sign_in_team, standing, waive, with_server,
 }
 
@@ -140,5 +141,75 @@ test "a waiver releases only the products whose embargoes have ended" {
       == `{"observations":["a"],"products":[{"id":"m","version":1}]}`
     expect product_standing("m") == "public 2027-03-05"
     expect product_standing("n") == "held 2027-03-06"
+  })
+}
+
+// Records a product from the first versions of others.
+fn derive(id: Str, inputs: [Text], until: Str? = none) -> Reply {
+  versions = inputs.map(input => Version { id: input, version: 1 })
+  product = json.object().put("id", id).put("products", versions).put("embargo_until", until)
+  operations().post("/products", product.finish())
+}
+
+test "a product waits for the embargoes of all that it's made from, and shows only its own" {
+  with_observation(() => {
+    expect deliver_on("a", "2027-02-10").text_at("status") == "public"
+    expect record("m", until: "2027-03-20").status() == 201
+    expect record("n", until: "2027-03-10").status() == 201
+    expect combine("q", ["a"]).text_at("status") == "public"
+    expect derive("joint", ["n", "m", "q"]).json_at("embargo_until") == "null"
+    expect derive("sooner", ["joint"], until: "2027-03-05").text_at("embargo_until") == "2027-03-05"
+    expect derive("deep", ["sooner"]).status() == 201
+    expect derive("later", ["joint"], until: "2027-03-21").status() == 201
+
+    pass_days(18)
+    power_loss()
+    start([])
+    waiting = ["joint", "sooner", "deep"]
+    for id in waiting { expect product_standing(id) == "held 2027-03-20" }
+    pass_days(1)
+    for id in waiting { expect product_standing(id) == "public 2027-03-20" }
+    expect product_standing("later") == "held 2027-03-21"
+
+    pass_days(2)
+    expect derive("afterward", ["later"]).status() == 201
+    expect product_standing("afterward") == "public 2027-03-22"
+  })
+}
+
+test "a new version waits for an earlier one's embargo only if it's made from it" {
+  with_observation(() => {
+    expect deliver_on("a", "2027-02-10").text_at("status") == "public"
+    expect record("m", until: "2208-03-20").status() == 201
+    expect derive("n", ["m"]).status() == 201
+
+    path = "/products/m/reprocessing"
+    expect operations().post(path, `{"products":[{"id":"m","version":1}]}`).status() == 201
+    expect product_standing("m") == "held 2208-03-20" and embargo_of("m") == "null"
+    expect operations().post(path, listing(["a"])).text_at("status") == "public"
+    expect product_standing("n") == "held 2208-03-20"
+  })
+}
+
+test "neither /releases nor a waiver lists a product that an input's embargo holds for longer" {
+  with_observation(() => {
+    deliver("a")
+    expect record("m", until: "2027-03-20").status() == 201
+    expect derive("n", ["m"]).status() == 201
+    expect product_standing("n") == "held 2027-03-20 by a" and listed_with_a().is_empty()
+    expect waive(sign_in_team("red"), ["a"]).json_at("products") == "[]"
+    expect product_standing("n") == "held 2027-03-20"
+  })
+}
+
+test "a correction's notice holds a product whose embargo ends sooner" {
+  with_observation(() => {
+    deliver("a")
+    expect extend(["a"], until: "2028-01-01").status() == 200
+    expect record("m", until: "2027-03-12").status() == 201
+    expect record("n", until: "2027-03-20").status() == 201
+    expect correct(officer(), "a", `"extended_until":null`).status() == 200
+    expect product_standing("m") == "held 2027-03-15 by a"
+    expect product_standing("n") == "held 2027-03-20 by a"
   })
 }
