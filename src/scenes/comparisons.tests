@@ -106,19 +106,17 @@ fn compare_series(archive: Archive, series: Int) {
   expect reply.json_at("clock_starts_on") == date_json(started_on)
 }
 
-// The first by id of the inputs that are released on the same day as a held product, or that have
-// no date if it has none.
-fn holder(future: Archive, product: Int) -> Text? {
-  last_inputs = visit_ids(future, visit => {
-    future.is_made_from(product, visit)
-      and future.visits[visit].released == future.products[product].released
-  })
-
-  last_inputs.first()
+// The first by id of a product's visits that are released last, or never, unless they're public.
+fn holder(archive: Archive, future: Archive, product: Int) -> Text? {
+  days = future.visits.map(visit => visit.released else Int.max_value())
+  waiting = List
+    .filled_by(archive.visits.size, i => i)
+    .filter(i => archive.is_made_from(product, i) and archive.visits[i].released is none)
+  visit_ids(archive, i => waiting.has(i) and waiting.all(other => days[other] <= days[i])).first()
 }
 
 fn compare_product(archive: Archive, future: Archive, index: Int) {
-  Product { id, version, released, .. } = archive.products[index]
+  Product { id, version, embargo_until, released, .. } = archive.products[index]
   reply = operations().get("/products/{id}")
   at = "products.{archive.products.count(newer => newer.id == id and newer.version > version)}"
   expect reply.int_at("{at}.version") == version
@@ -126,9 +124,10 @@ fn compare_product(archive: Archive, future: Archive, index: Int) {
   expect reply.json_at("{at}.release_on") == date_json(future.products[index].released)
   expect reply.json_at("{at}.observations")
     == json.encode(visit_ids(archive, visit => archive.is_made_from(index, visit)))
+  expect reply.json_at("{at}.embargo_until") == date_json(embargo_until)
 
-  if released is none {
-    expect holder(future, index) == reply.text_at("{at}.held_by.id")
+  if holder(archive, future, index) is some(visit) {
+    expect reply.text_at("{at}.held_by.id") == visit
   } else {
     expect reply.json_at("{at}.held_by") == "null"
   }
@@ -142,7 +141,11 @@ fn upcoming(archive: Archive, future: Archive, through: Int) -> List<Upcoming> {
   var releases = List<Upcoming>()
   for day in archive.today + 1..=through {
     for observation in visit_ids(future, i => future.visits[i].released == day) {
-      freed = held.filter(i => holder(future, i) == observation).map(i => archive.products[i])
+      freed = held
+        .filter(
+          i => holder(archive, future, i) == observation and future.products[i].released == day
+        )
+        .map(i => archive.products[i])
       releases.push(Upcoming { on: date(day), observation, products: versions_json(freed) })
     }
   }

@@ -24,28 +24,37 @@ type Step =
   | wait
   | lose_power
   | correct
+  | embargo
 
 fn expect_outcome(reply: Reply, is_accepted: Bool) {
   expect reply.status() == if is_accepted { 200 } else { 409 }
 }
 
 // Records a new product or the next version of one, from these visits and some earlier versions.
-fn add_version(edit archive: Archive, edit rng: Rng, id: Text, visits: List<Int>) {
+fn add_version(
+  edit archive: Archive,
+  edit rng: Rng,
+  id: Text,
+  visits: List<Int>,
+  embargo_until: Int? = none,
+) {
   products = List.filled_by(archive.products.size, i => i).filter(_ => rng.below(3) == 0)
   version = archive.products.count(product => product.id == id) + 1
   observations = json.encode(visits.map(i => "v{i}"))
   versions = versions_json(products.map(i => archive.products[i]))
-  inputs = "\"observations\":{observations},\"products\":{versions}"
+  var fields = "\"observations\":{observations},\"products\":{versions}"
+  if embargo_until is not none { fields += ",\"embargo_until\":{date_json(embargo_until)}" }
   reply = if version == 1 {
-    operations().post("/products", "\{\"id\":\"{id}\",{inputs}}")
+    operations().post("/products", "\{\"id\":\"{id}\",{fields}}")
   } else {
-    operations().post("/products/{id}/reprocessing", "\{{inputs}}")
+    operations().post("/products/{id}/reprocessing", "\{{fields}}")
   }
 
-  has_inputs = visits.size + products.size > 0
-  expect reply.status() == if has_inputs { 201 } else { 400 }
-  if has_inputs {
-    archive.products.push(Product { id, version, visits, products })
+  is_too_soon = embargo_until is some(day) and day <= archive.today
+  is_accepted = visits.size + products.size > 0 and not is_too_soon
+  expect reply.status() == if is_accepted { 201 } else { 400 }
+  if is_accepted {
+    archive.products.push(Product { id, version, visits, products, embargo_until })
   }
 }
 
@@ -173,6 +182,11 @@ fn take_step(edit archive: Archive, edit rng: Rng, teams: [TestClient], step: St
       id = archive.products[rng.below(archive.products.size)].id
       add_version(edit archive, edit rng, id, [visit, other].first_items(rng.below(3)))
     }
+    :embargo => {
+      ids = archive.products.map(product => product.id) + ["m{archive.products.size}"]
+      (id, until) = (ids[rng.below(ids.size)], archive.today - 1 + rng.below(12))
+      add_version(edit archive, edit rng, id, [visit], until)
+    }
     :waive => {
       caller = if rng.below(4) == 0 { 1 - team } else { team }
       waive_both(edit archive, teams, caller, [visit, [visit, other][rng.below(2)]])
@@ -235,7 +249,7 @@ test "the server agrees with an archive that's run a day at a time" (steps: [Ste
 test "the server agrees with the archive over a hundred fixed histories" with scenarios {
   set_time_limit(5m)
   var rng = random.new(each(0..100))
-  choices = Step.all.filter(step => step is not :correct)
+  choices = Step.all.filter(step => step is not :correct | :embargo)
   steps = List.filled_by(30, _ => choices[rng.below(choices.size)])
   run_history(steps, edit rng)
 }
@@ -245,6 +259,14 @@ test "the server agrees with the archive over sixty histories with many correcti
   set_time_limit(5m)
   var rng = random.new(each(0..60))
   kinds: List<Step> = [:deliver, :fail_visit, :link, :extend, :wait]
-  choices = kinds + Step.all + List.filled(8, Step.correct)
+  choices = kinds + Step.all.filter(step => step is not :embargo) + List.filled(8, Step.correct)
+  run_history(List.filled_by(40, _ => choices[rng.below(choices.size)]), edit rng)
+}
+
+test "the server agrees with the archive over forty histories with many embargoes" with scenarios {
+  set_time_limit(5m)
+  var rng = random.new(each(0..40))
+  kinds: List<Step> = [:deliver, :deliver, :combine, :waive, :waive, :wait, :wait]
+  choices = kinds + Step.all + List.filled(4, Step.embargo)
   run_history(List.filled_by(40, _ => choices[rng.below(choices.size)]), edit rng)
 }

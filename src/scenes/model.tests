@@ -1,7 +1,7 @@
 // A slow, plain archive to compare the server with. It calculates no dates: it asks on each day
 // what may be released, and finds a future date by letting days pass. Days count from 0.
 
-// More than any limit and period together, and than any extension or notice.
+// More than any limit and period together, and than any extension, notice or embargo.
 pub const horizon = 20
 
 pub data Terms { team: Int, period: Int, limit: Int }
@@ -27,6 +27,7 @@ pub data Product {
   version: Int,
   visits: List<Int>,
   products: List<Int>,
+  embargo_until: Int?,
   released: Int? = none,
 }
 
@@ -71,6 +72,7 @@ pub fn Archive.release_what_is_due(edit self) {
   for i, product in copy @products {
     is_free = product.visits.all(input => @visits[input].released is not none)
       and product.products.all(input => @products[input].released is not none)
+      and (product.embargo_until else 0) <= @today
     if is_free and product.released is none { @products[i].released = @today }
   }
 }
