@@ -78,6 +78,16 @@ fn fill_products(operations: web.Client) {
   _ = send(operations, "POST", "/products", "\{\"id\":\"all\",\"products\":[{versions.join(",")}]}")
 }
 
+// The second version lists the first as often as a request has room for.
+fn embargo_product(operations: web.Client) {
+  first = listing(list_size).put("id", "e").put("embargo_until", "9999-12-31")
+  _ = send(operations, "POST", "/products", first.finish())
+  versions = List.filled(11_000, `{"id":"e","version":1}`).join(",")
+  second = "\{\"products\":[{versions}],\"embargo_until\":\"9999-12-30\"}"
+  reply = send(operations, "POST", "/products/e/reprocessing", second)
+  if reply.at("release_on").text() != "9999-12-31" { panic("an input's embargo is lost") }
+}
+
 fn require_size(reply: json.Doc, field: Str, size: Int) {
   if reply.at(field).items().count() != size { panic("a reply's list has the wrong size") }
 }
@@ -153,6 +163,7 @@ fn main() {
 
   timed("combine", () => fill_products(operations))
   require_conflict(operations, "/products", listing(0).put("id", "extra").finish())
+  timed("embargo", () => embargo_product(operations))
 
   timed(
     "link",
