@@ -6,7 +6,7 @@ import server/http { Request, Response, SignedIn }
 import server/verbs { Verbs }
 import ./access { Operations }
 import ./days { Day, later_of }
-import ./holds { is_free, is_public_on }
+import ./holds { is_embargoed_on, is_free, is_public_on }
 import ./records { Name, Names, Product, ProductKey }
 import ./refusals
 import ./state { database, save, State }
@@ -77,8 +77,12 @@ fn add_version(
   claim if succeeds {
     state.products.row(key) is some(product)
       and product.recorded_on == state.today
-      and are_sources_of(old state, inputs, product.sources)
+      and product.embargo_until == embargo_until
+      and is_made_from(old state, inputs, product)
   }
+
+  claim if embargo_until is some(until) and until <= state.today { fails }
+  claim state.today == (old state).today and identical(state.observations, (old state).observations)
 
   if embargo_until is some(until) and until <= state.today {
     fail error.with_field(error.bad_request("must be in the future"), "embargo_until")
@@ -132,8 +136,16 @@ spec fn is_in_any(state: State, versions: [Version], id: Name) -> Bool {
 
 // An embargo isn't in the sources' dates, so a product has to take that over too.
 fn last_embargo_of(state: State, versions: [Version]) -> Day? {
+  claim every day: Day {
+    (result is some(until) and day < until) == is_any_embargoed_on(state, versions, day)
+  }
+
   var last: Day? = none
-  for input in versions {
+  for done, input in versions {
+    invariant every day: Day {
+      (last is some(until) and day < until) == is_any_embargoed_on(state, versions[..done], day)
+    }
+
     embargo = state.products.read((input.id, input.version), product => product.last_embargo())
       else panic("sources_of has found every input")
     last = later_of(last, embargo)
@@ -142,12 +154,26 @@ fn last_embargo_of(state: State, versions: [Version]) -> Day? {
   last
 }
 
-// Whatever becomes of the dates later, a product is public just when each observation and each
-// product that it was made from is.
+spec fn is_any_embargoed_on(state: State, versions: [Version], day: Day) -> Bool {
+  any input in versions {
+    state.products.row((input.id, input.version)) is some(product) and is_embargoed_on(product, day)
+  }
+}
+
+spec fn is_made_from(state: State, inputs: Inputs, product: Product) -> Bool {
+  are_sources_of(state, inputs, product.sources) and every day: Day {
+    (product.inherited_embargo is some(until) and day < until)
+      == is_any_embargoed_on(state, inputs.products, day)
+  }
+}
+
+// Whatever becomes of the dates later, a product is public just when its own embargo has ended, and
+// each observation and each product that it was made from is public.
 pub proof fn waits_for_its_inputs(state: State, inputs: Inputs, product: Product, later: State) {
-  require are_sources_of(state, inputs, product.sources)
+  require is_made_from(state, inputs, product)
   claim is_free(later, product)
-    == ((every id in inputs.observations { is_public_on(later, id, later.today) })
+    == ((product.embargo_until else later.today) <= later.today
+      and (every id in inputs.observations { is_public_on(later, id, later.today) })
       and every input in inputs.products {
         state.products.row((input.id, input.version)) is some(used) and is_free(later, used)
       })

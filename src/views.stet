@@ -95,6 +95,12 @@ pub fn product(state: State, key: ProductKey, row: Product) -> ProductView {
     result.release_on == expected.release_on and result.held_by?.id == expected.held_by
   }
 
+  // It shows its own embargo, and is neither public nor due before that day.
+  claim if succeeds { result.embargo_until == row.embargo_until }
+  claim if succeeds and result.embargo_until is some(until) {
+    (result.status is :held or until <= state.today) and until <= (result.release_on else until)
+  }
+
   (id, version) = key
   outlook = holds.outlook(state, row)
   ProductView {
