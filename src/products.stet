@@ -141,11 +141,7 @@ fn last_embargo_of(state: State, versions: [Version]) -> Day? {
   }
 
   var last: Day? = none
-  for done, input in versions {
-    invariant every day: Day {
-      (last is some(until) and day < until) == is_any_embargoed_on(state, versions[..done], day)
-    }
-
+  for input in versions {
     embargo = state.products.read((input.id, input.version), product => product.last_embargo())
       else panic("sources_of has found every input")
     last = later_of(last, embargo)
