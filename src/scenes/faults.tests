@@ -107,6 +107,37 @@ test "whatever fails, a correction is saved with its notice and its record, or n
   })
 }
 
+test "a product that races a waiver keeps its embargo" {
+  with_server(() => {
+    plan("red", 10, ["a"])
+    deliver("a")
+    red = sign_in_team("red")
+    body = `{"id":"m","observations":["a"],"embargo_until":"2027-03-05"}`
+    (waiver, product) = simulate(
+      only: [],
+      () => tasks.all(() => waive(red, ["a"]), () => operations().post("/products", body)),
+    )
+
+    expect waiver.json_at("products") == "[]" and product.text_at("status") == "held"
+    expect product_standing("m") == "held 2027-03-05"
+  })
+}
+
+test "a retry gets its first reply although the embargo has ended since" {
+  with_server(() => {
+    plan("red", 0, ["a"])
+    deliver("a")
+    olga = operations().with_header("idempotency-key", "k")
+    body = `{"id":"m","observations":["a"],"embargo_until":"2027-03-02"}`
+    first = olga.post("/products", body)
+    expect first.text_at("status") == "held"
+
+    scenarios.wait(16h)
+    expect product_standing("m") == "public 2027-03-02"
+    expect olga.post("/products", body).body == first.body
+  })
+}
+
 test "every route needs a sign-in, and each write is for just one role" {
   with_server(() => {
     clients = [operations(), officer(), sign_in_team("red")]
