@@ -4,7 +4,7 @@ An HTTP service that works out when astronomers' exclusive access to their obser
 
 - An observation's clock starts when its data is delivered. It's public once its program's period and any extension or notice have passed, or when its team waives them.
 - Visits that are linked in a series share a clock, and so do a failed visit and its repeats. It starts at the last delivery that they need, or `series_limit_days` after the first if that's sooner. Data that comes later has a clock of its own.
-- A product is public when the last of its inputs is.
+- A product is public when the last of its inputs is, and any embargo has ended.
 
 ## Running it
 
@@ -39,12 +39,12 @@ Each of the two settings is a comma-separated list of `name:token`. The server l
 | | `POST /observations/:id/failure` | `repeat`: the id for a new attempt, or null to abandon the visit |
 | | `POST /observations/:id/reprocessing` | No body. No date changes |
 | | `POST /series/:id/observations` | `observations` to link, in a new or an existing series |
-| | `POST /products` | `id`, and `observations`, `products` (each an `id` and a `version`) or both |
-| | `POST /products/:id/reprocessing` | All the `observations` and `products` of its next version |
+| | `POST /products` | `id`, and `observations`, `products` (each an `id` and a `version`) or both. It may have an `embargo_until` (see Embargoes) |
+| | `POST /products/:id/reprocessing` | All the `observations` and `products` of its next version, and any `embargo_until` |
 | Either | `POST /observations/:id/corrections` | `reason`, and the entry to put right (see Corrections) |
 | A team | `POST /waivers` | `observations`. Replies with the `observations` and `products` that became public |
 | Any of them | `GET /releases` | Upcoming releases, soonest first, each an `observation` and the `products` that it frees. `?through=DATE` ends the list |
-| | `GET /products`, `/products/:id` | Versions, each with `status` (`held` or `public`), `release_on` and `held_by` |
+| | `GET /products`, `/products/:id` | Versions, each with `status` (`held` or `public`), `release_on`, `embargo_until` and `held_by` |
 | | `GET /observations/:id` | Its dates, and a `status`: `no_data`, `awaiting_series`, `exclusive` or `public` |
 | | `GET /observations/:id/corrections` | The `corrections` that were made to it or moved it, oldest first |
 | | `GET /series/:id` | Its dates, and the visits that it's `waiting_for` |
@@ -61,6 +61,20 @@ A refused request changes nothing, and gets an `error` code, a `message`, and us
 Ids are 1 to 64 of `a-z`, `0-9`, `-` and `_`. A period or a limit is 0 to 36,525 days. A program may have 10,000 observations, a link, an extension or a waiver may list 1,000, a product may be made from 1,000 in all, and an observation may be in 1,000 product versions. A write that needs over 5 s of CPU gets 422, and has to be sent in parts.
 
 Nothing limits the archive's total size. A waiver and `/releases` read every input of each product that they touch, so they take seconds once that's millions of inputs. With 24,000 products of 1,000 observations each, a page of `/releases` takes 4 to 7 s. A waiver that touches them all keeps other writes waiting for 5 s and then gets 422, but works in parts.
+
+## Embargoes
+
+    call $OPS POST /products '{"id": "catalog", "observations": ["v1"], "embargo_until": "2040-03-20"}'
+
+`embargo_until` is the earliest day for that version's release. It has to be after today, or the request gets 400. Null is the same as leaving it out.
+
+- The version is `held` until that day at least, even if its observations are waived. Their own dates don't change. Once they're all public, `held_by` is null, though the version may still be `held`.
+- Each version shows the `embargo_until` that it was sent with, even after that day. It can't be changed, and reprocessing doesn't copy it.
+- A version that's made from an embargoed version waits for it, as for any input. That shows in its `release_on`, but not in its `embargo_until`.
+- To replace a wrong embargo, reprocess the product from its original inputs, and not from the wrong version. Then reprocess anything that was made from that version. The wrong version keeps its date, so one whose embargo is too early still becomes public then.
+- **`/releases` lists only observations, so a version that's due later than all of its observations isn't in it.** Look for those in `GET /products`.
+
+Versions from before there were embargoes have none, and keep their dates. The older build refuses a store that has an embargo in it, so back it up first.
 
 ## Corrections
 
@@ -126,9 +140,10 @@ A clock that slips by up to 7 days at a time is still trusted, and what that rel
 - A delivery is saved with the day that was sent, or else today. That's never before 1970 or in the future, and it's over 30 days ago only if the request said `backdated` (src/observations.stet). The same limits hold for a delivery's corrected date (src/entries.stet). That no other route saves a delivery is only tested.
 - A correction's reply lists exactly the observations whose release dates it changed, with the old and the new date. It brings no product's date forward to under 14 days away (src/corrections.stet and src/notice.stet).
 - Following the clock never moves an existing date by more than 7 days. Confirming a day goes through just when it's the clock's date, and moves the service's on to that very day, or leaves it if it's later (src/state.stet). It's also proved that only `POST /today` confirms, and only the day that it was sent.
-- A product is saved with every observation that it lists and all those in each product that it lists, and no others. So at any later time it's public just when all those inputs are (src/products.stet).
-- A product's date is the last of its observations', or the day it was recorded if that's later. The one named as holding it back isn't public, and none of the others is later (src/holds.stet).
-- Waiving goes through just when every chosen observation is the team's and has a release date. It then makes them public, and changes no other observation. Its reply lists exactly the observations that became public, and the products that were waiting only on those (src/waivers.stet).
+- A product is saved with every observation that it lists and all those in each product that it lists, and no others. It also takes over those products' embargoes. So at any later time it's public just when all those inputs are, and its own embargo has ended (src/products.stet).
+- A version is saved with the `embargo_until` that was sent, and is refused if that isn't after today. Saving it changes no observation (src/products.stet). It shows that day, and is never shown as `public` before it, or with an earlier `release_on` (src/views.stet).
+- A product's date is the last of its observations' dates, its own and its inputs' embargoes, and the day it was recorded. An observation is named as holding it back unless they're all public. That one isn't public, and none of the others is later (src/holds.stet).
+- Waiving goes through just when every chosen observation is the team's and has a release date. It then makes them public, and changes no other observation. Its reply lists exactly the observations that became public, and the products that were waiting only on those, and not on an embargo (src/waivers.stet).
 - An observation or a product is shown as `public` just when it is, with the `release_on` and the `held_by` that are described above (src/views.stet).
 - None of the dates that are shown for a series is before its first delivery (src/series.stet).
 
@@ -136,4 +151,4 @@ The proofs are about calls that return, so a request may still be refused for la
 
 **Only tested:** that other valid requests are accepted and saved as they were sent, the other refusals and limits, previews, which corrections an observation lists, a record's reason, name and day, that an older store opens, `/releases`, a series' exact dates and the rest of each reply, the order and pages of lists, which of several equally late inputs is named, turning the clock into a date and moving it on when it should, what's shown and refused while the date is unconfirmed, what works on a full disk, sign-in, roles (including that only the policy officer changes periods and extensions), and that a team's key stays secret.
 
-The tests in src/scenes compare the server with a plain day-by-day model after each step of a history. Every run has 160 fixed histories, 60 of them with corrections, and some generated ones, of which `stet test --thorough` draws more. Other scenes try races, crashes and disk faults, and test/largest.stet takes the built server to its limits. slow/attempts.sh runs that with 10,000 attempts at one visit.
+The tests in src/scenes compare the server with a plain day-by-day model after each step of a history. Every run has 200 fixed histories, 60 of them with many corrections and 40 with many embargoes, and some generated ones, of which `stet test --thorough` draws more. Other scenes try races, crashes and disk faults, and test/largest.stet takes the built server to its limits. slow/attempts.sh runs that with 10,000 attempts at one visit.
