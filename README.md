@@ -122,33 +122,44 @@ A clock that slips by up to 7 days at a time is still trusted, and what that rel
 
 ## What's proved, and what's tested
 
+Every rule here goes by the service's date, and by the entries and periods that staff saved. Nothing proves that those are right. A clock that's a few days fast ends a period, a notice or an embargo early, and a date that's unconfirmed or can't be saved holds releases up.
+
 **Proved for every route and job, and also checked before each change is saved** (src/state.stet):
-- A public observation keeps its release date, and a product's version never changes.
-- The service's date never goes back, and never moves to a day that the machine's clock hasn't reached. No caller's change moves it, except the policy officer's.
+- A public observation keeps its release date.
+- A product's version is never removed, and keeps its inputs and its embargo.
+- The service's date never goes back, and never moves to a day that the machine's clock hasn't reached. Only the service itself and the policy officer move it.
 - Once the service has a date, only the policy officer's change moves it by more than 7 days, and only to the clock's date.
-- An observation is never removed or moved to another program. Its recorded delivery, failure or series changes, or its extension gets shorter, only if the same change saves a correction's record with the old and the new value. That names the observation, or for a link, an attempt at the same visit. No record is changed or removed.
+- An observation is never removed or moved to another program.
+- Only a correction changes a recorded delivery, failure or link, or shortens an extension. It saves a record of the old and the new value, under that observation or, for a link, an attempt at the same visit. No record is changed or removed.
 - Whenever an observation is given a release date, that's at least a whole period after its delivery and no earlier than its extension, unless its own team waived it.
-- A correction gives no observation a date that's under 14 days away and sooner than the one it had.
+- A correction never brings an observation's release forward to under 14 days away. That doesn't cover a delivery that's withdrawn and then made again.
 - Only a correction gives notice, and for 14 days at most. A notice never gets shorter, and only a waiver gives a release date before it ends.
 
 **Proved for every route and job, but not checked as the server runs** (src/schedule.stet). These proofs start from an empty store, so they say nothing of data that an older build saved.
-- After each change, every delivered observation that wasn't already public has exactly the date that's due to it, unless that change waived it. Its clock starts once its data is in and the visits that share it are complete or past their limit. It's released on the first day, from today on, that the period and any extension or notice allow. So a route that saves a period, an extension, a link or a repeat has to recalculate all that it affects.
+- After each change, every delivered observation that wasn't already public has exactly the date that's due to it, unless that change waived it. Its clock starts once its data is in and the visits that share it are complete or past their limit. It's released on the first day, from today on, that the period and any extension or notice allow.
 - However its series goes, only an extension or a notice keeps data exclusive for longer after its delivery than the limit and a period together.
 - A failed visit's repeat exists, and shares its clock.
 
 **Proved of the functions that the routes call.** That each route calls them, with what the request said, is only tested.
 - A delivery is saved with the day that was sent, or else today. That's never before 1970 or in the future, and it's over 30 days ago only if the request said `backdated` (src/observations.stet). The same limits hold for a delivery's corrected date (src/entries.stet). That no other route saves a delivery is only tested.
-- A correction's reply lists exactly the observations whose release dates it changed, with the old and the new date. It brings no product's date forward to under 14 days away (src/corrections.stet and src/notice.stet).
-- Following the clock never moves an existing date by more than 7 days. Confirming a day goes through just when it's the clock's date, and moves the service's on to that very day, or leaves it if it's later (src/state.stet). It's also proved that only `POST /today` confirms, and only the day that it was sent.
-- A product is saved with every observation that it lists and all those in each product that it lists, and no others. It also takes over those products' embargoes. So at any later time it's public just when all those inputs are, and its own embargo has ended (src/products.stet).
-- A version is saved with the `embargo_until` that was sent, and is refused if that isn't after today. Saving it changes no observation (src/products.stet). It shows that day, and is never shown as `public` before it, or with an earlier `release_on` (src/views.stet).
-- A product's date is the last of its observations' dates, its own and its inputs' embargoes, and the day it was recorded. An observation is named as holding it back unless they're all public. That one isn't public, and none of the others is later (src/holds.stet).
+- A correction's reply lists exactly the observations whose release dates it changed, with the old and the new date. A correction never brings a product's release forward to under 14 days away (src/corrections.stet and src/notice.stet).
+- Once the service has a date, following the clock never moves it by more than 7 days at once. A confirmation goes through just when it names the clock's date, and the service then moves to that day, unless it's already past it (src/state.stet). Only `POST /today` confirms, and only the day that it was sent.
+- A product is saved with every observation that it lists and all those in each product that it lists, and no others. It waits for those products' embargoes too. So it's public just when all its inputs are, and its own embargo has ended (src/products.stet).
+- A version is saved with the `embargo_until` that was sent, and is refused if that isn't after today. Saving it changes no observation (src/products.stet). It shows that day, and is never shown as `public` before it, or with an earlier `release_on` (src/views.stet). The embargo doesn't hold the product's other versions, unless they're made from this one.
+- A product's date is the last of its observations' dates, its own and its inputs' embargoes, and the day it was recorded. Until its observations are all public, `held_by` names the last of them to become so (src/holds.stet).
 - Waiving goes through just when every chosen observation is the team's and has a release date. It then makes them public, and changes no other observation. Its reply lists exactly the observations that became public, and the products that were waiting only on those, and not on an embargo (src/waivers.stet).
 - An observation or a product is shown as `public` just when it is, with the `release_on` and the `held_by` that are described above (src/views.stet).
 - None of the dates that are shown for a series is before its first delivery (src/series.stet).
 
 The proofs are about calls that return, so a request may still be refused for lack of disk, memory or CPU time. They assume that the store's tables and indexes work as documented.
 
-**Only tested:** that other valid requests are accepted and saved as they were sent, the other refusals and limits, previews, which corrections an observation lists, a record's reason, name and day, that an older store opens, `/releases`, a series' exact dates and the rest of each reply, the order and pages of lists, which of several equally late inputs is named, turning the clock into a date and moving it on when it should, what's shown and refused while the date is unconfirmed, what works on a full disk, sign-in, roles (including that only the policy officer changes periods and extensions), and that a team's key stays secret.
+**Only tested:**
+- Who is calling: sign-in, which team a key belongs to, that the key stays secret, and the roles, including that only the policy officer changes periods and extensions.
+- That other valid requests are accepted and saved as they were sent, and the other refusals and limits.
+- Reading dates from requests and from the clock, and writing them in replies.
+- Telling a new store from one that has a date, moving the date on when it should, and what's shown and refused while it's unconfirmed.
+- Previews, which corrections an observation lists, and a record's reason, name and day.
+- `/releases`, a series' exact dates, the rest of each reply, the order and pages of lists, and which of several equally late inputs is named.
+- That an older store opens, and what works on a full disk.
 
 The tests in src/scenes compare the server with a plain day-by-day model after each step of a history. Every run has 200 fixed histories, 60 of them with many corrections and 40 with many embargoes, and some generated ones, of which `stet test --thorough` draws more. Other scenes try races, crashes and disk faults, and test/largest.stet takes the built server to its limits. slow/attempts.sh runs that with 10,000 attempts at one visit.
