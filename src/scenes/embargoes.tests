@@ -3,7 +3,7 @@ import server/scenarios { Reply, power_loss, start }
 import ../views { Version }
 import ./helpers {
   combine, correct, deliver, deliver_on, extend, listing, officer, operations, pass_days, plan,
-  product_standing, sign_in_team, standing, waive, with_server,
+  product_standing, refusal_in, sign_in_team, standing, waive, with_red_and_blue, with_server,
 }
 
 with scenarios
@@ -102,6 +102,32 @@ test "each version has its own embargo, and reprocessing doesn't copy it" {
     versions = operations().get("/products/m")
     expect versions.json_at("products.1") == second.body
     expect versions.json_at("products.2") == first.body
+  })
+}
+
+// Makes a version of m that has no embargo.
+fn reprocess_with_null() -> Reply {
+  operations().post("/products/m/reprocessing", `{"observations":["a"],"embargo_until":null}`)
+}
+
+test "reprocessing doesn't drop a running embargo unless it's told to" {
+  with_red_and_blue(["a"], () => {
+    expect deliver_on("a", "2027-01-01", backdated: true).text_at("status") == "public"
+    expect record("m", until: "2027-06-01").status() == 201
+    path = "/products/m/reprocessing"
+    refusal = operations().post(path, listing(["a"]))
+    expect product_standing("m") == "held 2027-06-01"
+    expect refusal_in(refusal) == "409 embargo_running" and refusal.text_at("id") == "m"
+    expect operations().get("/products/m").int_at("products.size") == 1
+
+    expect operations().post(path, `{"products":[{"id":"m","version":1}]}`).int_at("version") == 2
+    expect product_standing("m") == "held 2027-06-01"
+    expect refusal_in(operations().post(path, listing(["a"]))) == "409 embargo_running"
+
+    expect reprocess_with_null().int_at("version") == 3
+    expect product_standing("m") == "public 2027-03-01"
+    expect operations().post(path, listing(["a"])).int_at("version") == 4
+    expect product_standing("m") == "public 2027-03-01"
   })
 }
 

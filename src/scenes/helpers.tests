@@ -63,6 +63,20 @@ pub fn plan(team: Str, period: Int, observations: [Text]) {
   for id in observations { expect try_observe(team, id).status() == 201 }
 }
 
+// Red's program has these observations, a period of 30 days and a limit of 365. Blue's has none,
+// and 10 days and 100.
+pub fn with_red_and_blue(observations: [Text], scene: fn()) {
+  with_server(() => {
+    expect set_terms("red", "red", period: 30, limit: 365).status() == 201
+    for id in observations { expect try_observe("red", id).status() == 201 }
+    plan("blue", 10, [])
+    scene()
+  })
+}
+
+// A refusal's status and code, as in "409 id_taken".
+pub fn refusal_in(reply: Reply) -> Text { "{reply.status()} {reply.text_at("error")}" }
+
 pub fn deliver(id: Str) {
   expect operations().post("/observations/{id}/delivery", `{}`).status() == 200
 }
