@@ -46,8 +46,10 @@ fn show(_: SignedIn<Text>, request: Request, id: Name, paging: Paging) -> Produc
 
 // What a product is made from.
 data Inputs is Json { observations: List<Name> = [], products: List<Version> = [] }
-data NewVersion is Json { inputs: format.Flat<Inputs>, embargo_until: Day? }
 data NewProduct is Json { id: Name, inputs: format.Flat<Inputs>, embargo_until: Day? }
+
+// A null `embargo_until` asks for no embargo, but one that's left out may have been forgotten.
+data NewVersion is Json { inputs: format.Flat<Inputs>, embargo_until: Day?? }
 
 fn record(staff: Operations, request: Request, new: NewProduct) -> Response {
   save(request, staff.caller, (state, _) => {
@@ -59,13 +61,24 @@ fn record(staff: Operations, request: Request, new: NewProduct) -> Response {
 // Earlier versions keep their own dates, so new inputs can't hide one that's public.
 fn reprocess(staff: Operations, request: Request, id: Name, new: NewVersion) -> Response {
   save(request, staff.caller, (state, _) => {
-    latest = state.products.count_under(id)
-    if latest == 0 { fail refusals.unknown("product", id) }
-    http.json_of(
-      201,
-      add_version(edit state, (id, latest + 1), new.inputs.value, new.embargo_until),
-    )
+    http.json_of(201, add_next_version(edit state, id, new))
   })
+}
+
+fn add_next_version(edit state: State, id: Name, new: NewVersion) -> ProductView {
+  // Unless the request says otherwise, it's under embargo for as long as the version before it is.
+  spec versions = (old state).products.count_under(id)
+  claim if succeeds
+      and new.embargo_until is none
+      and (old state).products.row((id, versions)) is some(previous) {
+    state.products.row((id, versions + 1)) is some(next) and every day: Day {
+      if day >= state.today and is_embargoed_on(previous, day) { is_embargoed_on(next, day) }
+    }
+  }
+
+  latest = state.products.count_under(id)
+  if latest == 0 { fail refusals.unknown("product", id) }
+  add_version(edit state, (id, latest + 1), new.inputs.value, new.embargo_until else none)
 }
 
 fn add_version(

@@ -44,15 +44,17 @@ fn add_version(
   versions = versions_json(products.map(i => archive.products[i]))
   var fields = "\"observations\":{observations},\"products\":{versions}"
   if embargo_until is not none { fields += ",\"embargo_until\":{date_json(embargo_until)}" }
-  reply = if version == 1 {
-    operations().post("/products", "\{\"id\":\"{id}\",{fields}}")
-  } else {
-    operations().post("/products/{id}/reprocessing", "\{{fields}}")
-  }
+  if version == 1 { fields += ",\"id\":\"{id}\"" }
+  path = if version == 1 { "/products" } else { "/products/{id}/reprocessing" }
 
   is_too_soon = embargo_until is some(day) and day <= archive.today
   is_accepted = visits.size + products.size > 0 and not is_too_soon
-  expect reply.status() == if is_accepted { 201 } else { 400 }
+  if is_accepted and embargo_until is none and archive.would_drop_embargo(id, products) {
+    expect operations().post(path, "\{{fields}}").status() == 409
+    fields += `,"embargo_until":null`
+  }
+
+  expect operations().post(path, "\{{fields}}").status() == if is_accepted { 201 } else { 400 }
   if is_accepted {
     archive.products.push(Product { id, version, visits, products, embargo_until })
   }

@@ -115,6 +115,19 @@ pub fn Archive.is_made_from(self, product: Int, visit: Int) -> Bool {
     or @products[product].products.any(input => @is_made_from(input, visit))
 }
 
+// The embargoes of these versions, and of all that they're made from.
+pub fn Archive.embargoes_in(self, products: [Int]) -> List<Int> {
+  products.filter_map(i => @products[i].embargo_until)
+    + products.flat_map(i => @embargoes_in(@products[i].products))
+}
+
+// Whether the latest version of `id` has a running embargo that these inputs wouldn't pass on.
+pub fn Archive.would_drop_embargo(self, id: Str, inputs: [Int]) -> Bool {
+  latest = @products.find_last_where(product => product.id == id) else return false
+  inherited = @embargoes_in(inputs)
+  @embargoes_in([latest]).any(day => day > @today and inherited.all(other => other < day))
+}
+
 pub fn Archive.team_of(self, visit: Int) -> Int { @terms[@visits[visit].program].team }
 
 // Each of the rest returns false if the request should be refused.
