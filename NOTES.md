@@ -16,6 +16,7 @@
 10. A recorded delivery, failure or link changes, or an extension shrinks, only by a correction that's on record. Records never change or go.
 11. A version is never public before its `embargo_until`.
 12. An embargo changes no observation's dates.
+13. Reprocessing that leaves out `embargo_until` never makes a version that's public before the previous version's embargo ends.
 
 ## Other rules
 - The service's date never goes back. If the clock is behind it, the date waits and writes go on.

@@ -78,7 +78,20 @@ fn add_next_version(edit state: State, id: Name, new: NewVersion) -> ProductView
 
   latest = state.products.count_under(id)
   if latest == 0 { fail refusals.unknown("product", id) }
-  add_version(edit state, (id, latest + 1), new.inputs.value, new.embargo_until else none)
+
+  // A failure discards the new version, so this can come after every other refusal.
+  added = add_version(edit state, (id, latest + 1), new.inputs.value, new.embargo_until else none)
+  if new.embargo_until is none
+      and embargo_end(state, (id, latest + 1)) < embargo_end(state, (id, latest)) {
+    fail refusals.conflict(:embargo_running, id)
+  }
+
+  added
+}
+
+// The first day, from today on, that no embargo holds this version.
+fn embargo_end(state: State, key: ProductKey) -> Day {
+  max(state.product(key).last_embargo() else state.today, state.today)
 }
 
 fn add_version(

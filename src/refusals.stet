@@ -16,6 +16,7 @@ pub table Conflict   | explanation: Str {
   extended_further   | "already has a longer extension"
   nothing_to_correct | "has no such entry, or already has that value"
   too_many_products  | "is in as many products as an observation may be"
+  embargo_running    | "is under embargo, so send embargo_until: a date, or null for none"
 }
 
 pub fn conflict(reason: Conflict, id: Str) -> error.Error {

@@ -29,6 +29,11 @@ fn reprocess(id: Str, until: Str) -> Reply {
   operations().post("/products/{id}/reprocessing", from_a_until(until).finish())
 }
 
+// Makes a version of m that has no embargo.
+fn reprocess_with_null() -> Reply {
+  operations().post("/products/m/reprocessing", `{"observations":["a"],"embargo_until":null}`)
+}
+
 // The newest version's, as JSON with no quotes.
 fn embargo_of(id: Str) -> Text {
   operations().get("/products/{id}").json_at("products.0.embargo_until").replace(`"`, "")
@@ -96,18 +101,13 @@ test "each version has its own embargo, and reprocessing doesn't copy it" {
     expect product_standing("m") == "held 2208-03-20"
     second = reprocess("m", until: "2027-03-20")
     expect second.int_at("version") == 2 and product_standing("m") == "held 2027-03-20"
-    expect operations().post("/products/m/reprocessing", listing(["a"])).int_at("version") == 3
+    expect reprocess_with_null().int_at("version") == 3
     expect product_standing("m") == "public 2027-03-01" and embargo_of("m") == "null"
 
     versions = operations().get("/products/m")
     expect versions.json_at("products.1") == second.body
     expect versions.json_at("products.2") == first.body
   })
-}
-
-// Makes a version of m that has no embargo.
-fn reprocess_with_null() -> Reply {
-  operations().post("/products/m/reprocessing", `{"observations":["a"],"embargo_until":null}`)
 }
 
 test "reprocessing doesn't drop a running embargo unless it's told to" {
@@ -128,6 +128,30 @@ test "reprocessing doesn't drop a running embargo unless it's told to" {
     expect product_standing("m") == "public 2027-03-01"
     expect operations().post(path, listing(["a"])).int_at("version") == 4
     expect product_standing("m") == "public 2027-03-01"
+  })
+}
+
+test "a running embargo is the last reason to refuse, and stops being one on its day" {
+  with_observation(() => {
+    expect record("m", until: "2027-03-03").status() == 201
+    path = "/products/m/reprocessing"
+    expect operations().post(path, `{}`).status() == 400
+    expect operations().post(path, listing(["typo"])).status() == 404
+    expect operations().post(path, `{"products":[{"id":"m","version":2}]}`).status() == 404
+
+    pass_days(1)
+    expect refusal_in(operations().post(path, listing(["a"]))) == "409 embargo_running"
+    pass_days(1)
+    expect operations().post(path, listing(["a"])).int_at("version") == 2
+  })
+}
+
+test "another product's embargo can stand in for a running one, unless it ends sooner" {
+  with_observation(() => {
+    (until, status) = each(("2027-03-19", 409), ("2027-03-20", 201), ("2027-03-21", 201))
+    expect record("m", until: "2027-03-20").status() == 201 and record("n", until).status() == 201
+    from_n = `{"products":[{"id":"n","version":1}]}`
+    expect operations().post("/products/m/reprocessing", from_n).status() == status
   })
 }
 
@@ -212,7 +236,7 @@ test "a new version waits for an earlier one's embargo only if it's made from it
     path = "/products/m/reprocessing"
     expect operations().post(path, `{"products":[{"id":"m","version":1}]}`).status() == 201
     expect product_standing("m") == "held 2208-03-20" and embargo_of("m") == "null"
-    expect operations().post(path, listing(["a"])).text_at("status") == "public"
+    expect reprocess_with_null().text_at("status") == "public"
     expect product_standing("n") == "held 2208-03-20"
   })
 }
