@@ -1,0 +1,55 @@
+// The notice that a link or a change of terms gives.
+import server/scenarios
+import ./helpers {
+  combine, correct, corrections_of, deliver, deliver_on, link, operations, product_standing,
+  set_terms, shown, sign_in_team, standing, waive, with_red_and_blue,
+}
+
+with scenarios
+
+test "linking old data gives the rest of the series notice, so there's time to unlink it" {
+  with_red_and_blue(["v", "w", "old"], () => {
+    expect link("s", ["v", "w"]).status() == 200
+    expect deliver_on("v", "2026-12-31", backdated: true).text_at("release_on") == "2028-01-30"
+    expect deliver_on("old", "2025-01-01", backdated: true).status() == 200
+
+    expect link("s", ["old"]).status() == 200
+    expect standing("v") == "exclusive 2027-03-15" and shown("v", "notice_until") == "2027-03-15"
+    for id in ["v", "old"] { expect corrections_of(id).json_at("corrections") == "[]" }
+
+    expect correct(operations(), "old", `"series":null`).status() == 200
+    expect standing("v") == "awaiting_series 2028-01-30"
+  })
+}
+
+test "a period of 0 gives delivered data notice, so there's time to put it right" {
+  with_red_and_blue(["a", "b", "c"], () => {
+    deliver("a")
+    expect deliver_on("b", "2027-02-04").status() == 200
+    expect combine("m", ["a"]).status() == 201
+
+    expect set_terms("red", "red", period: 0, limit: 365).status() == 200
+    expect standing("a") == "exclusive 2027-03-15" and shown("a", "notice_until") == "2027-03-15"
+    expect standing("b") == "exclusive 2027-03-06" and shown("b", "notice_until") == "2027-03-06"
+    expect product_standing("m") == "held 2027-03-15 by a"
+    expect corrections_of("a").json_at("corrections") == "[]"
+
+    deliver("c")
+    expect waive(sign_in_team("red"), ["b"]).status() == 200
+    for id in ["b", "c"] { expect standing(id) == "public 2027-03-01" }
+
+    expect set_terms("red", "red", period: 30, limit: 365).status() == 200
+    expect standing("a") == "exclusive 2027-03-31"
+    expect product_standing("m") == "held 2027-03-31 by a"
+  })
+}
+
+test "a shorter series limit gives notice, unless it leaves 14 days" {
+  with_red_and_blue(["v", "w"], () => {
+    expect link("s", ["v", "w"]).status() == 200
+    expect deliver_on("v", "2026-12-31", backdated: true).status() == 200
+    (limit, notice) = each((44, "null"), (43, "2027-03-15"), (0, "2027-03-15"))
+    expect set_terms("red", "red", period: 30, limit).status() == 200
+    expect standing("v") == "exclusive 2027-03-15" and shown("v", "notice_until") == notice
+  })
+}
