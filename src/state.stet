@@ -350,13 +350,20 @@ pub State is saved_state.Stored {
     kept_notice = tx.keeps_rule("only a waiver releases data before its notice ends", honors_notice)
     proved require kept_notice
 
-    gives_notice = correction is none
+    keeps_terms = programs.all_changes(before.programs, (_, was, now) => was == now)
+    keeps_links = observations.all_changes(before.observations, (_, was, now) => {
+      was is none or was?.series == now?.series
+    })
+
+    needs_notice = correction is not none or not keeps_terms or not keeps_links
+    gives_notice = not needs_notice
       or observations.all_changes(before.observations, (_, was, now) => {
         release = now?.release else return true
         release.on >= today + 14 or (was?.release is some(planned) and release.on >= planned.on)
       })
 
-    gave_notice = tx.keeps_rule("a correction gives 14 days' notice", gives_notice)
+    gave_notice =
+      tx.keeps_rule("a correction, a link or new terms give 14 days' notice", gives_notice)
     proved require gave_notice
 
     is_brief = observations.all_changes(before.observations, (_, was, now) => {

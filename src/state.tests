@@ -199,13 +199,24 @@ test "an extension shrinks only as a new record says" {
   expect not may_correct("extended", change, "abandoned", row => row.extended_until = 25)
 }
 
-test "a correction gives 14 days' notice" {
+type Slip = correction | link | period | limit
+
+fn make_slip(edit state: State, slip: Slip) {
+  match slip {
+    :correction => record(edit state, "public", :delivered_on(0, 1))
+    :link => _ = state.observations.update("public", row => { row.series = "s" })
+    :period => _ = state.programs.update("p", program => { program.period_days = 0 })
+    :limit => _ = state.programs.update("p", program => { program.series_limit_days = 1 })
+  }
+}
+
+test "a correction, a link or new terms give 14 days' notice" {
   on = each(Day(18), Day(19))
   var before = sample(), tx = saved_state.fake_tx("olga", Moment.epoch() + 24h * 5)
   _ = before.observations.update("exclusive", row => { row.release = released_on(30) })
 
   var after = copy before
-  record(edit after, "public", :delivered_on(0, 1))
+  make_slip(edit after, each(Slip.all))
   _ = after.observations.update("exclusive", row => { row.release = released_on(on) })
   saved_state.run_rules(before, after, edit tx)
   expect (tx.broken_rule is none) == (on == 19)

@@ -78,7 +78,7 @@ fn waive_both(edit archive: Archive, teams: [TestClient], team: Int, chosen: [In
 
 fn set_terms_both(edit archive: Archive, program: Int, terms: Terms) {
   expect set_terms("p{program}", "t{terms.team}", terms.period, terms.limit).status() == 200
-  archive.terms[program] = terms
+  archive.set_terms(program, terms)
 }
 
 // Returns the JSON to send after the entry's name, and whether the archive accepted it.

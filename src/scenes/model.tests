@@ -93,7 +93,7 @@ pub fn Archive.release_days(self) -> List<Int?> {
   future.after_days(horizon).visits.map(visit => visit.released)
 }
 
-// `planned` has the release days from before a correction.
+// `planned` has the release days from before a correction, a link or a change of terms.
 pub fn Archive.give_notice(edit self, planned: [Int?]) {
   for i, day in @release_days() {
     if planned[i] is some(was) and day is some(now) and now < was and now - @today < 14 {
@@ -101,6 +101,12 @@ pub fn Archive.give_notice(edit self, planned: [Int?]) {
       @visits[i].notice_until = max(notice, @visits[i].notice_until else notice)
     }
   }
+}
+
+pub fn Archive.set_terms(edit self, program: Int, terms: Terms) {
+  planned = @release_days()
+  @terms[program] = terms
+  @give_notice(planned)
 }
 
 // A visit's attempts are in the order that they were made.
@@ -168,10 +174,12 @@ pub fn Archive.link(edit self, visit: Int, series: Int) -> Bool {
     return false
   }
 
+  planned = @release_days()
   for edit other in @visits {
     if other.first_attempt == joining.first_attempt { other.series = series }
   }
 
+  @give_notice(planned)
   true
 }
 
