@@ -2,6 +2,7 @@
 
 ## Open questions
 - Should a product show an embargo that it waits for in one of its inputs? By rule 3, a version that's made from an embargoed version is held until that day too. For now only its `release_on` says so, since `embargo_until` is what it was sent with and `held_by` names only observations. So it can be `held` with both null.
+- Should a change of terms wait while the date is unconfirmed, as a correction does? For now it goes through, like the policy officer's other changes, and its notice counts from the saved date. So if the clock turns out to be right, confirming it can use up that notice at once.
 
 ## Rules that must always hold
 1. A team gets its whole period, and any extension, unless it waives them itself.
@@ -12,7 +13,7 @@
 6. The observation named as holding a product back is the last of its observations to become public.
 7. No delivery more than 30 days old is saved unless its request says that it's backdated.
 8. Once the service has a date, that never moves on by more than 7 days at once unless the policy officer confirmed the very day that it moves to.
-9. A correction never brings an observation's or a product's release forward to less than 14 days away, and only a waiver releases data before its notice ends.
+9. No link, change of terms or correction brings an observation's or a product's release forward to less than 14 days away, and only a waiver releases data before its notice ends.
 10. A recorded delivery, failure or link changes, or an extension shrinks, only by a correction that's on record. Records never change or go.
 11. A version is never public before its `embargo_until`.
 12. An embargo changes no observation's dates.
@@ -27,8 +28,8 @@
 - The policy officer's changes may use that reserve too, and very many of them can use it up. Other writes get 507 on a full disk. A preview writes nothing, so it doesn't.
 - Releases don't pause while operations can't write. On a full disk, data can be released although staff tried to record a failure or a link that would have held it. The policy officer can still extend it.
 - A write that beats the midnight job saves the new day first. If it's then refused, its reply has an `x-partly-done` header, though only the date has changed.
-- A new period applies to data that's already delivered, unless it's public. So a shorter one can release data at once, unless it's under notice.
-- Nothing is released in the past. If a late entry or a shorter period means that data is overdue, its release date is the day of that change.
+- A new period applies to data that's already delivered, unless it's public. Data that's delivered afterward gets no notice of it.
+- Nothing is released in the past. If a delivery that's recorded late means that data is overdue, its release date is the day of that change.
 - A program's terms are corrected by setting them again. A waiver is final.
 - A correction is refused for the first of these: a team as its caller, its body, the wrong staff role for its field, an unconfirmed date, an unknown observation, `nothing_to_correct`, its new date, and `already_public`.
 - A correction can't make an entry, so a date for a delivery or an extension that isn't there gets `nothing_to_correct`. `backdated` is ignored unless it comes with a delivery's date.

@@ -99,13 +99,15 @@ A correction has a `reason` of 1 to 500 characters, and exactly one of these:
 | `series` | Operations | Null unlinks every attempt at the visit. A series that's left empty is unknown, and its id is free |
 | `extended_until` | Policy officer | Any future date, or null to withdraw the extension |
 
-An entry that isn't there, or already has that value, gets 409 `nothing_to_correct`. A withdrawn one can be made again by its usual route. Public data keeps its dates, and gets 409 `already_public` if its delivery would be withdrawn or dated after its release, or its extension corrected. Everything else is dated again by the usual rules.
-
-**Notice.** If a correction would bring a release forward to under 14 days away, it comes in 14 days instead, or stays if it was already sooner. The observation shows that day as `notice_until`, and only its team's waiver releases it before then.
+An entry that isn't there, or already has that value, gets 409 `nothing_to_correct`. A withdrawn one can be made again by its usual route. Public data keeps its dates, and gets 409 `already_public` if its delivery would be withdrawn or dated after its release, or its extension corrected. Everything else is dated again by the usual rules, with notice.
 
 **Correct a wrong delivery date directly,** by sending the right one as `delivered_on`. Don't withdraw the delivery and make it again: that gives no new notice, so it can release data at once.
 
 Records are kept for good, in memory, with a row for each observation that moved. A correction that moves a series of 10,000 takes about 0.2 s. A store from before there were corrections opens as it is, but the older build may refuse it afterward, so back it up first.
+
+## Notice
+
+If a correction, a link or a change of a program's terms would bring a release forward to under 14 days away, it comes in 14 days instead, or stays if it was already sooner. The observation shows that day as `notice_until`, and only its team's waiver releases it before then. Only a correction makes a record.
 
 ## Wrong dates
 
@@ -133,8 +135,8 @@ Every rule here goes by the service's date, and by the entries and periods that 
 - An observation is never removed or moved to another program.
 - Only a correction changes a recorded delivery, failure or link, or shortens an extension. It saves a record of the old and the new value, under that observation or, for a link, an attempt at the same visit. No record is changed or removed.
 - Whenever an observation is given a release date, that's at least a whole period after its delivery and no earlier than its extension, unless its own team waived it.
-- A correction never brings an observation's release forward to under 14 days away. That doesn't cover a delivery that's withdrawn and then made again.
-- Only a correction gives notice, and for 14 days at most. A notice never gets shorter, and only a waiver gives a release date before it ends.
+- No correction, link or change of terms brings an observation's release forward to under 14 days away. That doesn't cover a delivery that's withdrawn and then made again.
+- Only those three give notice, and for 14 days at most. A notice never gets shorter, and only a waiver gives a release date before it ends.
 
 **Proved for every route and job, but not checked as the server runs** (src/schedule.stet). These proofs start from an empty store, so they say nothing of data that an older build saved.
 - After each change, every delivered observation that wasn't already public has exactly the date that's due to it, unless that change waived it. Its clock starts once its data is in and the visits that share it are complete or past their limit. It's released on the first day, from today on, that the period and any extension or notice allow.
@@ -143,7 +145,8 @@ Every rule here goes by the service's date, and by the entries and periods that 
 
 **Proved of the functions that the routes call.** That each route calls them, with what the request said, is only tested.
 - A delivery is saved with the day that was sent, or else today. That's never before 1970 or in the future, and it's over 30 days ago only if the request said `backdated` (src/observations.stet). The same limits hold for a delivery's corrected date (src/entries.stet). That no other route saves a delivery is only tested.
-- A correction's reply lists exactly the observations whose release dates it changed, with the old and the new date. A correction never brings a product's release forward to under 14 days away (src/corrections.stet and src/notice.stet).
+- A correction's reply lists exactly the observations whose release dates it changed, with the old and the new date (src/corrections.stet).
+- No correction, link or change of terms brings a product's release forward to under 14 days away (src/notice.stet).
 - Once the service has a date, following the clock never moves it by more than 7 days at once. A confirmation goes through just when it names the clock's date, and the service then moves to that day, unless it's already past it (src/state.stet). Only `POST /today` confirms, and only the day that it was sent.
 - A product is saved with every observation that it lists and all those in each product that it lists, and no others. It waits for those products' embargoes too. So it's public just when all its inputs are, and its own embargo has ended (src/products.stet).
 - A version is saved with the `embargo_until` that was sent, and is refused if that isn't after today. Saving it changes no observation (src/products.stet). It shows that day, and is never shown as `public` before it, or with an earlier `release_on` (src/views.stet). The embargo doesn't hold the product's other versions, unless they're made from this one.

@@ -1,4 +1,5 @@
-// Keeps a correction from releasing data before its team has had time to react.
+// Keeps a correction, a link or a change of terms from releasing data before its team has had time
+// to react.
 import ./days { Day }
 import ./holds { is_public_on }
 import ./records { Group, Observation, Product, Release }
@@ -7,7 +8,7 @@ import ./state { State }
 
 const notice_period: Day = 14
 
-// Brings these groups' releases up to date after a correction, and returns their members' ids in
+// Brings these groups' releases up to date after such an edit, and returns their members' ids in
 // order. `earlier` has the observations from before it.
 pub fn reschedule(edit state: State, earlier: Observations, groups: [Group]) -> List<Text> {
   claim if succeeds {

@@ -3,6 +3,7 @@ import json { Json }
 import server/http { Request, Response, SignedIn }
 import server/verbs { Verbs }
 import ./access { PolicyOfficer }
+import ./notice
 import ./records { Days, Group, Name, Program }
 import ./schedule
 import ./state { database, save, State }
@@ -30,10 +31,14 @@ fn set_terms(officer: PolicyOfficer, request: Request, id: Name, terms: Terms) -
 
 fn apply_terms(edit state: State, id: Name, program: Program) {
   claim if succeeds { schedule.is_kept(old state, state) }
+  claim if succeeds { notice.hastens_nothing(old state, state) }
 
+  if state.programs.get(id) == program { return }
+
+  earlier = copy state.observations
   state.programs.put(id, program)
   groups = groups_in(state, id)
-  state.reschedule(groups)
+  _ = notice.reschedule(edit state, earlier, groups)
 }
 
 fn groups_in(state: State, program: Str) -> List<Group> {

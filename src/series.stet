@@ -4,6 +4,7 @@ import server/http { Request, Response, SignedIn }
 import server/verbs { Verbs }
 import ./access { Operations }
 import ./days { Day }
+import ./notice
 import ./policy
 import ./records { Name, Names, Observation, series_group }
 import ./refusals
@@ -72,20 +73,33 @@ data Links is Json { observations: Names }
 // A series begins to exist when its first observation is linked.
 fn link(staff: Operations, request: Request, id: Name, links: Links) -> Response {
   save(request, staff.caller, (state, _) => {
-    join_all(edit state, id, links.observations)
-    state.reschedule([series_group(id)])
+    add_links(edit state, id, links.observations)
     http.json_of(200, view(state, id))
   })
 }
 
+fn add_links(edit state: State, series: Name, ids: [Name]) {
+  claim if succeeds { notice.hastens_nothing(old state, state) }
+
+  if ids.all(id => state.observations.get(id)?.series == series) { return }
+
+  earlier = copy state.observations
+  join_all(edit state, series, ids)
+  _ = notice.reschedule(edit state, earlier, [series_group(series)])
+}
+
 fn join_all(edit state: State, series: Name, ids: [Name]) {
   claim schedule.joins_whole_groups((old state).observations, state.observations, series)
+  claim if succeeds {
+    every id in ids { state.observations.row(id)?.series == series }
+  }
 
   for id in ids { join(edit state, series, id) }
 }
 
 fn join(edit state: State, series: Name, id: Str) {
   claim schedule.joins_whole_groups((old state).observations, state.observations, series)
+  claim if succeeds { state.observations.row(id)?.series == series }
 
   observation = state.observation(id)
   if observation.series == series { return }

@@ -368,10 +368,11 @@ pub State is saved_state.Stored {
 
     is_brief = observations.all_changes(before.observations, (_, was, now) => {
       until = now?.notice_until else return true
-      was?.notice_until == until or (correction is not none and until <= today + 14)
+      was?.notice_until == until or (needs_notice and until <= today + 14)
     })
 
-    kept_brief = tx.keeps_rule("only a correction gives notice, of 14 days at most", is_brief)
+    kept_brief =
+      tx.keeps_rule("notice is given only where it's needed, for 14 days at most", is_brief)
     proved require kept_brief
 
     // These are about every row, so they're proved and never run.

@@ -222,9 +222,14 @@ test "a correction, a link or new terms give 14 days' notice" {
   expect (tx.broken_rule is none) == (on == 19)
 }
 
-test "only a correction gives notice, of 14 days at most" {
-  expect may_correct("public", :series("s"), "abandoned", row => row.notice_until = 19)
-  expect not may_correct("public", :series("s"), "abandoned", row => row.notice_until = 20)
+test "notice is given only where it's needed, for 14 days at most" {
+  (slip, until) = (each(Slip.all), each(Day(19), Day(20)))
+  may_give = is_allowed("olga", state => {
+    make_slip(edit state, slip)
+    _ = state.observations.update("abandoned", row => { row.notice_until = until })
+  })
+
+  expect may_give == (until == 19)
   expect not may_edit("abandoned", row => row.notice_until = 19)
 }
 

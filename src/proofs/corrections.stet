@@ -75,26 +75,29 @@ pub spec fn is_split_up_to(
 
 // Those of `ids` that were sooner than in `earlier`, and under 14 days away, have got notice.
 pub spec fn has_given_notice(earlier: Observations, was: State, now: State, ids: [Text]) -> Bool {
-  now.today == was.today and identical(now.programs, was.programs) and every id: Text {
-    full_notice = Int(now.today) + 14
-    earliest = if earlier.row(id)?.release is some(planned) {
-      min(Int(planned.on), full_notice)
-    } else {
-      full_notice
-    }
+  now.today == was.today
+    and identical(now.programs, was.programs)
+    and now.observations.has_same_origin(was.observations)
+    and every id: Text {
+      full_notice = Int(now.today) + 14
+      earliest = if earlier.row(id)?.release is some(planned) {
+        min(Int(planned.on), full_notice)
+      } else {
+        full_notice
+      }
 
-    if ids.has(id)
-        and was.observations.row(id) is some(a)
-        and a.release is some(due)
-        and Int(due.on) < earliest {
-      now.observations.row(id) is some(b)
-        and b.notice_until is some(on)
-        and Int(on) == earliest
-        and b == Observation { ..a, notice_until: on, release: Release { ..due, on } }
-    } else {
-      now.observations.row(id) == was.observations.row(id)
+      if ids.has(id)
+          and was.observations.row(id) is some(a)
+          and a.release is some(due)
+          and Int(due.on) < earliest {
+        now.observations.row(id) is some(b)
+          and b.notice_until is some(on)
+          and Int(on) == earliest
+          and b == Observation { ..a, notice_until: on, release: Release { ..due, on } }
+      } else {
+        now.observations.row(id) == was.observations.row(id)
+      }
     }
-  }
 }
 
 pub proof fn kept_by_notice(was: State, rescheduled: State, now: State, ids: [Text]) {
@@ -115,7 +118,7 @@ pub spec fn moves_with_notice(
   now: State,
   groups: [Group],
 ) -> Bool {
-  every id: Text {
+  now.observations.has_same_origin(was.observations) and every id: Text {
     match (was.observations.row(id), now.observations.row(id)) {
       (none, none) => true
       (some(a), some(b)) => b == a

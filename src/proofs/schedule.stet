@@ -87,6 +87,7 @@ pub proof fn releases_are_independent(
 pub spec fn moves_only(was: State, now: State, groups: [Group]) -> Bool {
   now.today == was.today
     and identical(now.programs, was.programs)
+    and now.observations.has_same_origin(was.observations)
     and differs_only_in_releases(was.observations, now.observations)
     and every id: Text {
       if was.observations.row(id) is some(row)
@@ -144,7 +145,8 @@ pub spec fn joins_whole_groups(was: Observations, now: Observations, series: Nam
     }
   }
 
-  only_joins and splits_none
+  // `all_changes` only finds the new link if both tables have the same origin.
+  only_joins and splits_none and now.has_same_origin(was)
 }
 
 // An edit has moved no release, except by withdrawing data that wasn't public, and has changed

@@ -25,8 +25,12 @@ test "an extension never brings a release forward, and outlasts a shorter period
     expect extend(["a"], until: "2027-03-01").text_at("field") == "until"
     expect extend(["a"], until: "2027-03-05").text_at("observations.0.release_on") == "2027-03-11"
     expect extend(["a"], until: "2027-03-04").text_at("error") == "extended_further"
+
+    // This one is longer than any notice.
+    expect set_terms("red", "red", period: 30).status() == 200
+    expect extend(["a"], until: "2027-03-20").status() == 200
     expect set_terms("red", "red", period: 0).status() == 200
-    expect standing("a") == "exclusive 2027-03-05"
+    expect standing("a") == "exclusive 2027-03-20"
   })
 }
 

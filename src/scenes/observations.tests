@@ -46,7 +46,7 @@ test "a new period applies to everything that isn't public yet" {
 
     pass_days(7)
     expect set_terms("red", "red", period: 5).status() == 200
-    expect standing("b") == "public 2027-03-08"
+    expect standing("b") == "exclusive 2027-03-21"
   })
 }
 
