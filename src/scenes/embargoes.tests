@@ -227,6 +227,29 @@ test "a product waits for the embargoes of all that it's made from, and shows on
   })
 }
 
+// The newest version's own embargo and its inherited one, as in "null 2027-06-01".
+fn embargoes_of(id: Str) -> Text {
+  inherited = operations().get("/products/{id}").json_at("products.0.inherited_embargo_until")
+  "{embargo_of(id)} {inherited.replace(`"`, "")}"
+}
+
+test "a version shows the embargo that it inherits, even after that day" {
+  with_red_and_blue(["a"], () => {
+    expect deliver_on("a", "2027-01-01", backdated: true).status() == 200
+    expect record("m", until: "2027-06-01").status() == 201
+    expect derive("n", ["m"], until: "2027-04-01").status() == 201
+    expect derive("p", ["n"]).status() == 201
+
+    for (days, status) in [(0, "held"), (92, "public")] {
+      pass_days(days)
+      for id in ["m", "n", "p"] { expect product_standing(id) == "{status} 2027-06-01" }
+      expect embargoes_of("m") == "2027-06-01 null"
+      expect embargoes_of("n") == "2027-04-01 2027-06-01"
+      expect embargoes_of("p") == "null 2027-06-01"
+    }
+  })
+}
+
 test "a new version waits for an earlier one's embargo only if it's made from it" {
   with_observation(() => {
     expect deliver_on("a", "2027-02-10").text_at("status") == "public"
