@@ -116,7 +116,7 @@ fn holder(archive: Archive, future: Archive, product: Int) -> Text? {
 }
 
 fn compare_product(archive: Archive, future: Archive, index: Int) {
-  Product { id, version, embargo_until, released, .. } = archive.products[index]
+  Product { id, version, products, embargo_until, released, .. } = archive.products[index]
   reply = operations().get("/products/{id}")
   at = "products.{archive.products.count(newer => newer.id == id and newer.version > version)}"
   expect reply.int_at("{at}.version") == version
@@ -125,6 +125,8 @@ fn compare_product(archive: Archive, future: Archive, index: Int) {
   expect reply.json_at("{at}.observations")
     == json.encode(visit_ids(archive, visit => archive.is_made_from(index, visit)))
   expect reply.json_at("{at}.embargo_until") == date_json(embargo_until)
+  expect reply.json_at("{at}.inherited_embargo_until")
+    == date_json(archive.embargoes_in(products).max())
 
   if holder(archive, future, index) is some(visit) {
     expect reply.text_at("{at}.held_by.id") == visit
