@@ -1,7 +1,6 @@
 # Notes
 
 ## Open questions
-- Should a product show an embargo that it waits for in one of its inputs? By rule 3, a version that's made from an embargoed version is held until that day too. For now only its `release_on` says so, since `embargo_until` is what it was sent with and `held_by` names only observations. So it can be `held` with both null.
 - Should a change of terms wait while the date is unconfirmed, as a correction does? For now it goes through, like the policy officer's other changes, and its notice counts from the saved date. So if the clock turns out to be right, confirming it can use up that notice at once.
 
 ## Rules that must always hold

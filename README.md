@@ -44,7 +44,7 @@ Each of the two settings is a comma-separated list of `name:token`. The server l
 | Either | `POST /observations/:id/corrections` | `reason`, and the entry to put right (see Corrections) |
 | A team | `POST /waivers` | `observations`. Replies with the `observations` and `products` that became public |
 | Any of them | `GET /releases` | Upcoming releases, soonest first, each an `observation` and the `products` that it frees. `?through=DATE` ends the list |
-| | `GET /products`, `/products/:id` | Versions, each with `status` (`held` or `public`), `release_on`, `embargo_until` and `held_by` |
+| | `GET /products`, `/products/:id` | Versions, each with `status` (`held` or `public`), `release_on`, `embargo_until`, `inherited_embargo_until` and `held_by` |
 | | `GET /observations/:id` | Its dates, and a `status`: `no_data`, `awaiting_series`, `exclusive` or `public` |
 | | `GET /observations/:id/corrections` | The `corrections` that were made to it or moved it, oldest first |
 | | `GET /series/:id` | Its dates, and the visits that it's `waiting_for` |
@@ -71,7 +71,8 @@ Nothing limits the archive's total size. A waiver and `/releases` read every inp
 - The version is `held` until that day at least, even if its observations are waived. Their own dates don't change. Once they're all public, `held_by` is null, though the version may still be `held`.
 - Each version shows the `embargo_until` that it was sent with, even after that day. It can't be changed, and reprocessing doesn't copy it.
 - While the latest version is under embargo, its own or inherited, reprocessing has to send `embargo_until`, as a date or null, unless the new version inherits one that's at least as late. Leaving it out gets 409 `embargo_running`, after every other refusal. Anywhere else, leaving it out is the same as null.
-- A version that's made from an embargoed version waits for it, as for any input. That shows in its `release_on`, but not in its `embargo_until`.
+- A version that's made from an embargoed version waits for it, as for any input. Its `inherited_embargo_until` is the latest embargo of the versions that it's made from, however indirectly, even after that day. It's null if they have none.
+- **The input versions themselves aren't shown,** only their observations, so keep your own record of them.
 - To replace a wrong embargo, reprocess the product from its original inputs, and not from the wrong version. Then reprocess anything that was made from that version. The wrong version keeps its date, so one whose embargo is too early still becomes public then.
 - **`/releases` lists only observations, so a version that's due later than all of its observations isn't in it.** Look for those in `GET /products`.
 
@@ -149,7 +150,7 @@ Every rule here goes by the service's date, and by the entries and periods that 
 - No correction, link or change of terms brings a product's release forward to under 14 days away (src/notice.stet).
 - Once the service has a date, following the clock never moves it by more than 7 days at once. A confirmation goes through just when it names the clock's date, and the service then moves to that day, unless it's already past it (src/state.stet). Only `POST /today` confirms, and only the day that it was sent.
 - A product is saved with every observation that it lists and all those in each product that it lists, and no others. It waits for those products' embargoes too. So it's public just when all its inputs are, and its own embargo has ended (src/products.stet).
-- A version is saved with the `embargo_until` that was sent, and is refused if that isn't after today. Saving it changes no observation (src/products.stet). It shows that day, and is never shown as `public` before it, or with an earlier `release_on` (src/views.stet). The embargo doesn't hold the product's other versions, unless they're made from this one.
+- A version is saved with the `embargo_until` that was sent, and is refused if that isn't after today. Saving it changes no observation (src/products.stet). It shows that day and its inherited embargo, and is never shown as `public` before either, or with an earlier `release_on` (src/views.stet). The embargo doesn't hold the product's other versions, unless they're made from this one.
 - Reprocessing that leaves out `embargo_until` only saves a version that's under embargo for as long as the previous version still is (src/products.stet).
 - A product's date is the last of its observations' dates, its own and its inputs' embargoes, and the day it was recorded. Until its observations are all public, `held_by` names the last of them to become so (src/holds.stet).
 - Waiving goes through just when every chosen observation is the team's and has a release date. It then makes them public, and changes no other observation. Its reply lists exactly the observations that became public, and the products that were waiting only on those, and not on an embargo (src/waivers.stet).

@@ -83,6 +83,7 @@ pub data ProductView {
   status: ProductStatus,
   release_on: Day?,
   embargo_until: Day?,
+  inherited_embargo_until: Day?,
   held_by: ObservationView?,
   observations: Names,
 }
@@ -101,6 +102,8 @@ pub fn product(state: State, key: ProductKey, row: Product) -> ProductView {
     (result.status is :held or until <= state.today) and until <= (result.release_on else until)
   }
 
+  claim if succeeds { result.inherited_embargo_until == row.inherited_embargo }
+
   (id, version) = key
   outlook = holds.outlook(state, row)
   ProductView {
@@ -109,6 +112,7 @@ pub fn product(state: State, key: ProductKey, row: Product) -> ProductView {
     status: if outlook.is_public { :public } else { :held },
     release_on: outlook.release_on,
     embargo_until: row.embargo_until,
+    inherited_embargo_until: row.inherited_embargo,
     held_by: if outlook.held_by is some(holder) { observation(state, holder) } else { none },
     observations: row.sources,
   }

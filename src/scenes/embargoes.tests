@@ -201,7 +201,7 @@ fn derive(id: Str, inputs: [Text], until: Str? = none) -> Reply {
   operations().post("/products", product.finish())
 }
 
-test "a product waits for the embargoes of all that it's made from, and shows only its own" {
+test "a product waits for the embargoes of all that it's made from, which don't become its own" {
   with_observation(() => {
     expect deliver_on("a", "2027-02-10").text_at("status") == "public"
     expect record("m", until: "2027-03-20").status() == 201
