@@ -23,7 +23,7 @@ pub fn versions_json(products: [Product]) -> Text {
   "[{items.join(",")}]"
 }
 
-pub type Entry = delivered_on | failure | series | extended_until
+pub type Entry = delivered_on | failure | series | extended_until | program
 
 pub fn entry_json(archive: Archive, index: Int, entry: Entry) -> Text {
   visit = archive.visits[index]
@@ -33,6 +33,7 @@ pub fn entry_json(archive: Archive, index: Int, entry: Entry) -> Text {
     :failure => visit.abandoned.map(day => "\{\"abandoned_on\":{date_json(day)}}") else "null"
     :series => visit.series.map(series => json.quote("s{series}")) else "null"
     :extended_until => date_json(visit.extended_until)
+    :program => json.quote("p{visit.program}")
   }
 }
 

@@ -97,13 +97,17 @@ fn correct_archive(edit archive: Archive, edit rng: Rng, visit: Int, entry: Entr
       until = if is_withdrawn { none } else { some(archive.today + 1 + rng.below(19)) }
       (date_json(until), archive.correct_extension(visit, until))
     }
+    :program => {
+      program = rng.below(archive.terms.size)
+      (json.quote("p{program}"), archive.correct_program(visit, program))
+    }
   }
 }
 
 fn correct_both(edit archive: Archive, edit rng: Rng, visit: Int, entry: Entry) {
   (was, planned) = (entry_json(archive, visit, entry), archive.release_days())
   (value, is_accepted) = correct_archive(edit archive, edit rng, visit, entry)
-  (client, name) = if entry is :extended_until {
+  (client, name) = if entry is :extended_until | :program {
     (officer(), "paul")
   } else {
     (operations(), "olga")
@@ -261,7 +265,7 @@ test "the server agrees with the archive over sixty histories with many correcti
   set_time_limit(5m)
   var rng = random.new(each(0..60))
   kinds: List<Step> = [:deliver, :fail_visit, :link, :extend, :wait]
-  choices = kinds + Step.all.filter(step => step is not :embargo) + List.filled(8, Step.correct)
+  choices = kinds + Step.all.filter(step => step is not :embargo) + List.filled(10, Step.correct)
   run_history(List.filled_by(40, _ => choices[rng.below(choices.size)]), edit rng)
 }
 

@@ -239,3 +239,14 @@ pub fn Archive.correct_extension(edit self, visit: Int, until: Int?) -> Bool {
   @visits[visit].extended_until = until
   true
 }
+
+pub fn Archive.correct_program(edit self, visit: Int, to: Int) -> Bool {
+  Visit { program, first_attempt, series, .. } = @visits[visit]
+  if program == to or series is not none { return false }
+
+  for edit other in @visits {
+    if other.first_attempt == first_attempt { other.program = to }
+  }
+
+  true
+}
