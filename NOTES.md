@@ -13,7 +13,7 @@
 7. No delivery more than 30 days old is saved unless its request says that it's backdated.
 8. Once the service has a date, that never moves on by more than 7 days at once unless the policy officer confirmed the very day that it moves to.
 9. No link, change of terms or correction brings an observation's or a product's release forward to less than 14 days away, and only a waiver releases data before its notice ends.
-10. A recorded delivery, failure or link changes, or an extension shrinks, only by a correction that's on record. Records never change or go.
+10. A recorded program, delivery, failure or link changes, or an extension shrinks, only by a correction that's on record. Records never change or go.
 11. A version is never public before its `embargo_until`.
 12. An embargo changes no observation's dates.
 13. Reprocessing that leaves out `embargo_until` never makes a version that's public before the previous version's embargo ends.
@@ -30,14 +30,15 @@
 - A new period applies to data that's already delivered, unless it's public. Data that's delivered afterward gets no notice of it.
 - Nothing is released in the past. If a delivery that's recorded late means that data is overdue, its release date is the day of that change.
 - A program's terms are corrected by setting them again. A waiver is final.
-- A correction is refused for the first of these: a team as its caller, its body, the wrong staff role for its field, an unconfirmed date, an unknown observation, `nothing_to_correct`, its new date, and `already_public`.
+- A correction is refused for the first of these: a team as its caller, its body, the wrong staff role for its field, an unconfirmed date, an unknown observation, `nothing_to_correct`, its new date or program, and `already_public`.
 - A correction can't make an entry, so a date for a delivery or an extension that isn't there gets `nothing_to_correct`. `backdated` is ignored unless it comes with a delivery's date.
 - A delivery that's withdrawn and then made again gets no new notice. A notice that it already had still holds.
-- A correction is listed only under the observation that it was sent to, and those whose `release_on` changed. So another attempt that left a series with it, or a visit that got notice but kept its date, doesn't list it.
+- A correction is listed only under the observation that it was sent to, and those whose `release_on` changed. So another attempt that left a series or a program with it, or a visit that got notice but kept its date, doesn't list it.
 - `notice_until` is still shown after it has passed, after a waiver and while the delivery is withdrawn. A date that's brought forward to exactly 14 days away gets no notice.
 - A delivery's date is judged last, so an observation that's unknown or already delivered is refused as that.
 - A failure is dated the day it's recorded.
 - A failed visit may still deliver data, before or after its failure is recorded. A series stops waiting for an abandoned visit on the day it's abandoned, but has no dates before its first delivery.
+- A repeat whose failure was withdrawn is a separate visit, so it stays behind when the first one's program is corrected.
 - A repeat can't take a program past 10,000 observations. In a full program a failed visit can only be abandoned, so the data that shares its clock doesn't wait for a repeat.
 - A series' limit counts from its first delivery. When it runs out, the clocks start, and the team still gets its whole period.
 - A series lies within one program, an observation is in at most one series, and linking one attempt at a visit links them all.

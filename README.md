@@ -99,8 +99,11 @@ A correction has a `reason` of 1 to 500 characters, and exactly one of these:
 | `failure` | Operations | Null withdraws it. Any repeat, with its later attempts, becomes a separate visit in the same series |
 | `series` | Operations | Null unlinks every attempt at the visit. A series that's left empty is unknown, and its id is free |
 | `extended_until` | Policy officer | Any future date, or null to withdraw the extension |
+| `program` | Policy officer | Another program, and not null. Every attempt at the visit moves, with its other entries. It then follows that program's terms, and belongs to its team |
 
 An entry that isn't there, or already has that value, gets 409 `nothing_to_correct`. A withdrawn one can be made again by its usual route. Public data keeps its dates, and gets 409 `already_public` if its delivery would be withdrawn or dated after its release, or its extension corrected. Everything else is dated again by the usual rules, with notice.
+
+After `nothing_to_correct`, a new `program` gets 404 if it's unknown, 409 `in_series` until the visit is unlinked, and then 409 `program_full` if its attempts don't all fit.
 
 **Correct a wrong delivery date directly,** by sending the right one as `delivered_on`. Don't withdraw the delivery and make it again: that gives no new notice, so it can release data at once.
 
@@ -133,8 +136,8 @@ Every rule here goes by the service's date, and by the entries and periods that 
 - A product's version is never removed, and keeps its inputs and its embargo.
 - The service's date never goes back, and never moves to a day that the machine's clock hasn't reached. Only the service itself and the policy officer move it.
 - Once the service has a date, only the policy officer's change moves it by more than 7 days, and only to the clock's date.
-- An observation is never removed or moved to another program.
-- Only a correction changes a recorded delivery, failure or link, or shortens an extension. It saves a record of the old and the new value, under that observation or, for a link, an attempt at the same visit. No record is changed or removed.
+- An observation is never removed, and never changes its program while it's in a series.
+- Only a correction changes a recorded program, delivery, failure or link, or shortens an extension. It saves a record of the old and the new value, under that observation or, for a link or a program, an attempt at the same visit. No record is changed or removed.
 - Whenever an observation is given a release date, that's at least a whole period after its delivery and no earlier than its extension, unless its own team waived it.
 - No correction, link or change of terms brings an observation's release forward to under 14 days away. That doesn't cover a delivery that's withdrawn and then made again.
 - Only those three give notice, and for 14 days at most. A notice never gets shorter, and only a waiver gives a release date before it ends.
@@ -146,6 +149,7 @@ Every rule here goes by the service's date, and by the entries and periods that 
 
 **Proved of the functions that the routes call.** That each route calls them, with what the request said, is only tested.
 - A delivery is saved with the day that was sent, or else today. That's never before 1970 or in the future, and it's over 30 days ago only if the request said `backdated` (src/observations.stet). The same limits hold for a delivery's corrected date (src/entries.stet). That no other route saves a delivery is only tested.
+- Correcting a program moves every attempt that shares the visit's clock, and changes no other entry (src/entries.stet).
 - A correction's reply lists exactly the observations whose release dates it changed, with the old and the new date (src/corrections.stet).
 - No correction, link or change of terms brings a product's release forward to under 14 days away (src/notice.stet).
 - Once the service has a date, following the clock never moves it by more than 7 days at once. A confirmation goes through just when it names the clock's date, and the service then moves to that day, unless it's already past it (src/state.stet). Only `POST /today` confirms, and only the day that it was sent.

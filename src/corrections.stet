@@ -40,6 +40,7 @@ fn view(correction: Correction, take moved: List<Move>) -> CorrectionView {
     :failure(from) => ("failure", encode_raw(from), encode_raw<Failure?>(none))
     :series(from) => ("series", encode_raw(from), encode_raw<Name?>(none))
     :extended_until(from, to) => ("extended_until", encode_raw(from), encode_raw(to))
+    :program(from, to) => ("program", encode_raw(from), encode_raw(to))
   }
 
   CorrectionView { observation, field, was, now, reason, by, on, moved }
@@ -68,21 +69,26 @@ data NewCorrection is Json {
   failure: Failure??,
   series: Name??,
   extended_until: Day??,
+  program: Name??,
   preview: Bool = false,
 }
 
 fn NewCorrection.fix(self) -> Fix {
   if @failure is some(some(_)) { fail only_withdrawn("failure") }
   if @series is some(some(_)) { fail only_withdrawn("series") }
+  if @program is some(none) {
+    fail error.with_field(error.bad_request("can't be null"), "program")
+  }
 
   var fixes = List<Fix>()
   if @delivered_on is some(on) { fixes.push(:delivered_on(on, @backdated)) }
   if @failure is not none { fixes.push(:failure) }
   if @series is not none { fixes.push(:series) }
   if @extended_until is some(until) { fixes.push(:extended_until(until)) }
+  if @program is some(some(program)) { fixes.push(:program(program)) }
 
   [fix] = fixes else fail error.bad_request(
-    "Send exactly one of delivered_on, failure, series and extended_until."
+    "Send exactly one of delivered_on, failure, series, extended_until and program."
   )
   fix
 }

@@ -2,20 +2,25 @@
 import error
 import ./access { Role }
 import ./days { Day }
-import ./observations { check_delivery_date }
+import ./observations { check_delivery_date, check_room }
 import ./records { Change, Group, Name, Observation, series_group }
 import ./refusals
 import ./schedule
 import ./state { State }
 
 // What a correction asks for. With no date, it withdraws the entry.
-pub type Fix = delivered_on(on: Day?, is_backdated: Bool) | failure | series | extended_until(Day?)
+pub type Fix =
+  | delivered_on(on: Day?, is_backdated: Bool)
+  | failure
+  | series
+  | extended_until(Day?)
+  | program(Name)
 
 // An entry is corrected by the role that makes it.
 pub fn Fix.role(self) -> Role {
   match self {
     :delivered_on(_, _) | :failure | :series => :operations
-    :extended_until(_) => :policy_officer
+    :extended_until(_) | :program(_) => :policy_officer
   }
 }
 
@@ -32,6 +37,7 @@ pub fn amend(edit state: State, id: Name, fix: Fix) -> Amended {
     :failure => withdraw_failure(edit state, id)
     :series => unlink(edit state, id)
     :extended_until(until) => amend_extension(edit state, id, until)
+    :program(program) => move_visit(edit state, id, program)
   }
 }
 
@@ -156,4 +162,47 @@ fn amend_extension(edit state: State, id: Name, now: Day?) -> Amended {
 
   state.observations.put(id, Observation { ..observation, extended_until: now })
   Amended { change: :extended_until(was, now), groups: [observation.group(id)] }
+}
+
+fn move_visit(edit state: State, id: Name, program: Name) -> Amended {
+  claim if succeeds {
+    schedule.is_amended(old state, state, id, result.change, result.groups)
+  }
+
+  // Everything that shares its clock moves with it, and nothing else changes.
+  claim if succeeds {
+    every other: Text {
+      if (old state).observations.row(other) is some(row) {
+        is_attempt = (old state).observations.row(id)?.group(id) == row.group(other)
+        state.observations.row(other)
+          == if is_attempt { Observation { ..row, program } } else { row }
+      }
+    }
+  }
+
+  observation = state.observation(id)
+  if observation.program == program { fail refusals.conflict(:nothing_to_correct, id) }
+  _ = state.program(program)
+  if observation.series is not none { fail refusals.conflict(:in_series, id) }
+
+  visit = observation.group(id)
+  attempts = state.members(visit)
+  check_room(state, program, attempts.size)
+  spec rows = state.observations
+  for done, (attempt_id, attempt) in attempts {
+    invariant every other: Text {
+      state.observations.row(other) == rows.row(other)
+        or (rows.row(other) is some(row)
+          and row.group(other) == visit
+          and row.program == observation.program
+          and state.observations.row(other) == Observation { ..row, program })
+    }
+
+    invariant every i in 0..done { state.observations.row(attempts[i].0)?.program == program }
+
+    if attempt.program != observation.program { panic("a visit's attempts share a program") }
+    state.observations.put(attempt_id, Observation { ..attempt, program })
+  }
+
+  Amended { change: :program(observation.program, program), groups: [visit] }
 }

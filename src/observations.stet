@@ -43,11 +43,14 @@ fn record(staff: Operations, request: Request, new: NewObservation) -> Response 
 fn add(edit state: State, id: Name, observation: Observation) {
   _ = state.program(observation.program)
   if state.observations.has(id) { fail refusals.conflict(:id_taken, id) }
-  if state.observations.count_by(it => it.program, observation.program) >= max_per_program {
-    fail refusals.conflict(:program_full, observation.program)
-  }
-
+  check_room(state, observation.program, 1)
   state.observations.insert(id, observation)
+}
+
+pub fn check_room(state: State, program: Name, newcomers: Size) {
+  if state.observations.count_by(it => it.program, program) + newcomers > max_per_program {
+    fail refusals.conflict(:program_full, program)
+  }
 }
 
 data Delivery is Json { on: Day?, backdated: Bool = false }

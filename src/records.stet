@@ -103,6 +103,7 @@ pub type Change =
   | failure(was: Failure)
   | series(was: Name)
   | extended_until(was: Day, now: Day?)
+  | program(was: Name, now: Name)
 
 pub data Correction { observation: Name, change: Change, reason: Reason, by: Text, on: Day }
 

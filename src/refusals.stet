@@ -5,12 +5,13 @@ import server/http { Request, Response }
 
 pub table Conflict   | explanation: Str {
   id_taken           | "is already in use"
-  program_full       | "has as many observations as a program may"
+  program_full       | "would have more observations than a program may"
   already_delivered  | "already has its data"
   old_delivery       | "can't be delivered over 30 days ago unless backdated is true"
   no_data            | "has no data"
   already_failed     | "has already failed"
   already_linked     | "is in another series"
+  in_series          | "has to be unlinked from its series first"
   other_program      | "isn't in the same program as the series"
   already_public     | "is already public"
   extended_further   | "already has a longer extension"

@@ -238,6 +238,10 @@ pub fn State.explains(
     :extended_until(from, to) => is_named
       and (was.extended_until, now.extended_until) == (some(from), to)
       and keeps_entries(Observation { ..was, extended_until: to }, now)
+    :program(from, to) => @observations.get(named)?.visit(named) == was.visit(id)
+      and now.series is none
+      and (was.program, now.program) == (from, to)
+      and keeps_entries(Observation { ..was, program: to }, now)
   }
 }
 

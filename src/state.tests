@@ -199,6 +199,19 @@ test "an extension shrinks only as a new record says" {
   expect not may_correct("extended", change, "abandoned", row => row.extended_until = 25)
 }
 
+test "a program changes only as a new record says, and never in a series" {
+  change = Change.program("p", "q")
+  expect may_correct("public", change, "public", row => row.program = "q")
+  expect not may_correct("public", change, "public", row => row.program = "other")
+  expect not may_correct("public", :program("other", "q"), "public", row => row.program = "q")
+  expect not may_correct("noticed", change, "public", row => row.program = "q")
+  expect not may_correct("abandoned", change, "abandoned", row => row.program = "q")
+  expect not may_correct("extended", change, "extended", row => {
+    row.program = "q"
+    row.extended_until = none
+  })
+}
+
 type Slip = correction | link | period | limit
 
 fn make_slip(edit state: State, slip: Slip) {

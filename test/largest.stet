@@ -118,17 +118,13 @@ fn correct_series(operations: web.Client) {
   correct(operations, ancient, `"series":null`, moved: program_size - 2)
 }
 
-// Makes many attempts at one visit, and then parts the first from the rest. A whole program of them
-// takes a minute to record, so that's left to slow/attempts.sh.
+// Makes many attempts at one visit, moves them to another program, and then parts the first from
+// the rest. A whole program of them takes a minute to record, so that's left to slow/attempts.sh.
 fn correct_attempts(operations: web.Client, officer: web.Client) {
   attempts = if settings.has("ALL_ATTEMPTS") { program_size } else { 2_000 }
   first = program_size
-  _ = send(
-    officer,
-    "PUT",
-    "/programs/unlucky",
-    `{"team":"red","period_days":10,"series_limit_days":100}`,
-  )
+  terms = `{"team":"red","period_days":10,"series_limit_days":100}`
+  for program in ["unlucky", "right"] { _ = send(officer, "PUT", "/programs/{program}", terms) }
   _ = send(
     operations,
     "POST",
@@ -145,6 +141,9 @@ fn correct_attempts(operations: web.Client, officer: web.Client) {
   }
 
   _ = send(operations, "POST", "/observations/{name(first)}/delivery", `{}`)
+  to_full = json.object().put("reason", "typo").put("program", name(0)).finish()
+  require_conflict(officer, "/observations/{name(first)}/corrections", to_full)
+  correct(officer, first, `"program":"right"`, moved: 0)
   correct(operations, first, `"failure":null`, moved: 1)
 }
 

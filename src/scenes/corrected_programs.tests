@@ -87,3 +87,19 @@ test "a visit that moves keeps its other entries, and leaves a withdrawn repeat 
     expect standing("a") == "exclusive 2027-06-09"
   })
 }
+
+test "a visit moves only if all its attempts fit, which is judged last" {
+  set_time_limit(120s)
+  with_red_and_blue(["a", "linked"], () => {
+    expect report_failure("a", repeat: "a2").status() == 200
+    expect link("s", ["linked"]).status() == 200
+    for i in 0..9_999 { expect try_observe("blue", "v{i}").status() == 201 }
+
+    refusal = move_to("blue", "a")
+    expect refusal_in(refusal) == "409 program_full" and refusal.text_at("id") == "blue"
+    expect move_to("red", "v0").status() == 200
+    expect move_to("blue", "a").status() == 200
+    expect refusal_in(move_to("blue", "v0")) == "409 program_full"
+    expect refusal_in(move_to("blue", "linked")) == "409 in_series"
+  })
+}
