@@ -1,8 +1,10 @@
 import tasks
 import server/scenarios { anonymous, day, hour, kill, move_clock, served_routes, start, wait }
+import ../main
 import ./helpers {
-  combine, confirm, dates, dates_in, deliver, extend, fill_disk, jump_clock, listing, officer,
-  operations, plan, product_standing, set_terms, sign_in_team, standing, waive, with_server,
+  combine, confirm, correct, dates, dates_in, deliver, extend, fill_disk, jump_clock, listing,
+  officer, operations, plan, product_standing, refusal_in, set_terms, shown, sign_in_team,
+  staff_settings, standing, waive, with_red_and_blue, with_server,
 }
 
 with scenarios
@@ -97,6 +99,51 @@ test "once the clock is put right, the date goes on with no write or restart" {
     expect dates() == "2027-03-02 null"
     wait(hour * 15, jumps: 5)
     expect dates() == "2027-03-03 null"
+  })
+}
+
+test "a clock that's over 7 days behind holds up writes until it's put right" {
+  with_red_and_blue(["a", "b"], () => {
+    red = sign_in_team("red")
+    jump_clock(-7)
+    expect dates() == "2027-03-01 null"
+    deliver("a")
+    expect shown("a", "delivered_on") == "2027-03-01"
+
+    jump_clock(-1)
+    expect dates() == "2027-03-01 2027-02-21"
+    restart()
+    expect dates() == "2027-03-01 2027-02-21"
+    expect extend(["a"], until: "2027-05-01").status() == 200
+    refusals = [
+      operations().post("/observations/b/delivery", `{}`),
+      waive(red, ["a"]),
+      correct(officer(), "a", `"extended_until":null`),
+    ]
+
+    for refusal in refusals {
+      expect refusal_in(refusal) == "503 date_unconfirmed" and refusal.contains("7 days behind")
+    }
+
+    for date in ["2027-03-01", "2027-02-21"] {
+      refusal = confirm(officer(), date)
+      expect refusal_in(refusal) == "409 wrong_date" and refusal.contains("7 days behind")
+    }
+
+    jump_clock(9)
+    expect dates() == "2027-03-02 null"
+    deliver("b")
+    expect shown("b", "delivered_on") == "2027-03-02"
+  })
+}
+
+test "a store that first started under a fast clock gives a warning once that's put right" {
+  scenarios.run(main.main, autostart: false, settings: staff_settings, () => {
+    move_clock(day * 731)
+    start([])
+    expect dates() == "2029-03-01 null"
+    restart(days_later: -731)
+    expect dates() == "2029-03-01 2027-03-01"
   })
 }
 
