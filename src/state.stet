@@ -307,6 +307,16 @@ pub State is saved_state.Stored {
     kept_records = tx.keeps_rule("the record of a correction never changes", has_records)
     proved require kept_records
 
+    // A period or a notice that counts from a stale date could already be over.
+    is_fresh = today - 7 <= day_of(tx.now) <= today + 7
+      or (corrections.all_changes(before.corrections, (_, _, _) => false)
+        and observations.all_changes(before.observations, (_, was, now) => {
+          was?.delivered_on == now?.delivered_on
+        }))
+
+    kept_fresh = tx.keeps_rule("a delivery or a correction needs a clock within 7 days", is_fresh)
+    proved require kept_fresh
+
     // The correction that this change put on record, if any.
     number = before.corrections.size()
     correction = if before.corrections.has(number) { none } else { corrections.get(number) }

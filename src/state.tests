@@ -246,6 +246,21 @@ test "notice is given only where it's needed, for 14 days at most" {
   expect not may_edit("abandoned", row => row.notice_until = 19)
 }
 
+test "a delivery or a correction needs a clock within 7 days" {
+  lead = each(-8, -7, 7, 8)
+  before = State { ..sample(), today: 100 }
+  var after = copy before
+  if each(false, true) {
+    make_slip(edit after, :correction)
+  } else {
+    _ = after.observations.update("abandoned", row => { row.delivered_on = 100 })
+  }
+
+  var tx = saved_state.fake_tx("anyone", Moment.epoch() + 24h * (100 + lead), Int(each(Role.all)))
+  saved_state.run_rules(before, after, edit tx)
+  expect (tx.broken_rule is none) == (lead.abs() == 7)
+}
+
 test "the record of a correction never changes" {
   expect not is_allowed("olga", state => state.corrections.remove(0))
   expect not is_allowed("olga", state => _ = state.corrections.update(0, row => { row.by = "bo" }))

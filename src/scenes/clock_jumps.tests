@@ -164,7 +164,7 @@ fn sample_body(pattern: Str) -> Text? {
 test "while the date is unconfirmed, every write waits but the policy officer's" {
   with_server(() => {
     plan("red", 10, ["a"])
-    jump_clock(8)
+    jump_clock(each(8, -8))
     red = sign_in_team("red")
     for (method, pattern) in served_routes() {
       if method == "GET" { continue }

@@ -52,10 +52,12 @@ test "whatever happens to its machine, the server answers, and its date catches 
 test "however the clock jumps, the date follows it by up to 7 days, and further once confirmed" {
   set_time_limit(5m)
   var rng = random.new(each(0..40))
-  leads = [-400, -1, 0, 1, 2, 7, 8, 9, 400]
+  leads = [-400, -8, -7, -1, 0, 1, 2, 7, 8, 9, 400]
   with_server(() => {
+    visits = List.filled_by(12, i => "v{i}")
+    plan("red", 10, visits)
     var clock = 0, saved = 0
-    for _ in 0..12 {
+    for visit in visits {
       is_stopped = rng.below(3) == 0
       if is_stopped { power_loss() }
 
@@ -63,7 +65,7 @@ test "however the clock jumps, the date follows it by up to 7 days, and further 
       move_clock(day * (clock - earlier))
       if is_stopped { start([]) } else { wait(3s) }
 
-      is_trusted = clock - saved <= 7
+      is_trusted = (clock - saved).abs() <= 7
       if is_trusted { saved = max(saved, clock) }
       expect today() == date(saved)
 
@@ -71,10 +73,15 @@ test "however the clock jumps, the date follows it by up to 7 days, and further 
       expect officer().post("/teams/red/key", "").status() == 201
       expect dates() == "{date(saved)} {if is_trusted { "null" } else { date(clock) }}"
 
+      delivery = operations().post("/observations/{visit}/delivery", `{}`)
+      expect delivery.status() == if is_trusted { 200 } else { 503 }
+      if is_trusted { expect delivery.text_at("delivered_on") == date(saved) }
+
       if rng.below(2) == 0 {
         named = clock + rng.below(3) - 1
-        expect confirm(officer(), date(named)).status() == if named == clock { 200 } else { 409 }
-        if named == clock { saved = max(saved, clock) }
+        is_confirmed = named == clock and saved - clock <= 7
+        expect confirm(officer(), date(named)).status() == if is_confirmed { 200 } else { 409 }
+        if is_confirmed { saved = max(saved, clock) }
         expect today() == date(saved)
       }
     }
