@@ -17,9 +17,10 @@
 11. A version is never public before its `embargo_until`.
 12. An embargo changes no observation's dates.
 13. Reprocessing that leaves out `embargo_until` never makes a version that's public before the previous version's embargo ends.
+14. No delivery or correction is saved while the clock is more than 7 days from the service's date.
 
 ## Other rules
-- The service's date never goes back. If the clock is behind it, the date waits and writes go on.
+- The service's date never goes back. If the clock is behind it, the date waits, and so do releases.
 - The 7 days count from the last date that was saved, so a disk that can't be written for longer needs a confirmation too.
 - While the date is unconfirmed, a write's caller, path and fields' types are checked first. The 503 comes before its other refusals, such as an unknown id, a product with no inputs, an embargo that isn't in the future, or a delivery that's in the future or before 1970.
 - A store whose clock says 1970-01-01 counts as having no date until it has an observation.

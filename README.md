@@ -119,13 +119,16 @@ A release can't be taken back, so a date that's far from the service's has to be
 
 **A delivery** that's dated more than 30 days before the service's date gets 409 `old_delivery`, unless it's `backdated`, as when old records are loaded. A date in the future or before 1970 always gets 400. A slip within the 30 days is still trusted, and can release data early.
 
-**The machine's clock** isn't followed while it's more than 7 days after the service's date, even after a long stop. A new store takes whatever date the clock has. While a jump is unconfirmed:
+**The machine's clock** is unconfirmed while it's more than 7 days after the service's date, even after a long stop, or more than 7 days before it. Meanwhile:
 - `GET /today` shows the clock's date as `unconfirmed`. `/healthz` stays at 200, so monitor that field.
-- Reads and the policy officer's changes go by the saved date. Writes by operations and teams, and the policy officer's corrections, get 503 `date_unconfirmed`.
-- If the clock is wrong, put it right, and the service goes on by itself.
-- If it's right, the policy officer sends its date to `POST /today`, which releases all that has come due. Any other date gets 409 `wrong_date`.
+- Reads and the policy officer's changes go by the saved date, and so does the notice for new terms. Writes by operations and teams, and the policy officer's corrections, get 503 `date_unconfirmed`.
+- If the clock is wrong, put it right. The service goes on by itself once it's within 7 days.
+- If it's ahead and right, the policy officer sends its date to `POST /today`, which releases all that has come due. Any other date gets 409 `wrong_date`.
+- If it's behind, it can't be confirmed, and every date gets 409 `wrong_date`. The service's date never goes back, so a store whose own date is far ahead needs an earlier backup or a fresh start.
 
-A clock that slips by up to 7 days at a time is still trusted, and what that releases stays public.
+A new store takes whatever date the clock has, so **check `GET /today` before loading it.**
+
+A clock that slips ahead by up to 7 days at a time is still trusted, and what that releases stays public. A lag of up to 7 days is trusted too. Deliveries and notices then count from the service's date, which may be before the real day.
 
 ## What's proved, and what's tested
 
@@ -136,6 +139,7 @@ Every rule here goes by the service's date, and by the entries and periods that 
 - A product's version is never removed, and keeps its inputs and its embargo.
 - The service's date never goes back, and never moves to a day that the machine's clock hasn't reached. Only the service itself and the policy officer move it.
 - Once the service has a date, only the policy officer's change moves it by more than 7 days, and only to the clock's date.
+- No delivery or correction is saved while the clock is more than 7 days from the service's date.
 - An observation is never removed, and never changes its program while it's in a series.
 - Only a correction changes a recorded program, delivery, failure or link, or shortens an extension. It saves a record of the old and the new value, under that observation or, for a link or a program, an attempt at the same visit. No record is changed or removed.
 - Whenever an observation is given a release date, that's at least a whole period after its delivery and no earlier than its extension, unless its own team waived it.
@@ -152,7 +156,7 @@ Every rule here goes by the service's date, and by the entries and periods that 
 - Correcting a program moves every attempt that shares the visit's clock, and changes no other entry (src/entries.stet).
 - A correction's reply lists exactly the observations whose release dates it changed, with the old and the new date (src/corrections.stet).
 - No correction, link or change of terms brings a product's release forward to under 14 days away (src/notice.stet).
-- Once the service has a date, following the clock never moves it by more than 7 days at once. A confirmation goes through just when it names the clock's date, and the service then moves to that day, unless it's already past it (src/state.stet). Only `POST /today` confirms, and only the day that it was sent.
+- Once the service has a date, following the clock never moves it by more than 7 days at once. A confirmation goes through just when it names the clock's date, and that isn't over 7 days behind. The service then moves to that day, unless it's already past it (src/state.stet). Only `POST /today` confirms, and only the day that it was sent.
 - A product is saved with every observation that it lists and all those in each product that it lists, and no others. It waits for those products' embargoes too. So it's public just when all its inputs are, and its own embargo has ended (src/products.stet).
 - A version is saved with the `embargo_until` that was sent, and is refused if that isn't after today. Saving it changes no observation (src/products.stet). It shows that day and its inherited embargo, and is never shown as `public` before either, or with an earlier `release_on` (src/views.stet). The embargo doesn't hold the product's other versions, unless they're made from this one.
 - Reprocessing that leaves out `embargo_until` only saves a version that's under embargo for as long as the previous version still is (src/products.stet).

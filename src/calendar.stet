@@ -6,7 +6,7 @@ import server/jobs
 import server/verbs { Verbs }
 import ./access { PolicyOfficer }
 import ./days { Day, day_of }
-import ./state { begin_day, catch_up, database, save, State }
+import ./state { begin_day, catch_up, database, save_even_if_unconfirmed, State }
 
 pub fn add_routes(edit router: http.Router<Text>) {
   router.read("GET /today", show)
@@ -34,7 +34,7 @@ data Confirmation is Json { today: Day }
 fn confirm(officer: PolicyOfficer, request: Request, confirmation: Confirmation) -> Response {
   claim before State.confirm_day(_, named, _) { named == confirmation.today }
 
-  save(request, officer.caller, (state, tx) => {
+  save_even_if_unconfirmed(request, officer, (state, tx) => {
     state.confirm_day(confirmation.today, tx)
     http.json_of(200, view(state, day_of(tx.now)))
   })

@@ -4,11 +4,10 @@ import json { Json, RawJson, encode_raw }
 import server/http { Request, Response, SignedIn }
 import server/verbs { Verbs }
 import ./access { AnyStaff, require_role }
-import ./days { Day, day_of }
+import ./days { Day }
 import ./entries { Fix }
 import ./notice
 import ./records { Correction, Effect, Failure, Name, Reason }
-import ./refusals
 import ./schedule { Observations }
 import ./state { database, save, State }
 import ./views { Paging }
@@ -100,10 +99,9 @@ fn only_withdrawn(field: Str) -> error.Error {
 fn submit(staff: AnyStaff, request: Request, id: Name, new: NewCorrection) -> Response {
   fix = new.fix()
   require_role(staff.caller, fix.role())
-  save(request, staff.caller, (state, tx) => {
-    // Even the policy officer waits, since notice from a stale date could already be over.
-    if state.doubts(day_of(tx.now)) { fail refusals.date_unconfirmed() }
 
+  // Even the policy officer waits for the date, since notice from a stale one could be over.
+  save(request, staff.caller, (state, tx) => {
     if new.preview { tx.dry_run() }
     http.json_of(200, correct(edit state, id, fix, new.reason, tx.user_id))
   })

@@ -8,7 +8,7 @@ import ./days { Day }
 import ./records { Group, Names, Observation }
 import ./refusals
 import ./schedule
-import ./state { save, State }
+import ./state { save_even_if_unconfirmed, State }
 import ./views { ObservationView }
 
 pub fn add_routes(edit router: http.Router<Text>) { router.write("POST /extensions", grant) }
@@ -17,7 +17,7 @@ data Extension is Json { observations: Names, until: Day }
 data Extended is Json { observations: List<ObservationView> }
 
 fn grant(officer: PolicyOfficer, request: Request, extension: Extension) -> Response {
-  save(request, officer.caller, (state, _) => {
+  save_even_if_unconfirmed(request, officer, (state, _) => {
     extend(edit state, extension)
     observations = extension.observations.map(id => views.observation(state, id))
     http.json_of(200, Extended { observations })

@@ -6,7 +6,7 @@ import ./access { PolicyOfficer }
 import ./notice
 import ./records { Days, Group, Name, Program }
 import ./schedule
-import ./state { database, save, State }
+import ./state { database, save_even_if_unconfirmed, State }
 
 pub fn add_routes(edit router: http.Router<Text>) {
   router.read("GET /programs/:id", show)
@@ -21,7 +21,7 @@ fn show(_: SignedIn<Text>, id: Name) -> Terms {
 }
 
 fn set_terms(officer: PolicyOfficer, request: Request, id: Name, terms: Terms) -> Response {
-  save(request, officer.caller, (state, _) => {
+  save_even_if_unconfirmed(request, officer, (state, _) => {
     Terms { team, period_days, series_limit_days } = terms
     status: u16 = if state.programs.has(id) { 200 } else { 201 }
     apply_terms(edit state, id, Program { team, period_days, series_limit_days })

@@ -36,10 +36,18 @@ pub fn wrong_date() -> error.Error {
   error.conflict("That isn't the date by the machine's clock.", code: "wrong_date")
 }
 
-pub fn date_unconfirmed() -> error.Error {
+const clock_ahead =
+  "The machine's clock is over 7 days ahead, and the policy officer hasn't confirmed its date."
+
+const clock_behind =
+  "The machine's clock is over 7 days behind the service's date, which can't go back."
+
+pub fn too_far_behind() -> error.Error { error.conflict(clock_behind, code: "wrong_date") }
+
+pub fn date_unconfirmed(is_behind: Bool) -> error.Error {
   error.with_client_message(
     error.unavailable(code: "date_unconfirmed"),
-    "The machine's clock is over 7 days ahead, and the policy officer hasn't confirmed its date.",
+    if is_behind { clock_behind } else { clock_ahead },
   )
 }
 

@@ -4,7 +4,7 @@ import server/http { Request, Response, SignedIn }
 import server/rules
 import server/saved_state { Tx }
 import server/store
-import ./access { Role }
+import ./access { PolicyOfficer, Role }
 import ./days { Day, day_of }
 import ./policy
 import ./records {
@@ -66,7 +66,7 @@ ProductIndexes is store.Indexes<ProductKey, Product> {
 
 pub const database = saved_state.Database<State>.new()
 
-// A clock that's more days ahead than this may be wrong, which could release data early.
+// A clock that's more days ahead or behind than this may be wrong, which could release data early.
 const max_trusted_jump: Day = 7
 
 // Makes a request's change. It saves any new day first, in case the midnight job is running late.
@@ -77,9 +77,23 @@ pub fn save(
 ) -> Response {
   catch_up()
   database.write(request, caller, (state, tx) => {
-    if state.doubts(day_of(tx.now)) and not is_by_officer(tx) { fail refusals.date_unconfirmed() }
+    clock = day_of(tx.now)
+    if state.doubts(clock) {
+      fail refusals.date_unconfirmed(is_behind: clock < state.today)
+    }
+
     change(edit state, edit tx)
   })
+}
+
+// Like `save`, but while the date is unconfirmed it goes by the saved one.
+pub fn save_even_if_unconfirmed(
+  request: Request,
+  officer: PolicyOfficer,
+  change: saved_state.Edit<State, Response>,
+) -> Response {
+  catch_up()
+  database.write(request, officer.caller, change)
 }
 
 fn is_by_officer(tx: Tx) -> Bool { tx.role == Int(Role.policy_officer) }
@@ -105,15 +119,20 @@ fn State.may_begin(self, clock: Day) -> Bool { clock > @today and not @doubts(cl
 // Catches up with the clock however far ahead it is, if `named` is its date.
 pub fn State.confirm_day(edit self, named: Day, tx: Tx) {
   require is_by_officer(tx)
-  claim succeeds == (named == day_of(tx.now))
+  spec is_far_behind = (old self).has_date() and Int(old @today) - Int(day_of(tx.now)) > 7
+  claim succeeds == (named == day_of(tx.now) and not is_far_behind)
   claim @today == if succeeds and named > old @today { named } else { old @today }
 
-  if named != day_of(tx.now) { fail refusals.wrong_date() }
+  clock = day_of(tx.now)
+  if clock < @today and @doubts(clock) { fail refusals.too_far_behind() }
+  if named != clock { fail refusals.wrong_date() }
   @today = max(@today, named)
 }
 
-// Whether the clock's date has to wait for the policy officer to confirm it.
-pub fn State.doubts(self, clock: Day) -> Bool { @has_date() and clock > @today + max_trusted_jump }
+// Whether the clock's date counts as unconfirmed.
+pub fn State.doubts(self, clock: Day) -> Bool {
+  @has_date() and (clock > @today + max_trusted_jump or @today > clock + max_trusted_jump)
+}
 
 // A new store is at day 0. So is one whose clock said 1970-01-01, which counts as a date once there
 // are observations to protect.

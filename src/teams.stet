@@ -6,14 +6,14 @@ import server/http { Request, Response }
 import server/verbs { Verbs }
 import ./access { PolicyOfficer }
 import ./records { Name }
-import ./state { save }
+import ./state { save_even_if_unconfirmed }
 
 pub fn add_routes(edit router: http.Router<Text>) { router.write("POST /teams/:id/key", issue_key) }
 
 // A team has one key, so a new one revokes the last.
 fn issue_key(officer: PolicyOfficer, request: Request, id: Name) -> Response {
   key = auth.new_token()
-  save(request, officer.caller, (state, _) => {
+  save_even_if_unconfirmed(request, officer, (state, _) => {
     state.key_hashes.put(id, codec.hex(key.hash))
     http.json(201, json.object().put("team", id).finish()).with_token("key", key)
   })
