@@ -26,6 +26,8 @@ Each of the two settings is a comma-separated list of `name:token`. The server l
     RED=$(call $POLICY POST /teams/red/key | sed 's/.*"key":"\([^"]*\)".*/\1/')
     call $RED POST /waivers '{"observations": ["v1"]}'  # releases v1 and the mosaic
 
+A store that an older build saved opens with the same dates. **Going back to any older build needs a backup,** so make one before upgrading.
+
 ## Routes
 
 | Who | Route | Body or reply |
@@ -76,7 +78,7 @@ Nothing limits the archive's total size. A waiver and `/releases` read every inp
 - To replace a wrong embargo, reprocess the product from its original inputs, and not from the wrong version. Then reprocess anything that was made from that version. The wrong version keeps its date, so one whose embargo is too early still becomes public then.
 - **`/releases` lists only observations, so a version that's due later than all of its observations isn't in it.** Look for those in `GET /products`.
 
-Versions from before there were embargoes have none, and keep their dates. The older build refuses a store that has an embargo in it, so back it up first.
+Versions from before there were embargoes have none, and keep their dates.
 
 ## Corrections
 
@@ -107,7 +109,7 @@ After `nothing_to_correct`, a new `program` gets 404 if it's unknown, 409 `in_se
 
 **Correct a wrong delivery date directly,** by sending the right one as `delivered_on`. Don't withdraw the delivery and make it again: that gives no new notice, so it can release data at once.
 
-Records are kept for good, in memory, with a row for each observation that moved. A correction that moves a series of 10,000 takes about 0.2 s. A store from before there were corrections opens as it is, but the older build may refuse it afterward, so back it up first.
+Records are kept for good, in memory, with a row for each observation that moved. A correction that moves a series of 10,000 takes about 0.2 s.
 
 ## Notice
 

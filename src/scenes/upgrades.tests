@@ -1,26 +1,30 @@
 import server/scenarios { day, move_clock, power_loss, start }
 import ../main
 import ./helpers {
-  correct, corrections_of, moves, officer, operations, product_standing, shown, staff_settings,
-  standing,
+  correct, corrections_of, listing, moves, officer, operations, plan, product_standing, refusal_in,
+  shown, staff_settings, standing,
 }
 
 with scenarios
 
 // The last build without corrections wrote these on 2027-01-08. The journal's padding is cut off.
-const first_journal: [u8] = embed "old_store/state.0"
-const second_journal: [u8] = embed "old_store/state.1"
-const journal_end: [u8] = embed "old_store/state.end"
+const old_store = embed "old_store/"
 
-test "data from before corrections and embargoes opens with the same dates, and can use both" {
-  files = [
-    ("data/state.0", first_journal),
-    ("data/state.1", second_journal),
-    ("data/state.end", journal_end),
-  ]
+// The last build that couldn't correct a program wrote these, in the same way.
+const embargo_store = embed "embargo_store/"
+
+fn with_store(store: [(Str, [u8])], scene: fn()) {
+  paths = store.map(((name, _)) => "data/{name}")
+  files = List.filled_by(store.size, i => (paths[i][..], store[i].1))
   scenarios.run(main.main, autostart: false, settings: staff_settings, files: files, () => {
     move_clock(day * -52)
     start([])
+    scene()
+  })
+}
+
+test "data from before corrections and embargoes opens with the same dates, and can use both" {
+  with_store(old_store, () => {
     expect standing("a") == "awaiting_series 2028-04-17" and shown("a", "waiting_for") == "b2"
     expect standing("c") == "exclusive 2208-06-01" and shown("c", "notice_until") == "null"
     expect standing("ancient") == "public 2027-01-08"
@@ -41,5 +45,23 @@ test "data from before corrections and embargoes opens with the same dates, and 
     expect corrections_of("a").int_at("corrections.size") == 2
     expect product_standing("m") == "held 2028-01-08 by c"
     expect product_standing("n") == "held 2030-01-01 by c"
+  })
+}
+
+test "a version that's already saved shows its inherited embargo, and older records still read" {
+  with_store(embargo_store, () => {
+    expect standing("a") == "exclusive 2027-01-22"
+      and product_standing("n") == "held 2027-06-01 by a"
+    expect operations().get("/products/n").text_at("products.0.inherited_embargo_until")
+      == "2027-06-01"
+    expect refusal_in(operations().post("/products/n/reprocessing", listing(["a"])))
+      == "409 embargo_running"
+
+    plan("blue", 100, [])
+    expect correct(officer(), "a", `"program":"blue"`).status() == 200
+    power_loss()
+    start([])
+    expect moves(corrections_of("a"), "corrections.0.moved") == "a 2027-02-07 to 2027-01-22"
+    expect moves(corrections_of("a"), "corrections.1.moved") == "a 2027-01-22 to 2027-03-20"
   })
 }

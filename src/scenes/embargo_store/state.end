@@ -1,0 +1,2 @@
+
+2844770952 3942 12 2 3183
