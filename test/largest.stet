@@ -86,10 +86,17 @@ fn embargo_product(operations: web.Client) {
   second = "\{\"products\":[{versions}],\"embargo_until\":\"9999-12-30\"}"
   reply = send(operations, "POST", "/products/e/reprocessing", second)
   if reply.at("release_on").text() != "9999-12-31" { panic("an input's embargo is lost") }
+  require_conflict(operations, "/products/e/reprocessing", listing(list_size).finish())
+  _ = send(operations, "POST", "/products/e/reprocessing", "\{\"products\":[{versions}]}")
 }
 
 fn require_size(reply: json.Doc, field: Str, size: Int) {
   if reply.at(field).items().count() != size { panic("a reply's list has the wrong size") }
+}
+
+fn require_exclusive(caller: web.Client) {
+  observation = json.parse(caller.get("/observations/{name(0)}").body)
+  if observation.at("status").text() != "exclusive" { panic("data was released without notice") }
 }
 
 fn require_conflict(caller: web.Client, path: Url, body: Str) {
@@ -116,6 +123,13 @@ fn correct_series(operations: web.Client) {
   )
   correct(operations, ancient, `"series":null,"preview":true`, moved: program_size - 2)
   correct(operations, ancient, `"series":null`, moved: program_size - 2)
+
+  with_ancient = listing(program_size - list_size).finish()
+  timed(
+    "link old data",
+    () => _ = send(operations, "POST", "/series/{name(0)}/observations", with_ancient),
+  )
+  require_exclusive(operations)
 }
 
 // Makes many attempts at one visit, moves them to another program, and then parts the first from
@@ -159,6 +173,10 @@ fn main() {
     "/observations",
     json.object().put("id", "extra").put("program", name(0)).finish(),
   )
+
+  timed("give notice of a period of 0", () => set_period(0))
+  require_exclusive(operations)
+  set_period(10)
 
   timed("combine", () => fill_products(operations))
   require_conflict(operations, "/products", listing(0).put("id", "extra").finish())

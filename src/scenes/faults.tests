@@ -4,9 +4,9 @@ import server/access_test { Customer }
 import server/request_search
 import server/scenarios { Reply, TestClient, anonymous, served_routes }
 import ./helpers {
-  combine, confirm, correct, corrections_of, deliver, extend, link, listing, moves, officer,
-  operations, plan, product_standing, report_failure, shown, sign_in_team, standing, today, waive,
-  with_server,
+  combine, confirm, correct, corrections_of, deliver, deliver_on, extend, link, listing, moves,
+  officer, operations, plan, product_standing, report_failure, set_terms, shown, sign_in_team,
+  standing, today, waive, with_red_and_blue, with_server,
 }
 
 with scenarios
@@ -120,6 +120,38 @@ test "a product that races a waiver keeps its embargo" {
 
     expect waiver.json_at("products") == "[]" and product.text_at("status") == "held"
     expect product_standing("m") == "held 2027-03-05"
+  })
+}
+
+test "a link and new terms that race with each other leave the same notice" {
+  with_server(() => {
+    plan("red", 30, ["a", "old", "planned"])
+    expect link("s", ["a", "planned"]).status() == 200
+    expect deliver_on("a", "2027-02-01").status() == 200
+    expect deliver_on("old", "2025-01-01", backdated: true).status() == 200
+    (linking, terms) = simulate(
+      only: [],
+      () => tasks.all(() => link("s", ["old"]), () => set_terms("red", "red", period: 0, limit: 0)),
+    )
+
+    expect linking.status() == 200 and terms.status() == 200
+    expect standing("a") == "exclusive 2027-03-15"
+  })
+}
+
+test "a visit that's moved as it's being linked ends up in just one of the two" {
+  with_red_and_blue(["a", "b"], () => {
+    (linking, correction) = simulate(
+      only: [],
+      () => tasks.all(
+        () => link("s", ["a", "b"]),
+        () => correct(officer(), "a", `"program":"blue"`),
+      ),
+    )
+
+    statuses = "{linking.status()} {correction.status()}"
+    expect "{statuses} {shown("a", "program")} {shown("a", "series")}" is "200 409 red s"
+      | "409 200 blue null"
   })
 }
 

@@ -1,8 +1,8 @@
 // The notice that a link or a change of terms gives.
 import server/scenarios
 import ./helpers {
-  combine, correct, corrections_of, deliver, deliver_on, link, operations, product_standing,
-  set_terms, shown, sign_in_team, standing, waive, with_red_and_blue,
+  combine, correct, corrections_of, deliver, deliver_on, jump_clock, link, operations,
+  product_standing, set_terms, shown, sign_in_team, standing, waive, with_red_and_blue,
 }
 
 with scenarios
@@ -51,5 +51,14 @@ test "a shorter series limit gives notice, unless it leaves 14 days" {
     (limit, notice) = each((44, "null"), (43, "2027-03-15"), (0, "2027-03-15"))
     expect set_terms("red", "red", period: 30, limit).status() == 200
     expect standing("v") == "exclusive 2027-03-15" and shown("v", "notice_until") == notice
+  })
+}
+
+test "while the date is unconfirmed, new terms give notice from the saved one" {
+  with_red_and_blue(["a"], () => {
+    deliver("a")
+    jump_clock(each(20, -20))
+    expect set_terms("red", "red", period: 0).status() == 200
+    expect standing("a") == "exclusive 2027-03-15"
   })
 }
