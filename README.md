@@ -103,7 +103,7 @@ A correction has a `reason` of 1 to 500 characters, and exactly one of these:
 | `extended_until` | Policy officer | Any future date, or null to withdraw the extension |
 | `program` | Policy officer | Another program, and not null. Every attempt at the visit moves, with its other entries. It then follows that program's terms, and belongs to its team |
 
-An entry that isn't there, or already has that value, gets 409 `nothing_to_correct`. A withdrawn one can be made again by its usual route. Public data keeps its dates, and gets 409 `already_public` if its delivery would be withdrawn or dated after its release, or its extension corrected. Everything else is dated again by the usual rules, with notice.
+An entry that isn't there, or already has that value, gets 409 `nothing_to_correct`. A withdrawn one can be made again by its usual route, though a failure's repeat needs a new id. Public data keeps its dates, and gets 409 `already_public` if its delivery would be withdrawn or dated after its release, or its extension corrected. Everything else is dated again by the usual rules, with notice.
 
 After `nothing_to_correct`, a new `program` gets 404 if it's unknown, 409 `in_series` until the visit is unlinked, and then 409 `program_full` if its attempts don't all fit.
 
@@ -161,7 +161,7 @@ Every rule here goes by the service's date, and by the entries and periods that 
 - Once the service has a date, following the clock never moves it by more than 7 days at once. A confirmation goes through just when it names the clock's date, and that isn't over 7 days behind. The service then moves to that day, unless it's already past it (src/state.stet). Only `POST /today` confirms, and only the day that it was sent.
 - A product is saved with every observation that it lists and all those in each product that it lists, and no others. It waits for those products' embargoes too. So it's public just when all its inputs are, and its own embargo has ended (src/products.stet).
 - A version is saved with the `embargo_until` that was sent, and is refused if that isn't after today. Saving it changes no observation (src/products.stet). It shows that day and its inherited embargo, and is never shown as `public` before either, or with an earlier `release_on` (src/views.stet). The embargo doesn't hold the product's other versions, unless they're made from this one.
-- Reprocessing that leaves out `embargo_until` only saves a version that's under embargo for as long as the previous version still is (src/products.stet).
+- Reprocessing that leaves out `embargo_until` only saves a version that's under embargo for as long as the previous version still is (src/products.stet). Finding that version is only tested.
 - A product's date is the last of its observations' dates, its own and its inputs' embargoes, and the day it was recorded. Until its observations are all public, `held_by` names the last of them to become so (src/holds.stet).
 - Waiving goes through just when every chosen observation is the team's and has a release date. It then makes them public, and changes no other observation. Its reply lists exactly the observations that became public, and the products that were waiting only on those, and not on an embargo (src/waivers.stet).
 - An observation or a product is shown as `public` just when it is, with the `release_on` and the `held_by` that are described above (src/views.stet).
@@ -170,9 +170,9 @@ Every rule here goes by the service's date, and by the entries and periods that 
 The proofs are about calls that return, so a request may still be refused for lack of disk, memory or CPU time. They assume that the store's tables and indexes work as documented.
 
 **Only tested:**
-- Who is calling: sign-in, which team a key belongs to, that the key stays secret, and the roles, including that only the policy officer changes periods and extensions.
+- Who is calling: sign-in, which team a key belongs to, that the key stays secret, and the roles, including that only the policy officer changes periods and extensions, or corrects a program.
 - That other valid requests are accepted and saved as they were sent, and the other refusals and limits.
-- Reading dates from requests and from the clock, and writing them in replies.
+- Reading dates from requests and from the clock, telling null from a field that's left out, and writing dates in replies.
 - Telling a new store from one that has a date, moving the date on when it should, and what's shown and refused while it's unconfirmed.
 - Previews, which corrections an observation lists, and a record's reason, name and day.
 - `/releases`, a series' exact dates, the rest of each reply, the order and pages of lists, and which of several equally late inputs is named.

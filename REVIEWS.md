@@ -1,5 +1,7 @@
 # Reviews
 
+A later ticket dealt with gaps 1, 2, 5, 8, 9, 10 and 16, as README.md describes. The owner has left the others as built.
+
 ## 2027-01-08, after embargoes (48cac0b)
 
 **No bug found.** Tried on the built server, or in throwaway scenes where the clock or the disk had to change:

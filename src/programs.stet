@@ -33,6 +33,7 @@ fn apply_terms(edit state: State, id: Name, program: Program) {
   claim if succeeds { schedule.is_kept(old state, state) }
   claim if succeeds { notice.hastens_nothing(old state, state) }
 
+  // State.rules allows notice only with new terms.
   if state.programs.get(id) == program { return }
 
   earlier = copy state.observations

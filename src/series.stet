@@ -81,6 +81,7 @@ fn link(staff: Operations, request: Request, id: Name, links: Links) -> Response
 fn add_links(edit state: State, series: Name, ids: [Name]) {
   claim if succeeds { notice.hastens_nothing(old state, state) }
 
+  // State.rules allows notice only with a new link.
   if ids.all(id => state.observations.get(id)?.series == series) { return }
 
   earlier = copy state.observations
