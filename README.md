@@ -78,6 +78,8 @@ Nothing limits the archive's total size. A waiver and `/releases` read every inp
 - To replace a wrong embargo, reprocess the product from its original inputs, and not from the wrong version. Then reprocess anything that was made from that version. The wrong version keeps its date, so one whose embargo is too early still becomes public then.
 - **`/releases` lists only observations, so a version that's due later than all of its observations isn't in it.** Look for those in `GET /products`.
 
+Everyone who is signed in sees the dates of every program, so every team can see an embargoed product.
+
 Versions from before there were embargoes have none, and keep their dates.
 
 ## Corrections
@@ -115,6 +117,8 @@ Records are kept for good, in memory, with a row for each observation that moved
 
 If a correction, a link or a change of a program's terms would bring a release forward to under 14 days away, it comes in 14 days instead, or stays if it was already sooner. The observation shows that day as `notice_until`, and only its team's waiver releases it before then. Only a correction makes a record.
 
+A delivery gives no notice, so a backdated one can release the rest of its series at once.
+
 ## Wrong dates
 
 A release can't be taken back, so a date that's far from the service's has to be vouched for.
@@ -125,7 +129,7 @@ A release can't be taken back, so a date that's far from the service's has to be
 - `GET /today` shows the clock's date as `unconfirmed`. `/healthz` stays at 200, so monitor that field.
 - Reads and the policy officer's changes go by the saved date, and so does the notice for new terms. Writes by operations and teams, and the policy officer's corrections, get 503 `date_unconfirmed`.
 - If the clock is wrong, put it right. The service goes on by itself once it's within 7 days.
-- If it's ahead and right, the policy officer sends its date to `POST /today`, which releases all that has come due. Any other date gets 409 `wrong_date`.
+- If it's ahead and right, the policy officer sends its date to `POST /today`, which releases all that has come due. Any other date gets 409 `wrong_date`. Confirming can use up the notice of new terms, so read `/releases` through the clock's date beforehand.
 - If it's behind, it can't be confirmed, and every date gets 409 `wrong_date`. The service's date never goes back, so a store whose own date is far ahead needs an earlier backup or a fresh start.
 
 A new store takes whatever date the clock has, so **check `GET /today` before loading it.**
