@@ -36,13 +36,28 @@ fn record(edit state: State, observation: Name, change: Change) {
   state.corrections.insert(state.corrections.size(), correction)
 }
 
-// By the clock, day 6 has just begun.
-fn is_allowed(user_id: Str, make_edit: fn(edit State)) -> Bool {
-  before = sample()
-  var after = copy before, tx = saved_state.fake_tx(user_id, Moment.epoch() + 24h * 6)
+// Whether the rules let this caller make the edit, just as the day `clock` begins.
+fn passes_rules(
+  before: State,
+  clock: Int,
+  user_id: Str,
+  role: Role,
+  make_edit: fn(edit State),
+) -> Bool {
+  var after = copy before
+  var tx = saved_state.fake_tx(user_id, Moment.epoch() + 24h * clock, Int(role))
   make_edit(edit after)
   saved_state.run_rules(before, after, edit tx)
   tx.broken_rule is none
+}
+
+// By the clock, day 6 has just begun.
+fn is_allowed(user_id: Str, make_edit: fn(edit State)) -> Bool {
+  passes_rules(sample(), clock: 6, user_id, :team, make_edit)
+}
+
+fn may_move(before: State, to: Day, clock: Int, user_id: Str = "", role: Role = :team) -> Bool {
+  passes_rules(before, clock, user_id, role, state => state.today = to)
 }
 
 fn may_set(user_id: Str, id: Str, release: Release?) -> Bool {
@@ -58,20 +73,13 @@ test "the date never moves ahead of the clock" {
   expect not is_allowed("", state => state.today = 7)
 }
 
-fn may_move(before: State, to: Day, clock: Int, user_id: Str = "", role: Int = 0) -> Bool {
-  var after = copy before, tx = saved_state.fake_tx(user_id, Moment.epoch() + 24h * clock, role)
-  after.today = to
-  saved_state.run_rules(before, after, edit tx)
-  tx.broken_rule is none
-}
-
 test "only the policy officer moves the date by over 7 days, and only to the clock's" {
   expect may_move(sample(), to: 12, clock: 13)
   expect not may_move(sample(), to: 13, clock: 13)
 
   role = each(Role.all)
-  expect may_move(sample(), to: 13, clock: 13, "anyone", Int(role)) == (role is :policy_officer)
-  expect not may_move(sample(), to: 13, clock: 14, "anyone", Int(role))
+  expect may_move(sample(), to: 13, clock: 13, "anyone", role) == (role is :policy_officer)
+  expect not may_move(sample(), to: 13, clock: 14, "anyone", role)
 }
 
 test "a new store takes any date, unless it was used on 1970-01-01" {
@@ -225,14 +233,15 @@ fn make_slip(edit state: State, slip: Slip) {
 
 test "a correction, a link or new terms give 14 days' notice" {
   on = each(Day(18), Day(19))
-  var before = sample(), tx = saved_state.fake_tx("olga", Moment.epoch() + 24h * 5)
+  var before = sample()
   _ = before.observations.update("exclusive", row => { row.release = released_on(30) })
 
-  var after = copy before
-  make_slip(edit after, each(Slip.all))
-  _ = after.observations.update("exclusive", row => { row.release = released_on(on) })
-  saved_state.run_rules(before, after, edit tx)
-  expect (tx.broken_rule is none) == (on == 19)
+  may_hasten = passes_rules(before, clock: 5, "olga", :operations, state => {
+    make_slip(edit state, each(Slip.all))
+    _ = state.observations.update("exclusive", row => { row.release = released_on(on) })
+  })
+
+  expect may_hasten == (on == 19)
 }
 
 test "notice is given only where it's needed, for 14 days at most" {
@@ -249,16 +258,15 @@ test "notice is given only where it's needed, for 14 days at most" {
 test "a delivery or a correction needs a clock within 7 days" {
   lead = each(-8, -7, 7, 8)
   before = State { ..sample(), today: 100 }
-  var after = copy before
-  if each(false, true) {
-    make_slip(edit after, :correction)
-  } else {
-    _ = after.observations.update("abandoned", row => { row.delivered_on = 100 })
-  }
+  may_save = passes_rules(before, clock: 100 + lead, "anyone", each(Role.all), state => {
+    if each(false, true) {
+      make_slip(edit state, :correction)
+    } else {
+      _ = state.observations.update("abandoned", row => { row.delivered_on = 100 })
+    }
+  })
 
-  var tx = saved_state.fake_tx("anyone", Moment.epoch() + 24h * (100 + lead), Int(each(Role.all)))
-  saved_state.run_rules(before, after, edit tx)
-  expect (tx.broken_rule is none) == (lead.abs() == 7)
+  expect may_save == (lead.abs() == 7)
 }
 
 test "the record of a correction never changes" {

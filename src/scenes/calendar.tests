@@ -1,10 +1,9 @@
 import server/scenarios {
-  DiskFault, becomes_true, day, hour, kill, move_clock, program_is_running, set_disk_fault, start,
-  wait,
+  DiskFault, becomes_true, day, hour, move_clock, program_is_running, set_disk_fault, wait,
 }
 import ./helpers {
-  clear_disk, deliver, extend, fill_disk, operations, pass_days, plan, sign_in_team, standing,
-  waive, today, with_server,
+  clear_disk, deliver, extend, fill_disk, pass_days, plan, refusal_in, restart, sign_in_team,
+  standing, today, waive, with_server,
 }
 
 with scenarios
@@ -20,9 +19,7 @@ test "the date changes at midnight UTC" {
 
 test "the date catches up after a stop" {
   with_server(() => {
-    kill()
-    move_clock(day * 3)
-    start([])
+    restart(days_later: 3)
     expect today() == "2027-03-04"
   })
 }
@@ -31,8 +28,7 @@ test "the date waits for a clock that was set back" {
   with_server(() => {
     pass_days(5)
     pass_days(-3)
-    kill()
-    start([])
+    restart()
     expect today() == "2027-03-06"
     pass_days(4)
     expect today() == "2027-03-07"
@@ -45,7 +41,7 @@ test "a write goes by the new day, even before the midnight job has run" {
     deliver("a")
     move_clock(day)
     expect today() == "2027-03-01"
-    expect extend(["a"], until: "2027-04-01").text_at("error") == "already_public"
+    expect refusal_in(extend(["a"], until: "2027-04-01")) == "409 already_public"
     deliver("b")
     expect standing("b") == "exclusive 2027-03-03"
   })
@@ -83,9 +79,7 @@ test "the server starts on a full disk, and a release follows when there's room"
     deliver("a")
     has_reserve = each(false, true)
     if has_reserve { fill_disk() } else { set_disk_fault(:full) }
-    kill()
-    move_clock(day)
-    start([])
+    restart(days_later: 1)
     expect program_is_running()
 
     // Whether a starting store can use its reserve to save the day depends on its journal's size.

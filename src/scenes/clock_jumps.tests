@@ -1,19 +1,12 @@
 import tasks
-import server/scenarios { anonymous, day, hour, kill, move_clock, served_routes, start, wait }
-import ../main
+import server/scenarios { anonymous, day, hour, move_clock, served_routes, start, wait }
 import ./helpers {
-  combine, confirm, correct, dates, dates_in, deliver, extend, fill_disk, jump_clock, listing,
-  officer, operations, plan, product_standing, refusal_in, set_terms, shown, sign_in_team,
-  staff_settings, standing, waive, with_red_and_blue, with_server,
+  before_first_start, combine, confirm, correct, dates, dates_in, deliver, extend, fill_disk,
+  jump_clock, listing, officer, operations, plan, product_standing, refusal_in, restart, set_terms,
+  shown, sign_in_team, standing, try_deliver, waive, with_red_and_blue, with_server,
 }
 
 with scenarios
-
-fn restart(days_later: Int = 0) {
-  kill()
-  move_clock(day * days_later)
-  start([])
-}
 
 test "a clock that's two years ahead for a while releases nothing" {
   with_server(() => {
@@ -28,16 +21,15 @@ test "a clock that's two years ahead for a while releases nothing" {
       expect standing("a") == "exclusive 2028-02-29"
       expect product_standing("m") == "held 2028-02-29 by a"
       expect dates() == "2027-03-01 2029-03-01"
-      for refusal in [operations().post("/observations/b/delivery", `{}`), waive(red, ["a"])] {
-        expect refusal.status() == 503 and refusal.text_at("error") == "date_unconfirmed"
+      for refusal in [try_deliver("b"), waive(red, ["a"])] {
+        expect refusal_in(refusal) == "503 date_unconfirmed"
       }
 
       expect anonymous().get("/healthz").status() == 200
     }
 
     move_clock(day * -730)
-    expect operations().post("/observations/b/delivery", `{}`).text_at("delivered_on")
-      == "2027-03-02"
+    expect try_deliver("b").text_at("delivered_on") == "2027-03-02"
     expect dates() == "2027-03-02 null"
     expect standing("a") == "exclusive 2028-02-29"
   })
@@ -64,7 +56,7 @@ test "after a long stop, the policy officer can extend data, and then confirm th
     for client in [operations(), red] { expect confirm(client, "2027-03-21").status() == 403 }
     for date in ["2027-03-01", "2027-03-20", "2027-03-22"] {
       refusal = confirm(officer(), date)
-      expect refusal.status() == 409 and refusal.text_at("error") == "wrong_date"
+      expect refusal_in(refusal) == "409 wrong_date"
     }
 
     expect dates() == "2027-03-01 2027-03-21"
@@ -116,7 +108,7 @@ test "a clock that's over 7 days behind holds up writes until it's put right" {
     expect dates() == "2027-03-01 2027-02-21"
     expect extend(["a"], until: "2027-05-01").status() == 200
     refusals = [
-      operations().post("/observations/b/delivery", `{}`),
+      try_deliver("b"),
       waive(red, ["a"]),
       correct(officer(), "a", `"extended_until":null`),
     ]
@@ -138,7 +130,7 @@ test "a clock that's over 7 days behind holds up writes until it's put right" {
 }
 
 test "a store that first started under a fast clock gives a warning once that's put right" {
-  scenarios.run(main.main, autostart: false, settings: staff_settings, () => {
+  before_first_start(() => {
     move_clock(day * 731)
     start([])
     expect dates() == "2029-03-01 null"
@@ -211,10 +203,7 @@ test "writes that race with a confirmation come wholly before or after it" {
       only: [],
       () => tasks.all(
         () => confirm(officer(), "2027-03-21"),
-        () => tasks.all(
-          () => extend(["a"], until: "2027-04-01"),
-          () => operations().post("/observations/b/delivery", `{}`),
-        ),
+        () => tasks.all(() => extend(["a"], until: "2027-04-01"), () => try_deliver("b")),
       ),
     )
 

@@ -1,7 +1,7 @@
 import server/scenarios
 import ./helpers {
-  correct, deliver, deliver_on, link, moves, operations, pass_days, plan, set_terms, shown,
-  standing, with_server,
+  bad_field_in, correct, deliver, deliver_on, link, moves, operations, pass_days, plan, refusal_in,
+  set_terms, shown, standing, with_server,
 }
 
 with scenarios
@@ -15,11 +15,11 @@ test "a delivery's new date is checked like the first, and releases nothing for 
 
     for date in [`"2027-03-02"`, `"1969-12-31","backdated":true`] {
       refusal = correct(operations(), "a", "\"delivered_on\":{date}")
-      expect refusal.status() == 400 and refusal.text_at("field") == "delivered_on"
+      expect bad_field_in(refusal) == "delivered_on"
     }
 
     too_old = correct(operations(), "a", `"delivered_on":"2026-02-20"`)
-    expect too_old.status() == 409 and too_old.text_at("error") == "old_delivery"
+    expect refusal_in(too_old) == "409 old_delivery"
     expect moves(correct(operations(), "a", `"delivered_on":"2026-02-20","backdated":true`))
       == "a 2028-02-20 to 2027-03-15"
     expect standing("a") == "exclusive 2027-03-15" and shown("a", "notice_until") == "2027-03-15"
@@ -68,7 +68,7 @@ test "public data keeps its dates, and a delivery that's no later than its relea
     pass_days(5)
     for value in ["null", `"2027-03-04"`] {
       refusal = correct(operations(), "a", "\"delivered_on\":{value}")
-      expect refusal.status() == 409 and refusal.text_at("error") == "already_public"
+      expect refusal_in(refusal) == "409 already_public"
     }
 
     expect moves(correct(operations(), "a", `"delivered_on":"2027-03-03"`)) == ""

@@ -1,7 +1,7 @@
 import server/scenarios
 import ./helpers {
-  combine, correct, deliver, extend, moves, officer, operations, pass_days, plan, product_standing,
-  set_terms, shown, sign_in_team, standing, waive, with_server,
+  bad_field_in, combine, correct, deliver, extend, moves, officer, operations, pass_days, plan,
+  product_standing, refusal_in, set_terms, shown, sign_in_team, standing, waive, with_server,
 }
 
 with scenarios
@@ -12,7 +12,7 @@ test "only the policy officer's correction shortens an extension, and its record
     red = sign_in_team("red")
     deliver("a")
     expect extend(["a"], until: "2208-06-01").status() == 200
-    expect extend(["a"], until: "2028-06-01").text_at("error") == "extended_further"
+    expect refusal_in(extend(["a"], until: "2028-06-01")) == "409 extended_further"
 
     shorter = `"extended_until":"2028-06-01"`
     for client in [operations(), red] { expect correct(client, "a", shorter).status() == 403 }
@@ -22,7 +22,7 @@ test "only the policy officer's correction shortens an extension, and its record
     expect standing("a") == "exclusive 2028-06-01"
 
     refusal = correct(officer(), "a", `"extended_until":"2027-03-01"`)
-    expect refusal.status() == 400 and refusal.text_at("field") == "extended_until"
+    expect bad_field_in(refusal) == "extended_until"
     withdrawn = correct(officer(), "a", `"extended_until":null`)
     expect moves(withdrawn) == "a 2028-06-01 to 2028-02-29"
 
@@ -79,6 +79,6 @@ test "the extension of public data can't be corrected" {
     expect waive(sign_in_team("red"), ["a"]).status() == 200
     refusal =
       correct(officer(), "a", each(`"extended_until":null`, `"extended_until":"2028-01-01"`))
-    expect refusal.status() == 409 and refusal.text_at("error") == "already_public"
+    expect refusal_in(refusal) == "409 already_public"
   })
 }

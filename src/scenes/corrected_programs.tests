@@ -1,8 +1,8 @@
-import server/scenarios { Reply, power_loss, start }
+import server/scenarios { Reply }
 import ./helpers {
-  combine, correct, corrections_of, deliver, deliver_on, extend, link, moves, officer, operations,
-  product_standing, refusal_in, report_failure, set_terms, shown, sign_in_team, standing,
-  try_observe, waive, with_red_and_blue,
+  bad_field_in, combine, correct, corrections_of, deliver, deliver_on, extend, link, moves, officer,
+  operations, product_standing, refusal_in, report_failure, restart_after_power_loss, set_terms,
+  shown, sign_in_team, standing, try_observe, waive, with_red_and_blue,
 }
 
 with scenarios
@@ -26,10 +26,7 @@ test "the policy officer moves every attempt at a visit to the right program and
 
     expect move_to("red", "a2").body == preview.body
     for is_restarted in [false, true] {
-      if is_restarted {
-        power_loss()
-        start([])
-      }
+      if is_restarted { restart_after_power_loss() }
 
       for id in ["a", "a2"] { expect shown(id, "program") == "red" }
       expect corrections_of("a").json_at("corrections") == "[{preview.body}]"
@@ -45,7 +42,7 @@ test "a visit moves to a known program once it's unlinked, and gets notice" {
     deliver("a")
     expect link("s", ["a"]).status() == 200 and combine("m", ["a"]).status() == 201
     withdrawal = correct(officer(), "a", `"program":null`)
-    expect withdrawal.status() == 400 and withdrawal.text_at("field") == "program"
+    expect bad_field_in(withdrawal) == "program"
     for fields in [`"program":"blue","series":null`, `"program":null,"series":null`] {
       expect correct(operations(), "a", fields).status() == 400
     }

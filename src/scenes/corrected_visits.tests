@@ -1,8 +1,8 @@
 // Corrections that change which visits a clock waits for.
 import server/scenarios
 import ./helpers {
-  correct, deliver, deliver_on, link, moves, operations, pass_days, plan, report_failure, shown,
-  standing, with_server,
+  correct, deliver, deliver_on, link, moves, operations, pass_days, plan, refusal_in,
+  report_failure, shown, standing, with_server,
 }
 
 with scenarios
@@ -72,7 +72,7 @@ test "correcting public data moves the rest of its series, and an empty series i
     expect record.text_at("field") == "series" and record.text_at("was") == "s"
     expect record.json_at("now") == "null" and moves(record) == "a 2028-05-30 to 2028-06-08"
     refusal = correct(operations(), "c", `"delivered_on":null`)
-    expect refusal.status() == 409 and refusal.text_at("error") == "already_public"
+    expect refusal_in(refusal) == "409 already_public"
     expect standing("c") == "public 2027-03-01"
 
     expect report_failure("b", repeat: "b2").status() == 200

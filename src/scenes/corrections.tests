@@ -1,7 +1,8 @@
-import server/scenarios { Reply, power_loss, start }
+import server/scenarios
 import ./helpers {
   combine, correct, corrections_of, deliver, extend, jump_clock, link, moves, officer, operations,
-  pass_days, plan, product_standing, shown, standing, with_server,
+  pass_days, plan, product_standing, refusal_in, restart_after_power_loss, shown, standing,
+  with_server,
 }
 
 with scenarios
@@ -28,10 +29,7 @@ test "a wrong delivery is previewed and withdrawn, and its record is shown for w
 
     expect correct(operations(), "b", `"delivered_on":null`).body == preview.body
     for is_restarted in [false, true] {
-      if is_restarted {
-        power_loss()
-        start([])
-      }
+      if is_restarted { restart_after_power_loss() }
 
       expect standing("a") == "awaiting_series 2028-06-08" and shown("a", "waiting_for") == "b"
       expect standing("b") == "no_data null" and shown("b", "times_reprocessed") == "0"
@@ -42,7 +40,7 @@ test "a wrong delivery is previewed and withdrawn, and its record is shown for w
     }
 
     again = correct(operations(), "b", `"delivered_on":null`)
-    expect again.status() == 409 and again.text_at("error") == "nothing_to_correct"
+    expect refusal_in(again) == "409 nothing_to_correct"
     expect correct(operations(), "b", `"delivered_on":null,"preview":true`).body == again.body
 
     pass_days(4)
@@ -88,13 +86,15 @@ test "a correction that's refused changes nothing" {
 
     expect correct(operations(), "typo", `"delivered_on":null`).status() == 404
     for fields in [`"failure":null`, `"series":null`, `"delivered_on":"2027-03-01"`] {
-      expect_nothing_to_correct(correct(operations(), "a", fields))
+      expect refusal_in(correct(operations(), "a", fields)) == "409 nothing_to_correct"
       expect correct(officer(), "a", fields).status() == 403
     }
 
-    expect_nothing_to_correct(correct(operations(), "b", `"delivered_on":"2027-03-01"`))
+    expect refusal_in(correct(operations(), "b", `"delivered_on":"2027-03-01"`))
+      == "409 nothing_to_correct"
     for id in ["a", "b"] {
-      expect_nothing_to_correct(correct(officer(), id, `"extended_until":"2028-06-01"`))
+      expect refusal_in(correct(officer(), id, `"extended_until":"2028-06-01"`))
+        == "409 nothing_to_correct"
     }
 
     jump_clock(20)
@@ -103,15 +103,11 @@ test "a correction that's refused changes nothing" {
       (officer(), `"extended_until":null`),
     ] {
       refusal = correct(client, "a", fields)
-      expect refusal.status() == 503 and refusal.text_at("error") == "date_unconfirmed"
+      expect refusal_in(refusal) == "503 date_unconfirmed"
     }
 
     expect standing("a") == "exclusive 2028-06-01" and corrections_of("a").body == no_corrections
   })
-}
-
-fn expect_nothing_to_correct(reply: Reply) {
-  expect reply.status() == 409 and reply.text_at("error") == "nothing_to_correct"
 }
 
 test "a reason may have 500 characters, however many bytes they take" {

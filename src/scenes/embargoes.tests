@@ -1,9 +1,10 @@
 import json
-import server/scenarios { Reply, power_loss, start }
+import server/scenarios { Reply }
 import ../views { Version }
 import ./helpers {
-  combine, correct, deliver, deliver_on, extend, listing, officer, operations, pass_days, plan,
-  product_standing, refusal_in, sign_in_team, standing, waive, with_red_and_blue, with_server,
+  bad_field_in, combine, correct, deliver, deliver_on, extend, listing, officer, operations,
+  pass_days, plan, product_standing, refusal_in, restart_after_power_loss, sign_in_team, standing,
+  value_in, waive, with_red_and_blue, with_server,
 }
 
 with scenarios
@@ -34,9 +35,9 @@ fn reprocess_with_null() -> Reply {
   operations().post("/products/m/reprocessing", `{"observations":["a"],"embargo_until":null}`)
 }
 
-// The newest version's, as JSON with no quotes.
+// The newest version's own embargo.
 fn embargo_of(id: Str) -> Text {
-  operations().get("/products/{id}").json_at("products.0.embargo_until").replace(`"`, "")
+  value_in(operations().get("/products/{id}"), "products.0.embargo_until")
 }
 
 // The products that /releases lists with a, which has to be its only observation.
@@ -60,8 +61,7 @@ test "an embargo holds a product after its observations are public" {
     expect standing("a") == "public 2027-03-11" and product_standing("m") == "held 2027-03-20"
     pass_days(8)
     expect product_standing("m") == "held 2027-03-20"
-    power_loss()
-    start([])
+    restart_after_power_loss()
     expect standing("a") == "public 2027-03-11" and product_standing("m") == "held 2027-03-20"
     pass_days(1)
     expect product_standing("m") == "public 2027-03-20" and embargo_of("m") == "2027-03-20"
@@ -155,19 +155,21 @@ test "another product's embargo can stand in for a running one, unless it ends s
   })
 }
 
-fn expect_bad_embargo(reply: Reply) {
-  expect reply.status() == 400 and reply.text_at("field") == "embargo_until"
-}
-
 test "an embargo is a real day after today, or null" {
   with_observation(() => {
     bad_dates = ["2027-03-01", "2027-02-28", "2027-04-31", ""]
-    for date in bad_dates { expect_bad_embargo(record("m", until: date)) }
+    for date in bad_dates {
+      expect bad_field_in(record("m", until: date)) == "embargo_until"
+    }
+
     expect operations().get("/products/m").status() == 404
 
     reply = operations().post("/products", `{"id":"m","observations":["a"],"embargo_until":null}`)
     expect reply.status() == 201 and reply.json_at("embargo_until") == "null"
-    for date in bad_dates { expect_bad_embargo(reprocess("m", until: date)) }
+    for date in bad_dates {
+      expect bad_field_in(reprocess("m", until: date)) == "embargo_until"
+    }
+
     expect reprocess("m", until: "2027-03-02").int_at("version") == 2
   })
 }
@@ -175,9 +177,10 @@ test "an embargo is a real day after today, or null" {
 test "an embargo's day is judged after the product's id, and before its inputs" {
   with_observation(() => {
     expect reprocess("m", until: "2027-03-01").status() == 404
-    expect_bad_embargo(operations().post("/products", `{"id":"m","embargo_until":"2027-03-01"}`))
+    expect bad_field_in(operations().post("/products", `{"id":"m","embargo_until":"2027-03-01"}`))
+      == "embargo_until"
     expect combine("m", ["a"]).status() == 201
-    expect record("m", until: "2027-03-01").text_at("error") == "id_taken"
+    expect refusal_in(record("m", until: "2027-03-01")) == "409 id_taken"
   })
 }
 
@@ -213,8 +216,7 @@ test "a product waits for the embargoes of all that it's made from, which don't 
     expect derive("later", ["joint"], until: "2027-03-21").status() == 201
 
     pass_days(18)
-    power_loss()
-    start([])
+    restart_after_power_loss()
     waiting = ["joint", "sooner", "deep"]
     for id in waiting { expect product_standing(id) == "held 2027-03-20" }
     pass_days(1)
@@ -229,8 +231,8 @@ test "a product waits for the embargoes of all that it's made from, which don't 
 
 // The newest version's own embargo and its inherited one, as in "null 2027-06-01".
 fn embargoes_of(id: Str) -> Text {
-  inherited = operations().get("/products/{id}").json_at("products.0.inherited_embargo_until")
-  "{embargo_of(id)} {inherited.replace(`"`, "")}"
+  inherited = value_in(operations().get("/products/{id}"), "products.0.inherited_embargo_until")
+  "{embargo_of(id)} {inherited}"
 }
 
 test "a version shows the embargo that it inherits, even after that day" {

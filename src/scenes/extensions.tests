@@ -1,6 +1,7 @@
 import server/scenarios { day, kill, move_clock, start }
 import ./helpers {
-  deliver, extend, fill_disk, link, operations, pass_days, plan, set_terms, standing, with_server,
+  bad_field_in, deliver, extend, fill_disk, link, operations, pass_days, plan, refusal_in,
+  set_terms, standing, with_server,
 }
 
 with scenarios
@@ -22,9 +23,9 @@ test "an extension never brings a release forward, and outlasts a shorter period
   with_server(() => {
     plan("red", 10, ["a"])
     deliver("a")
-    expect extend(["a"], until: "2027-03-01").text_at("field") == "until"
+    expect bad_field_in(extend(["a"], until: "2027-03-01")) == "until"
     expect extend(["a"], until: "2027-03-05").text_at("observations.0.release_on") == "2027-03-11"
-    expect extend(["a"], until: "2027-03-04").text_at("error") == "extended_further"
+    expect refusal_in(extend(["a"], until: "2027-03-04")) == "409 extended_further"
 
     // This one is longer than any notice.
     expect set_terms("red", "red", period: 30).status() == 200
@@ -46,7 +47,7 @@ test "public data can't be extended, even after the clock is set back" {
     start([])
     deliver("b")
     refusal = extend(["b", "a"], until: "2027-04-01")
-    expect refusal.text_at("error") == "already_public" and refusal.text_at("id") == "a"
+    expect refusal_in(refusal) == "409 already_public" and refusal.text_at("id") == "a"
     expect standing("a") == "public 2027-03-11"
     expect standing("b") == "exclusive 2027-03-21"
   })
@@ -65,7 +66,7 @@ test "data that a refusal has called public stays public" {
     plan("red", 1, ["a"])
     deliver("a")
     move_clock(day)  // The midnight job hasn't noticed yet.
-    expect extend(["a"], until: "2027-04-01").text_at("error") == "already_public"
+    expect refusal_in(extend(["a"], until: "2027-04-01")) == "409 already_public"
 
     pass_days(-1)
     expect extend(["a"], until: "2027-04-01").status() == 409

@@ -1,6 +1,7 @@
 import server/scenarios
 import ./helpers {
-  deliver, link, operations, pass_days, plan, report_failure, standing, with_server,
+  bad_field_in, deliver, link, operations, pass_days, plan, refusal_in, report_failure, standing,
+  with_server,
 }
 
 with scenarios
@@ -87,9 +88,9 @@ test "linking one attempt at a visit links them all" {
 test "a visit fails once, and its repeat is a new observation or an explicit null" {
   with_server(() => {
     plan("red", 10, ["a"])
-    expect operations().post("/observations/a/failure", `{}`).text_at("field") == "repeat"
-    expect report_failure("a", repeat: "a").text_at("error") == "id_taken"
+    expect bad_field_in(operations().post("/observations/a/failure", `{}`)) == "repeat"
+    expect refusal_in(report_failure("a", repeat: "a")) == "409 id_taken"
     expect report_failure("a", repeat: "a2").status() == 200
-    expect report_failure("a", repeat: "a3").text_at("error") == "already_failed"
+    expect refusal_in(report_failure("a", repeat: "a3")) == "409 already_failed"
   })
 }

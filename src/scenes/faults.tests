@@ -2,11 +2,11 @@
 import tasks
 import server/access_test { Customer }
 import server/request_search
-import server/scenarios { Reply, TestClient, anonymous, served_routes }
+import server/scenarios { anonymous, served_routes }
 import ./helpers {
   combine, confirm, correct, corrections_of, deliver, deliver_on, extend, link, listing, moves,
-  officer, operations, plan, product_standing, report_failure, set_terms, shown, sign_in_team,
-  standing, today, waive, with_red_and_blue, with_server,
+  officer, operations, plan, product_standing, refusal_in, report_failure, set_terms, shown,
+  sign_in_team, standing, today, waive, with_red_and_blue, with_server,
 }
 
 with scenarios
@@ -25,7 +25,7 @@ test "a waiver stands whatever it races with" {
     )
 
     expect waiver.json_at("observations") == `["a"]` and failure.status() == 200
-    expect extension.status() == 200 or extension.text_at("error") == "already_public"
+    expect extension.status() == 200 or refusal_in(extension) == "409 already_public"
     expect standing("a") == "public 2027-03-01"
   })
 }

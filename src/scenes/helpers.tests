@@ -1,7 +1,9 @@
 // Steps that the scenes share. A scene runs the real server on a simulated network, disk and
 // clock, starting on the morning of 2027-03-01.
 import json { Json }
-import server/scenarios { Reply, TestClient, as_user, day, main_host, move_clock, wait }
+import server/scenarios {
+  Reply, TestClient, as_user, day, kill, main_host, move_clock, power_loss, start, wait,
+}
 import ../main
 
 pub const staff_settings: List<Text> = [
@@ -9,6 +11,35 @@ pub const staff_settings: List<Text> = [
 ]
 
 pub fn with_server(scene: fn()) { scenarios.run(main.main, settings: staff_settings, scene) }
+
+// The scene starts the server itself.
+pub fn before_first_start(scene: fn()) {
+  scenarios.run(main.main, autostart: false, settings: staff_settings, scene)
+}
+
+pub fn restart(days_later: Int = 0) {
+  kill()
+  move_clock(day * days_later)
+  start([])
+}
+
+// Unlike a kill, this loses whatever wasn't synced.
+pub fn restart_after_power_loss() {
+  power_loss()
+  start([])
+}
+
+// A field's JSON with no quotes, so that a date and a null are read in the same way.
+pub fn value_in(reply: Reply, path: Str) -> Text { reply.json_at(path).replace(`"`, "") }
+
+// A refusal's status and code, as in "409 id_taken".
+pub fn refusal_in(reply: Reply) -> Text { "{reply.status()} {reply.text_at("error")}" }
+
+// Expects a 400, and returns the field that it blames.
+pub fn bad_field_in(reply: Reply) -> Text {
+  expect reply.status() == 400
+  reply.text_at("field")
+}
 
 pub fn with_token(name: Str, token: Str) -> TestClient {
   as_user(name).with_header("authorization", "Bearer {token}")
@@ -27,7 +58,7 @@ pub fn today() -> Text { operations().get("/today").text_at("today") }
 
 // The service's date and any unconfirmed one, as in "2027-03-01 null".
 pub fn dates_in(reply: Reply) -> Text {
-  "{reply.text_at("today")} {reply.json_at("unconfirmed").replace(`"`, "")}"
+  "{reply.text_at("today")} {value_in(reply, "unconfirmed")}"
 }
 
 pub fn dates() -> Text { dates_in(operations().get("/today")) }
@@ -74,12 +105,9 @@ pub fn with_red_and_blue(observations: [Text], scene: fn()) {
   })
 }
 
-// A refusal's status and code, as in "409 id_taken".
-pub fn refusal_in(reply: Reply) -> Text { "{reply.status()} {reply.text_at("error")}" }
+pub fn try_deliver(id: Str) -> Reply { operations().post("/observations/{id}/delivery", `{}`) }
 
-pub fn deliver(id: Str) {
-  expect operations().post("/observations/{id}/delivery", `{}`).status() == 200
-}
+pub fn deliver(id: Str) { expect try_deliver(id).status() == 200 }
 
 data Delivery is Json { on: Text, backdated: Bool? }
 
@@ -90,7 +118,7 @@ pub fn deliver_on(id: Str, date: Str, backdated: Bool? = none) -> Reply {
 // An observation's status and release date, as in "exclusive 2027-03-11".
 pub fn standing(id: Str) -> Text {
   reply = operations().get("/observations/{id}")
-  "{reply.text_at("status")} {reply.json_at("release_on").replace(`"`, "")}"
+  "{reply.text_at("status")} {value_in(reply, "release_on")}"
 }
 
 pub fn listing(observations: [Text]) -> Text {
@@ -119,7 +147,7 @@ pub fn combine(id: Str, observations: [Text]) -> Reply {
 // The newest version of a product, as in "public 2027-03-11" or "held 2027-03-11 by a".
 pub fn product_standing(id: Str) -> Text {
   reply = operations().get("/products/{id}")
-  date = reply.json_at("products.0.release_on").replace(`"`, "")
+  date = value_in(reply, "products.0.release_on")
   summary = "{reply.text_at("products.0.status")} {date}"
   if reply.json_at("products.0.held_by") == "null" { return summary }
   "{summary} by {reply.text_at("products.0.held_by.id")}"
@@ -142,16 +170,16 @@ pub fn correct(client: TestClient, id: Str, fields: Str) -> Reply {
 // What a correction moved, as in "a 2028-02-29 to 2028-06-08, b 2028-02-29 to null".
 pub fn moves(reply: Reply, at: Str = "moved") -> Text {
   lines = List.filled_by(reply.int_at("{at}.size"), i => {
-    parts = ["id", "was", "now"].map(field => reply.json_at("{at}.{i}.{field}"))
+    parts = ["id", "was", "now"].map(field => value_in(reply, "{at}.{i}.{field}"))
     "{parts[0]} {parts[1]} to {parts[2]}"
   })
 
-  lines.join(", ").replace(`"`, "")
+  lines.join(", ")
 }
 
-// One of an observation's fields, as JSON with no quotes.
+// One of an observation's fields.
 pub fn shown(id: Str, field: Str) -> Text {
-  operations().get("/observations/{id}").json_at(field).replace(`"`, "")
+  value_in(operations().get("/observations/{id}"), field)
 }
 
 pub fn corrections_of(id: Str) -> Reply { operations().get("/observations/{id}/corrections") }

@@ -2,11 +2,11 @@
 // step.
 import json
 import random { Rng }
-import server/scenarios { Reply, TestClient, power_loss, start }
+import server/scenarios { Reply, TestClient }
 import ./comparisons { Entry, compare, date, date_json, entry_json, versions_json, visit_ids }
 import ./helpers {
-  correct, deliver_on, extend, link, officer, operations, pass_days, report_failure, set_terms,
-  sign_in_team, try_observe, waive, with_server,
+  correct, deliver_on, extend, link, officer, operations, pass_days, report_failure,
+  restart_after_power_loss, set_terms, sign_in_team, try_observe, waive, with_server,
 }
 import ./model { Archive, Product, Terms, Visit }
 
@@ -202,10 +202,7 @@ fn take_step(edit archive: Archive, edit rng: Rng, teams: [TestClient], step: St
       pass_days(days)
       archive = archive.after_days(days)
     }
-    :lose_power => {
-      power_loss()
-      start([])
-    }
+    :lose_power => { restart_after_power_loss() }
     :correct => {
       entry = Entry.all[rng.below(Entry.all.size)]
 

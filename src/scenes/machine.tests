@@ -5,11 +5,11 @@ import server/scenarios {
   becomes_true, checkpoint, day, kill, move_clock, power_loss, program_is_running, served_routes,
   set_disk_fault, start, wait,
 }
-import ../main
 import ./comparisons { date }
 import ./helpers {
-  clear_disk, confirm, correct, dates, deliver, extend, fill_disk, officer, operations, pass_days,
-  plan, set_terms, sign_in_team, staff_settings, standing, today, try_observe, waive, with_server,
+  before_first_start, clear_disk, confirm, correct, dates, deliver, extend, fill_disk, officer,
+  operations, pass_days, plan, set_terms, sign_in_team, standing, today, try_deliver, try_observe,
+  waive, with_server,
 }
 
 with scenarios
@@ -73,7 +73,7 @@ test "however the clock jumps, the date follows it by up to 7 days, and further 
       expect officer().post("/teams/red/key", "").status() == 201
       expect dates() == "{date(saved)} {if is_trusted { "null" } else { date(clock) }}"
 
-      delivery = operations().post("/observations/{visit}/delivery", `{}`)
+      delivery = try_deliver(visit)
       expect delivery.status() == if is_trusted { 200 } else { 503 }
       if is_trusted { expect delivery.text_at("delivered_on") == date(saved) }
 
@@ -90,7 +90,7 @@ test "however the clock jumps, the date follows it by up to 7 days, and further 
 
 // The midnight job has no missed run to make up for yet, so it wouldn't set the date.
 test "a disk that fails during the very first start doesn't leave the server without a date" {
-  scenarios.run(main.main, autostart: false, settings: staff_settings, () => {
+  before_first_start(() => {
     since = checkpoint()
     set_disk_fault(:error_after(each(0..20)), optional: true)
     start([])

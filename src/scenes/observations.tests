@@ -1,6 +1,7 @@
-import server/scenarios { power_loss, start }
+import server/scenarios
 import ./helpers {
-  deliver, deliver_on, officer, pass_days, plan, set_terms, standing, try_observe, with_server,
+  deliver, deliver_on, officer, pass_days, plan, refusal_in, restart_after_power_loss, set_terms,
+  standing, try_observe, with_server,
 }
 
 with scenarios
@@ -12,8 +13,7 @@ test "the clock starts at delivery, and the data is public once the period has p
     expect standing("a") == "no_data null"
 
     deliver("a")
-    power_loss()
-    start([])
+    restart_after_power_loss()
     pass_days(9)
     expect standing("a") == "exclusive 2027-03-13"
     pass_days(1)
@@ -27,7 +27,7 @@ test "a delivery can be recorded late, but not early or twice" {
     expect deliver_on("a", "2027-03-02").status() == 400
     expect deliver_on("a", "2027-02-30").status() == 400
     expect deliver_on("a", "2027-02-27").text_at("release_on") == "2027-03-09"
-    expect deliver_on("a", "2027-03-01").text_at("error") == "already_delivered"
+    expect refusal_in(deliver_on("a", "2027-03-01")) == "409 already_delivered"
 
     expect deliver_on("old", "1999-01-01", backdated: true).status() == 200
     expect standing("old") == "public 2027-03-01"
@@ -54,7 +54,7 @@ test "operations staff record an observation once, in a known program" {
   with_server(() => {
     plan("red", 10, ["a"])
     expect officer().post("/observations", `{"id":"b","program":"red"}`).status() == 403
-    expect try_observe("red", "a").text_at("error") == "id_taken"
+    expect refusal_in(try_observe("red", "a")) == "409 id_taken"
     expect try_observe("blue", "b").body
       == `{"error":"not_found","message":"blue isn't a known program","id":"blue"}`
   })

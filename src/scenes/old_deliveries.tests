@@ -1,5 +1,7 @@
 import server/scenarios
-import ./helpers { deliver, deliver_on, link, operations, plan, standing, with_server }
+import ./helpers {
+  bad_field_in, deliver, deliver_on, link, operations, plan, refusal_in, standing, with_server,
+}
 
 with scenarios
 
@@ -9,8 +11,7 @@ test "a delivery that's over 30 days old has to say that it's backdated" {
     expect deliver_on("a", "2027-01-30").text_at("release_on") == "2028-01-30"
 
     refusal = deliver_on("b", "2027-01-29", backdated: each(none, some(false)))
-    expect refusal.status() == 409
-    expect refusal.text_at("error") == "old_delivery" and refusal.text_at("id") == "b"
+    expect refusal_in(refusal) == "409 old_delivery" and refusal.text_at("id") == "b"
     expect standing("b") == "no_data null"
     expect deliver_on("b", "2027-01-29", backdated: true).text_at("release_on") == "2028-01-29"
   })
@@ -26,11 +27,11 @@ test "a mistyped delivery takes no time from the rest of its series" {
     for date in ["0027-03-01", "1969-12-31", "2027-03-02"] {
       for backdated in [none, some(false), some(true)] {
         refusal = deliver_on("b", date, backdated)
-        expect refusal.status() == 400 and refusal.text_at("field") == "on"
+        expect bad_field_in(refusal) == "on"
       }
     }
 
-    expect deliver_on("b", "2026-02-28").text_at("error") == "old_delivery"
+    expect refusal_in(deliver_on("b", "2026-02-28")) == "409 old_delivery"
     expect standing("a") == "awaiting_series 2028-06-08"
   })
 }
@@ -48,7 +49,7 @@ test "an unknown or delivered observation is refused as that, however old the da
     plan("red", 365, ["a"])
     expect deliver_on("a", "2026-02-28", backdated: true).status() == 200
     for date in ["2026-02-28", "0027-03-01"] {
-      expect deliver_on("a", date).text_at("error") == "already_delivered"
+      expect refusal_in(deliver_on("a", date)) == "409 already_delivered"
       expect deliver_on("typo", date).status() == 404
     }
   })
@@ -58,7 +59,7 @@ test "backdated is a boolean, and makes no difference to a recent date" {
   with_server(() => {
     plan("red", 365, ["a"])
     path = "/observations/a/delivery"
-    expect operations().post(path, `{"backdated":"true"}`).text_at("field") == "backdated"
+    expect bad_field_in(operations().post(path, `{"backdated":"true"}`)) == "backdated"
     expect operations().post(path, `{"backdated":true}`).status() == 200
     expect standing("a") == "exclusive 2028-02-29"
   })

@@ -1,6 +1,7 @@
 import server/scenarios
 import ./helpers {
-  combine, deliver, extend, link, operations, pass_days, plan, product_standing, with_server,
+  combine, deliver, extend, link, operations, pass_days, plan, product_standing, refusal_in,
+  with_server,
 }
 
 with scenarios
@@ -46,7 +47,7 @@ test "a product needs a new id and known inputs, and products are listed in page
   with_server(() => {
     plan("red", 10, ["a"])
     for id in ["one", "two"] { expect combine(id, ["a"]).status() == 201 }
-    expect combine("one", ["a"]).text_at("error") == "id_taken"
+    expect refusal_in(combine("one", ["a"])) == "409 id_taken"
     expect combine("bad", ["a", "typo"]).text_at("id") == "typo"
     expect combine("bad", []).status() == 400
     expect operations().get("/products/bad").status() == 404

@@ -1,5 +1,5 @@
 import server/scenarios { anonymous }
-import ./helpers { operations, set_terms, with_server }
+import ./helpers { bad_field_in, operations, set_terms, with_server }
 
 with scenarios
 
@@ -16,8 +16,8 @@ test "only the policy officer sets a program's terms" {
 
 test "terms that make no sense are refused" {
   with_server(() => {
-    expect set_terms("p", "red", period: -1).text_at("field") == "period_days"
-    expect set_terms("p", "red", period: 1, limit: 36_526).text_at("field") == "series_limit_days"
-    expect set_terms("p", "Red Team", period: 1).text_at("field") == "team"
+    expect bad_field_in(set_terms("p", "red", period: -1)) == "period_days"
+    expect bad_field_in(set_terms("p", "red", period: 1, limit: 36_526)) == "series_limit_days"
+    expect bad_field_in(set_terms("p", "Red Team", period: 1)) == "team"
   })
 }

@@ -1,6 +1,7 @@
-import server/scenarios
+import server/scenarios { Reply }
 import ./helpers {
-  combine, deliver, listing, operations, pass_days, plan, product_standing, standing, with_server,
+  combine, deliver, listing, operations, pass_days, plan, product_standing, refusal_in, standing,
+  with_server,
 }
 
 with scenarios
@@ -9,7 +10,7 @@ test "reprocessing an observation changes none of its dates" {
   with_server(() => {
     plan("red", 10, ["a"])
     path = "/observations/a/reprocessing"
-    expect operations().post(path, "").text_at("error") == "no_data"
+    expect refusal_in(operations().post(path, "")) == "409 no_data"
     deliver("a")
     pass_days(5)
     expect operations().post(path, "").int_at("times_reprocessed") == 1
@@ -40,11 +41,11 @@ test "a public version stays public when the next one adds exclusive data" {
   })
 }
 
-fn derive(id: Str, mosaic_version: Int) -> scenarios.Reply {
+fn combine_b_with_mosaic(id: Str, version: Int) -> Reply {
   operations().post(
     "/products",
     """
-      \{"id":"{id}","observations":["b"],"products":[\{"id":"mosaic","version":{mosaic_version}}]}
+      \{"id":"{id}","observations":["b"],"products":[\{"id":"mosaic","version":{version}}]}
       """,
   )
 }
@@ -52,9 +53,9 @@ fn derive(id: Str, mosaic_version: Int) -> scenarios.Reply {
 test "a product that's made from another waits for the version that it used" {
   with_server(() => {
     set_up_mosaic()
-    expect derive("shallow", mosaic_version: 1).text_at("status") == "public"
-    expect derive("deep", mosaic_version: 2).json_at("observations") == `["a","b","x"]`
+    expect combine_b_with_mosaic("shallow", version: 1).text_at("status") == "public"
+    expect combine_b_with_mosaic("deep", version: 2).json_at("observations") == `["a","b","x"]`
     expect product_standing("deep") == "held 2027-03-11 by x"
-    expect derive("bad", mosaic_version: 3).status() == 404
+    expect combine_b_with_mosaic("bad", version: 3).status() == 404
   })
 }

@@ -1,5 +1,7 @@
 import server/scenarios
-import ./helpers { deliver, deliver_on, link, operations, pass_days, plan, standing, with_server }
+import ./helpers {
+  deliver, deliver_on, link, operations, pass_days, plan, refusal_in, standing, with_server,
+}
 
 with scenarios
 
@@ -65,8 +67,8 @@ test "an observation joins one series, in its own program, and a refusal links n
     plan("red", 10, ["a", "b"])
     plan("blue", 10, ["x"])
     expect link("s", ["a", "a"]).status() == 200
-    expect link("t", ["b", "a"]).text_at("error") == "already_linked"
-    expect link("s", ["b", "x"]).text_at("error") == "other_program"
+    expect refusal_in(link("t", ["b", "a"])) == "409 already_linked"
+    expect refusal_in(link("s", ["b", "x"])) == "409 other_program"
     expect link("t", []).status() == 400
     expect operations().get("/series/s").json_at("observations") == `["a"]`
     expect operations().get("/series/t").status() == 404

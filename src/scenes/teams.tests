@@ -6,7 +6,8 @@ import server/scenarios {
 import server/two_worlds
 import ../main
 import ./helpers {
-  deliver, officer, operations, plan, sign_in_team, standing, waive, with_server, with_token,
+  deliver, officer, operations, plan, refusal_in, sign_in_team, standing, waive, with_server,
+  with_token,
 }
 
 with scenarios
@@ -37,7 +38,7 @@ test "a waiver is refused if its key is replaced while it's on its way" {
       },
     )
 
-    expect reply.status() == 401 and reply.text_at("error") == "key_revoked"
+    expect refusal_in(reply) == "401 key_revoked"
     expect standing("a") == "exclusive 2027-03-11"
   })
 }
@@ -48,7 +49,7 @@ test "a key isn't logged, or saved with the reply that's kept for a retry" {
     paul = officer().with_header("idempotency-key", "k")
     key = paul.post("/teams/red/key", "").text_at("key")
     retry = paul.post("/teams/red/key", "")
-    expect retry.text_at("error") == "already_done" and not retry.contains(key)
+    expect refusal_in(retry) == "409 already_done" and not retry.contains(key)
     expect with_token("red", key).get("/today").status() == 200
     expect count_writes_containing(key) == 0 and since.places_reached(key).is_empty()
   })

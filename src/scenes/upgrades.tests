@@ -1,8 +1,8 @@
-import server/scenarios { day, move_clock, power_loss, start }
+import server/scenarios { day, move_clock, start }
 import ../main
 import ./helpers {
   correct, corrections_of, listing, moves, officer, operations, plan, product_standing, refusal_in,
-  shown, staff_settings, standing,
+  restart_after_power_loss, shown, staff_settings, standing,
 }
 
 with scenarios
@@ -39,8 +39,7 @@ test "data from before corrections and embargoes opens with the same dates, and 
     expect moves(correct(operations(), "a", `"delivered_on":"2020-01-01","backdated":true`))
       == "a 2028-01-08 to 2027-01-22"
 
-    power_loss()
-    start([])
+    restart_after_power_loss()
     expect shown("a", "notice_until") == "2027-01-22"
     expect corrections_of("a").int_at("corrections.size") == 2
     expect product_standing("m") == "held 2028-01-08 by c"
@@ -59,8 +58,7 @@ test "a version that's already saved shows its inherited embargo, and older reco
 
     plan("blue", 100, [])
     expect correct(officer(), "a", `"program":"blue"`).status() == 200
-    power_loss()
-    start([])
+    restart_after_power_loss()
     expect moves(corrections_of("a"), "corrections.0.moved") == "a 2027-02-07 to 2027-01-22"
     expect moves(corrections_of("a"), "corrections.1.moved") == "a 2027-01-22 to 2027-03-20"
   })

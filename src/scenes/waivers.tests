@@ -1,7 +1,7 @@
 import server/scenarios
 import ./helpers {
   combine, deliver, extend, link, officer, operations, pass_days, plan, product_standing,
-  sign_in_team, standing, waive, with_server,
+  refusal_in, sign_in_team, standing, waive, with_server,
 }
 
 with scenarios
@@ -42,8 +42,8 @@ test "only its team can waive an observation, and a refusal releases nothing" {
     set_up()
     red = sign_in_team("red")
     for staff in [operations(), officer()] { expect waive(staff, ["a"]).status() == 403 }
-    expect waive(red, ["a", "x"]).text_at("error") == "not_yours"
-    expect waive(red, ["a", "planned"]).text_at("error") == "no_data"
+    expect refusal_in(waive(red, ["a", "x"])) == "403 not_yours"
+    expect refusal_in(waive(red, ["a", "planned"])) == "409 no_data"
     expect waive(red, ["a", "typo"]).status() == 404
     expect standing("a") == "awaiting_series 2027-06-19"
     expect standing("x") == "exclusive 2027-03-21"
