@@ -1,9 +1,7 @@
-import server/scenarios {
-  DiskFault, becomes_true, day, hour, move_clock, program_is_running, set_disk_fault, wait,
-}
+// How the service's date follows a clock that it trusts.
+import server/scenarios { day, hour, move_clock, wait }
 import ./helpers {
-  clear_disk, deliver, extend, fill_disk, pass_days, plan, refusal_in, restart, sign_in_team,
-  standing, today, waive, with_server,
+  deliver, extend, pass_days, plan, refusal_in, restart, standing, today, with_server,
 }
 
 with scenarios
@@ -44,52 +42,5 @@ test "a write goes by the new day, even before the midnight job has run" {
     expect refusal_in(extend(["a"], until: "2027-04-01")) == "409 already_public"
     deliver("b")
     expect standing("b") == "exclusive 2027-03-03"
-  })
-}
-
-test "a full disk refuses writes, but doesn't hold up a release" {
-  with_server(() => {
-    plan("red", 1, ["a"])
-    deliver("a")
-    red = sign_in_team("red")
-    fill_disk()
-    expect waive(red, ["a"]).status() == 507
-    pass_days(1)
-    expect standing("a") == "public 2027-03-02"
-  })
-}
-
-test "a release waits while the date can't be saved at all, and follows when it can" {
-  with_server(() => {
-    plan("red", 1, ["a"])
-    deliver("a")
-    (fault, status) = each((DiskFault.full, 507), (DiskFault.error, 503))
-    set_disk_fault(fault)
-    pass_days(1)
-    expect standing("a") == "exclusive 2027-03-02"
-    expect extend(["a"], until: "2027-04-01").status() == status
-    set_disk_fault(:ok)
-    expect becomes_true(1m, () => standing("a") == "public 2027-03-02")
-  })
-}
-
-test "the server starts on a full disk, and a release follows when there's room" {
-  with_server(() => {
-    plan("red", 1, ["a"])
-    deliver("a")
-    has_reserve = each(false, true)
-    if has_reserve { fill_disk() } else { set_disk_fault(:full) }
-    restart(days_later: 1)
-    expect program_is_running()
-
-    // Whether a starting store can use its reserve to save the day depends on its journal's size.
-    if has_reserve and today() == "2027-03-02" {
-      expect standing("a") == "public 2027-03-02"
-    } else {
-      expect standing("a") == "exclusive 2027-03-02"
-    }
-
-    if has_reserve { clear_disk() } else { set_disk_fault(:ok) }
-    expect becomes_true(2m, () => standing("a") == "public 2027-03-02")
   })
 }

@@ -1,9 +1,11 @@
-import tasks
-import server/scenarios { anonymous, day, hour, move_clock, served_routes, start, wait }
+// A clock that's far from the service's date, and confirming it.
+import random
+import server/scenarios { anonymous, day, hour, move_clock, power_loss, served_routes, start, wait }
+import ./comparisons { date }
 import ./helpers {
-  before_first_start, combine, confirm, correct, dates, dates_in, deliver, extend, fill_disk,
-  jump_clock, listing, officer, operations, plan, product_standing, refusal_in, restart, set_terms,
-  shown, sign_in_team, standing, try_deliver, waive, with_red_and_blue, with_server,
+  before_first_start, combine, confirm, correct, dates, dates_in, deliver, extend, jump_clock,
+  listing, officer, operations, plan, product_standing, refusal_in, restart, set_terms, shown,
+  sign_in_team, standing, today, try_deliver, waive, with_red_and_blue, with_server,
 }
 
 with scenarios
@@ -175,41 +177,41 @@ test "while the date is unconfirmed, every write waits but the policy officer's"
   })
 }
 
-test "a write that had to wait can be sent again with its idempotency key" {
+test "however the clock jumps, the date follows it by up to 7 days, and further once confirmed" {
+  set_time_limit(5m)
+  var rng = random.new(each(0..40))
+  leads = [-400, -8, -7, -1, 0, 1, 2, 7, 8, 9, 400]
   with_server(() => {
-    plan("red", 10, ["a"])
-    olga = operations().with_header("idempotency-key", "k")
-    jump_clock(8)
-    expect olga.post("/observations/a/delivery", `{}`).status() == 503
-    expect confirm(officer(), "2027-03-09").status() == 200
-    expect olga.post("/observations/a/delivery", `{}`).text_at("delivered_on") == "2027-03-09"
-  })
-}
+    visits = List.filled_by(12, i => "v{i}")
+    plan("red", 10, visits)
+    var clock = 0, saved = 0
+    for visit in visits {
+      is_stopped = rng.below(3) == 0
+      if is_stopped { power_loss() }
 
-test "a jump can be confirmed on a full disk" {
-  with_server(() => {
-    fill_disk()
-    jump_clock(20)
-    expect dates_in(confirm(officer(), "2027-03-21")) == "2027-03-21 null"
-  })
-}
+      earlier = replace(edit clock, saved + leads[rng.below(leads.size)])
+      move_clock(day * (clock - earlier))
+      if is_stopped { start([]) } else { wait(3s) }
 
-test "writes that race with a confirmation come wholly before or after it" {
-  with_server(() => {
-    plan("red", 10, ["a", "b"])
-    deliver("a")
-    jump_clock(20)
-    (confirmation, (extension, delivery)) = simulate(
-      only: [],
-      () => tasks.all(
-        () => confirm(officer(), "2027-03-21"),
-        () => tasks.all(() => extend(["a"], until: "2027-04-01"), () => try_deliver("b")),
-      ),
-    )
+      is_trusted = (clock - saved).abs() <= 7
+      if is_trusted { saved = max(saved, clock) }
+      expect today() == date(saved)
 
-    expect dates_in(confirmation) == "2027-03-21 null"
-    expect "{extension.status()} {standing("a")}" is "200 exclusive 2027-04-01"
-      | "409 public 2027-03-11"
-    expect "{delivery.status()} {standing("b")}" is "200 exclusive 2027-03-31" | "503 no_data null"
+      // The officer's other changes confirm nothing.
+      expect officer().post("/teams/red/key", "").status() == 201
+      expect dates() == "{date(saved)} {if is_trusted { "null" } else { date(clock) }}"
+
+      delivery = try_deliver(visit)
+      expect delivery.status() == if is_trusted { 200 } else { 503 }
+      if is_trusted { expect delivery.text_at("delivered_on") == date(saved) }
+
+      if rng.below(2) == 0 {
+        named = clock + rng.below(3) - 1
+        is_confirmed = named == clock and saved - clock <= 7
+        expect confirm(officer(), date(named)).status() == if is_confirmed { 200 } else { 409 }
+        if is_confirmed { saved = max(saved, clock) }
+        expect today() == date(saved)
+      }
+    }
   })
 }

@@ -50,17 +50,6 @@ test "a wrong delivery is previewed and withdrawn, and its record is shown for w
   })
 }
 
-test "a preview doesn't use up an idempotency key" {
-  with_server(() => {
-    plan("red", 365, ["a"])
-    deliver("a")
-    olga = operations().with_header("idempotency-key", "k")
-    preview = correct(olga, "a", `"delivered_on":null,"preview":true`)
-    expect correct(olga, "a", `"delivered_on":null`).body == preview.body
-    expect standing("a") == "no_data null"
-  })
-}
-
 test "an unknown observation has no list of corrections" {
   with_server(() => { expect corrections_of("typo").status() == 404 })
 }

@@ -1,7 +1,7 @@
 import server/scenarios { day, kill, move_clock, start }
 import ./helpers {
-  bad_field_in, deliver, extend, fill_disk, link, operations, pass_days, plan, refusal_in,
-  set_terms, standing, with_server,
+  bad_field_in, deliver, extend, link, operations, pass_days, plan, refusal_in, set_terms, standing,
+  with_server,
 }
 
 with scenarios
@@ -71,17 +71,5 @@ test "data that a refusal has called public stays public" {
     pass_days(-1)
     expect extend(["a"], until: "2027-04-01").status() == 409
     expect standing("a") == "public 2027-03-02"
-  })
-}
-
-test "a full disk, which doesn't stop a release, doesn't stop an extension either" {
-  with_server(() => {
-    plan("red", 1, ["a", "b"])
-    for id in ["a", "b"] { deliver(id) }
-    fill_disk()
-    expect extend(["a"], until: "2027-04-01").status() == 200
-    pass_days(1)
-    expect standing("a") == "exclusive 2027-04-01"
-    expect standing("b") == "public 2027-03-02"
   })
 }

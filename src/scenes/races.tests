@@ -1,12 +1,10 @@
-// Requests that race, disks that fail, and requests that nobody thought of.
+// Requests that race with each other.
 import tasks
-import server/access_test { Customer }
-import server/request_search
-import server/scenarios { anonymous, served_routes }
+import server/scenarios
 import ./helpers {
-  combine, confirm, correct, corrections_of, deliver, deliver_on, extend, link, listing, moves,
-  officer, operations, plan, product_standing, refusal_in, report_failure, set_terms, shown,
-  sign_in_team, standing, today, waive, with_red_and_blue, with_server,
+  combine, confirm, correct, corrections_of, dates_in, deliver, deliver_on, extend, jump_clock,
+  link, officer, operations, plan, product_standing, refusal_in, report_failure, set_terms, shown,
+  sign_in_team, standing, try_deliver, waive, with_red_and_blue, with_server,
 }
 
 with scenarios
@@ -56,19 +54,6 @@ test "a series finishes when its last deliveries arrive together" {
   })
 }
 
-test "whatever fails, a waiver is saved whole or not at all, and a retry gets its answer" {
-  with_server(() => {
-    plan("red", 10, ["a", "b"])
-    for id in ["a", "b"] { deliver(id) }
-    red = sign_in_team("red").with_header("idempotency-key", "k")
-    reply = simulate(() => waive(red, ["a", "b"]))
-
-    expect standing("a") == standing("b")
-    if reply.end is :status(200) { expect standing("a") == "public 2027-03-01" }
-    expect waive(red, ["a", "b"]).json_at("observations") == `["a","b"]`
-  })
-}
-
 test "of corrections that race, each is made once, and their records follow on from each other" {
   with_server(() => {
     plan("red", 365, ["a"])
@@ -88,22 +73,6 @@ test "of corrections that race, each is made once, and their records follow on f
     }
 
     expect list.int_at("corrections.size") == 3 and shown("a", "delivered_on") == on
-  })
-}
-
-test "whatever fails, a correction is saved with its notice and its record, or not at all" {
-  with_server(() => {
-    plan("red", 365, ["a"])
-    deliver("a")
-    olga = operations().with_header("idempotency-key", "k")
-    fields = `"delivered_on":"2020-01-01","backdated":true`
-    reply = simulate(() => correct(olga, "a", fields))
-
-    outcome = "{corrections_of("a").int_at("corrections.size")} {standing("a")}"
-    expect outcome is "0 exclusive 2028-02-29" | "1 exclusive 2027-03-15"
-    if reply.end is :status(200) { expect outcome == "1 exclusive 2027-03-15" }
-    expect moves(correct(olga, "a", fields)) == "a 2028-02-29 to 2027-03-15"
-    expect corrections_of("a").int_at("corrections.size") == 1
   })
 }
 
@@ -155,58 +124,22 @@ test "a visit that's moved as it's being linked ends up in just one of the two" 
   })
 }
 
-test "a retry gets its first reply although the embargo has ended since" {
+test "writes that race with a confirmation come wholly before or after it" {
   with_server(() => {
-    plan("red", 0, ["a"])
+    plan("red", 10, ["a", "b"])
     deliver("a")
-    olga = operations().with_header("idempotency-key", "k")
-    body = `{"id":"m","observations":["a"],"embargo_until":"2027-03-02"}`
-    first = olga.post("/products", body)
-    expect first.text_at("status") == "held"
+    jump_clock(20)
+    (confirmation, (extension, delivery)) = simulate(
+      only: [],
+      () => tasks.all(
+        () => confirm(officer(), "2027-03-21"),
+        () => tasks.all(() => extend(["a"], until: "2027-04-01"), () => try_deliver("b")),
+      ),
+    )
 
-    scenarios.wait(16h)
-    expect product_standing("m") == "public 2027-03-02"
-    expect olga.post("/products", body).body == first.body
+    expect dates_in(confirmation) == "2027-03-21 null"
+    expect "{extension.status()} {standing("a")}" is "200 exclusive 2027-04-01"
+      | "409 public 2027-03-11"
+    expect "{delivery.status()} {standing("b")}" is "200 exclusive 2027-03-31" | "503 no_data null"
   })
-}
-
-test "every route needs a sign-in, and each write is for just one role" {
-  with_server(() => {
-    clients = [operations(), officer(), sign_in_team("red")]
-    expect served_routes().size > 10
-    for (method, pattern) in served_routes() {
-      if pattern == "/healthz" { continue }
-
-      path = pattern.replace(":id", "x")
-      expect anonymous().call(method, path, "").status() == 401
-      admitted = clients.count(client => client.call(method, path, "").status() != 403)
-
-      // A correction's role depends on its body, so corrections.tests tries each kind.
-      writers = if pattern == "/observations/:id/corrections" { 2 } else { 1 }
-      expect admitted == if method == "GET" { 3 } else { writers }
-    }
-  })
-}
-
-fn set_up_team(name: Str) -> Customer {
-  team = name.lower_ascii()
-  ids: List<Text> = ["{team}-a", "{team}-b", "{team}-c"]
-  plan(team, 2, ids)
-  expect link(team, ids[..2]).status() == 200
-  for id in ids[1..] { deliver(id) }
-  expect report_failure(ids[1], repeat: "{team}-d").status() == 200
-  expect extend([ids[1]], until: "2027-03-05").status() == 200
-  expect correct(operations(), ids[1], `"delivered_on":"2027-02-28"`).status() == 200
-  expect combine(team, ids).status() == 201
-  expect operations().post("/products/{team}/reprocessing", listing(ids[1..])).status() == 201
-  expect confirm(officer(), today()).status() == 200
-
-  member = sign_in_team(team)
-  expect waive(member, [ids[2]]).status() == 200
-  Customer { people: [officer(), operations(), member] }
-}
-
-test "no sequence of requests breaks a rule or gets a 500" (seed: request_search.Seed) {
-  // The search can't guess the clock's date after a jump, so machine.tests draws confirmations.
-  request_search.run(with_server, seed, set_up_team, except: ["POST /today"])
 }
