@@ -1,17 +1,31 @@
 // A disk that's full or failing, alone and together with stops and a clock that jumps.
 import random
 import server/scenarios {
-  DiskFault, becomes_true, checkpoint, day, kill, move_clock, power_loss, program_is_running,
-  served_routes, set_disk_fault, start, wait,
+  DiskFault, becomes_true, checkpoint, day, kill, main_host, move_clock, power_loss,
+  program_is_running, served_routes, set_disk_fault, start, wait,
 }
 import ./comparisons { date }
 import ./helpers {
-  before_first_start, clear_disk, confirm, correct, dates, dates_in, deliver, extend, fill_disk,
-  jump_clock, officer, operations, pass_days, plan, restart, set_terms, sign_in_team, standing,
-  today, try_observe, waive, with_server,
+  before_first_start, confirm, correct, dates, dates_in, deliver, deliver_on, extend, jump_clock,
+  officer, operations, pass_days, plan, refusal_in, restart, set_terms, sign_in_team, standing,
+  today, try_observe, waive, with_red_and_blue, with_server,
 }
 
 with scenarios
+
+// Without the store's reserve, nothing at all can be written.
+fn fill_disk(has_reserve: Bool = true) {
+  if has_reserve {
+    main_host().edit_disk(disk => disk.free_bytes = 0)
+  } else {
+    set_disk_fault(:full, optional: true)
+  }
+}
+
+fn clear_disk() {
+  main_host().edit_disk(disk => disk.free_bytes = 1 << 40)
+  set_disk_fault(:ok)
+}
 
 test "a full disk refuses writes, but doesn't hold up a release" {
   with_server(() => {
@@ -91,23 +105,53 @@ test "a release waits while the date can't be saved at all, and follows when it 
   })
 }
 
+test "after 8 days on which nothing can be written, the date has to be confirmed" {
+  with_red_and_blue(["a"], () => {
+    expect deliver_on("a", "2027-02-04").text_at("release_on") == "2027-03-06"
+    set_disk_fault(:full)
+    for _ in 0..8 { pass_days(1) }
+    set_disk_fault(:ok)
+    wait(1m)
+
+    expect dates() == "2027-03-01 2027-03-09" and standing("a") == "exclusive 2027-03-06"
+    expect refusal_in(try_observe("red", "b")) == "503 date_unconfirmed"
+    expect confirm(officer(), "2027-03-09").status() == 200
+    expect standing("a") == "public 2027-03-06"
+  })
+}
+
+test "the server starts though nothing can be written, and a release waits until it can" {
+  with_server(() => {
+    plan("red", 1, ["a"])
+    deliver("a")
+    set_disk_fault(:full)
+    restart(days_later: 1)
+    expect program_is_running() and standing("a") == "exclusive 2027-03-02"
+
+    set_disk_fault(:ok)
+    expect becomes_true(2m, () => standing("a") == "public 2027-03-02")
+  })
+}
+
 test "the server starts on a full disk, and a release follows when there's room" {
   with_server(() => {
     plan("red", 1, ["a"])
     deliver("a")
-    has_reserve = each(false, true)
-    if has_reserve { fill_disk() } else { set_disk_fault(:full) }
-    restart(days_later: 1)
-    expect program_is_running()
 
     // Whether a starting store can use its reserve to save the day depends on its journal's size.
-    if has_reserve and today() == "2027-03-02" {
+    // It can with about 1 to 100 more observations, so the run with 20 has to.
+    extra = each(0, 20, 200)
+    for i in 0..extra { expect try_observe("red", "v{i}").status() == 201 }
+    fill_disk()
+    restart(days_later: 1)
+    expect program_is_running()
+    if extra == 20 or today() == "2027-03-02" {
       expect standing("a") == "public 2027-03-02"
     } else {
       expect standing("a") == "exclusive 2027-03-02"
     }
 
-    if has_reserve { clear_disk() } else { set_disk_fault(:ok) }
+    clear_disk()
     expect becomes_true(2m, () => standing("a") == "public 2027-03-02")
   })
 }
@@ -133,16 +177,19 @@ test "a disk that fails during the very first start doesn't leave the server wit
 test "whatever happens to its machine, the server answers, and its date catches up when it can" {
   set_time_limit(5m)
   var rng = random.new(each(0..40))
+
+  // The reserve usually saves the day, so it's the runs without one that fall over 7 days behind.
+  (has_reserve, longest_step) = each((true, 3), (false, 7))
   with_server(() => {
     var clock = 0, latest = 0, shown = today()
     for _ in 0..10 {
       (is_full, is_stopped) = (rng.below(2) == 0, rng.below(2) == 0)
-      if is_full { fill_disk() } else { clear_disk() }
+      if is_full { fill_disk(has_reserve) } else { clear_disk() }
       if is_stopped {
         if rng.below(2) == 0 { kill() } else { power_loss() }
       }
 
-      days = rng.below(5) - 1
+      days = rng.below(longest_step + 2) - 1
       move_clock(day * days)
       clock += days
       latest = max(latest, clock)

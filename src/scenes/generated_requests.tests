@@ -28,6 +28,6 @@ fn set_up_team(name: Str) -> Customer {
 }
 
 test "no sequence of requests breaks a rule or gets a 500" (seed: request_search.Seed) {
-  // The search can't guess the clock's date after a jump, so machine.tests draws confirmations.
+  // The search can't guess the clock's date after a jump, so clock_jumps.tests draws confirmations.
   request_search.run(with_server, seed, set_up_team, except: ["POST /today"])
 }

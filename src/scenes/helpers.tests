@@ -2,7 +2,7 @@
 // clock, starting on the morning of 2027-03-01.
 import json { Json }
 import server/scenarios {
-  Reply, TestClient, as_user, day, kill, main_host, move_clock, power_loss, start, wait,
+  Reply, TestClient, as_user, day, kill, move_clock, power_loss, start, wait,
 }
 import ../main
 
@@ -78,11 +78,6 @@ pub fn pass_days(count: Int) {
   jump_clock(min(count, 7))
   if count > 7 { pass_days(count - 7) }
 }
-
-// Unlike set_disk_fault(:full), this leaves the store its reserve.
-pub fn fill_disk() { main_host().edit_disk(disk => disk.free_bytes = 0) }
-
-pub fn clear_disk() { main_host().edit_disk(disk => disk.free_bytes = 1 << 40) }
 
 pub fn try_observe(program: Str, id: Str) -> Reply {
   operations().post("/observations", json.object().put("id", id).put("program", program).finish())
