@@ -16,7 +16,8 @@ pub type Fix =
   | extended_until(Day?)
   | program(Name)
 
-// An entry is corrected by the role that makes it.
+// Who may ask for it. Operations record a visit's program, but a new one changes its terms and its
+// team, so that's for the policy officer.
 pub fn Fix.role(self) -> Role {
   match self {
     :delivered_on(_, _) | :failure | :series => :operations

@@ -101,7 +101,7 @@ fn require_exclusive(caller: web.Client) {
 
 fn require_conflict(caller: web.Client, path: Url, body: Str) {
   sent = caller.send(path, web.Request { method: "POST", body: :json(body) })
-  if sent.status() != some(409) { panic("a request over a limit wasn't refused") }
+  if sent.status() != some(409) { panic("a request that should conflict didn't get 409") }
 }
 
 fn correct(caller: web.Client, observation: Int, fields: Str, moved: Int) {
@@ -123,7 +123,10 @@ fn correct_series(operations: web.Client) {
   )
   correct(operations, ancient, `"series":null,"preview":true`, moved: program_size - 2)
   correct(operations, ancient, `"series":null`, moved: program_size - 2)
+}
 
+// Puts back the old visit that `correct_series` unlinked, which mustn't release the others.
+fn relink_old_data(operations: web.Client) {
   with_ancient = listing(program_size - list_size).finish()
   timed(
     "link old data",
@@ -190,6 +193,7 @@ fn main() {
   )
 
   correct_series(operations)
+  relink_old_data(operations)
   timed("change the period", () => set_period(36_525))
   timed("fail", () => correct_attempts(operations, officer))
   timed(

@@ -155,7 +155,7 @@ fn sample_body(pattern: Str) -> Text? {
   }
 }
 
-test "while the date is unconfirmed, every write waits but the policy officer's" {
+test "an unconfirmed date holds up operations' and teams' writes, but not terms or extensions" {
   with_server(() => {
     plan("red", 10, ["a"])
     jump_clock(each(8, -8))

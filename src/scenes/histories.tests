@@ -252,6 +252,9 @@ test "the server agrees with an archive that's run a day at a time" (steps: [Ste
 test "the server agrees with the archive over a hundred fixed histories" with scenarios {
   set_time_limit(5m)
   var rng = random.new(each(0..100))
+
+  // These try the basic rules, so no correction undoes an entry, and no embargo hides a product's
+  // date. The next two tests add those steps.
   choices = Step.all.filter(step => step is not :correct | :embargo)
   steps = List.filled_by(30, _ => choices[rng.below(choices.size)])
   run_history(steps, edit rng)
@@ -262,6 +265,8 @@ test "the server agrees with the archive over sixty histories with many correcti
   set_time_limit(5m)
   var rng = random.new(each(0..60))
   kinds: List<Step> = [:deliver, :fail_visit, :link, :extend, :wait]
+
+  // An embargo could hide what a correction does to a product's date. The next test mixes the two.
   choices = kinds + Step.all.filter(step => step is not :embargo) + List.filled(10, Step.correct)
   run_history(List.filled_by(40, _ => choices[rng.below(choices.size)]), edit rng)
 }

@@ -7,11 +7,13 @@ import ./helpers {
 
 with scenarios
 
-// The last build without corrections wrote these on 2027-01-08. The journal's padding is cut off.
-const old_store = embed "old_store/"
+// Commit b65c7d4, the last build without corrections, wrote these on 2027-01-08. The journal's
+// padding is cut off.
+const store_before_corrections = embed "store_before_corrections/"
 
-// The last build that couldn't correct a program wrote these, in the same way.
-const embargo_store = embed "embargo_store/"
+// Commit 48c0615 wrote these in the same way. It had corrections and embargoes, and was the last
+// build that couldn't move a visit to another program.
+const store_before_program_moves = embed "store_before_program_moves/"
 
 fn with_store(store: [(Str, [u8])], scene: fn()) {
   paths = store.map(((name, _)) => "data/{name}")
@@ -24,7 +26,7 @@ fn with_store(store: [(Str, [u8])], scene: fn()) {
 }
 
 test "data from before corrections and embargoes opens with the same dates, and can use both" {
-  with_store(old_store, () => {
+  with_store(store_before_corrections, () => {
     expect standing("a") == "awaiting_series 2028-04-17" and shown("a", "waiting_for") == "b2"
     expect standing("c") == "exclusive 2208-06-01" and shown("c", "notice_until") == "null"
     expect standing("ancient") == "public 2027-01-08"
@@ -48,7 +50,7 @@ test "data from before corrections and embargoes opens with the same dates, and 
 }
 
 test "a version that's already saved shows its inherited embargo, and older records still read" {
-  with_store(embargo_store, () => {
+  with_store(store_before_program_moves, () => {
     expect standing("a") == "exclusive 2027-01-22"
       and product_standing("n") == "held 2027-06-01 by a"
     expect operations().get("/products/n").text_at("products.0.inherited_embargo_until")
