@@ -2,7 +2,7 @@
 import server/scenarios
 import ./helpers {
   correct, deliver, deliver_on, link, moves, operations, pass_days, plan, refusal_in,
-  report_failure, shown, standing, with_server,
+  report_failure, shown, standing, with_red_and_blue, with_server,
 }
 
 with scenarios
@@ -83,5 +83,21 @@ test "correcting public data moves the rest of its series, and an empty series i
 
     plan("blue", 10, ["other"])
     expect link("s", ["other"]).text_at("program") == "blue"
+  })
+}
+
+test "a mistyped repeat holds its series until it's unlinked too" {
+  with_red_and_blue(["v", "w"], () => {
+    expect link("s", ["v", "w"]).status() == 200
+    deliver("v")
+    expect report_failure("w", repeat: "typo").status() == 200
+    expect correct(operations(), "w", `"failure":null`).status() == 200
+    expect refusal_in(report_failure("w", repeat: "typo")) == "409 id_taken"
+
+    expect report_failure("w", repeat: "w2").status() == 200
+    deliver("w2")
+    expect standing("v") == "awaiting_series 2028-03-30" and shown("v", "waiting_for") == "typo"
+    expect moves(correct(operations(), "typo", `"series":null`))
+      == "v 2028-03-30 to 2027-03-31, w2 2028-03-30 to 2027-03-31"
   })
 }

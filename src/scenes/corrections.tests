@@ -2,7 +2,7 @@ import server/scenarios
 import ./helpers {
   combine, correct, corrections_of, deliver, extend, jump_clock, link, moves, officer, operations,
   pass_days, plan, product_standing, refusal_in, restart_after_power_loss, shown, standing,
-  with_server,
+  with_red_and_blue, with_server,
 }
 
 with scenarios
@@ -47,6 +47,15 @@ test "a wrong delivery is previewed and withdrawn, and its record is shown for w
     deliver("b")
     for id in ["a", "b"] { expect standing(id) == "exclusive 2028-03-04" }
     expect product_standing("m") == "held 2028-03-04 by a"
+  })
+}
+
+test "preview counts only in the body" {
+  with_red_and_blue(["a"], () => {
+    deliver("a")
+    body = `{"reason":"typo","delivered_on":null}`
+    expect operations().post("/observations/a/corrections?preview=true", body).status() == 200
+    expect standing("a") == "no_data null" and corrections_of("a").int_at("corrections.size") == 1
   })
 }
 

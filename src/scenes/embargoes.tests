@@ -288,3 +288,11 @@ test "a correction's notice holds a product whose embargo ends sooner" {
     expect product_standing("n") == "held 2027-03-20 by a"
   })
 }
+
+test "another team can see an embargoed product" {
+  with_red_and_blue(["a"], () => {
+    deliver("a")
+    version = record("m", until: "2027-06-01")
+    expect sign_in_team("blue").get("/products/m").json_at("products") == "[{version.body}]"
+  })
+}

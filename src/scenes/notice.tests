@@ -1,8 +1,9 @@
 // The notice that a link or a change of terms gives.
 import server/scenarios
 import ./helpers {
-  combine, correct, corrections_of, deliver, deliver_on, jump_clock, link, operations,
-  product_standing, set_terms, shown, sign_in_team, standing, waive, with_red_and_blue,
+  combine, confirm, correct, corrections_of, deliver, deliver_on, extend, jump_clock, link, officer,
+  operations, pass_days, product_standing, refusal_in, set_terms, shown, sign_in_team, standing,
+  waive, with_red_and_blue,
 }
 
 with scenarios
@@ -60,5 +61,46 @@ test "while the date is unconfirmed, new terms give notice from the saved one" {
     jump_clock(each(20, -20))
     expect set_terms("red", "red", period: 0).status() == 200
     expect standing("a") == "exclusive 2027-03-15"
+  })
+}
+
+test "confirming a jump can use up the notice of new terms, which /releases shows beforehand" {
+  with_red_and_blue(["a", "b"], () => {
+    for id in ["a", "b"] { deliver(id) }
+    jump_clock(20)
+    expect set_terms("red", "red", period: 0, limit: 365).status() == 200
+    expect extend(["b"], until: "2027-04-01").status() == 200
+    due = officer().get("/releases?through=2027-03-21")
+    expect due.int_at("releases.size") == 1 and due.text_at("releases.0.observation.id") == "a"
+
+    expect confirm(officer(), "2027-03-21").status() == 200
+    expect standing("a") == "public 2027-03-15" and standing("b") == "exclusive 2027-04-01"
+  })
+}
+
+test "a notice stays as it is through the same terms, the same link and a new team" {
+  with_red_and_blue(["a"], () => {
+    deliver("a")
+    expect link("s", ["a"]).status() == 200
+    expect set_terms("red", "red", period: 0, limit: 365).status() == 200
+
+    pass_days(5)
+    expect set_terms("red", "red", period: 0, limit: 365).status() == 200
+    expect link("s", ["a"]).status() == 200
+    expect set_terms("red", "blue", period: 0, limit: 365).status() == 200
+    expect standing("a") == "exclusive 2027-03-15" and shown("a", "notice_until") == "2027-03-15"
+
+    expect refusal_in(waive(sign_in_team("red"), ["a"])) == "403 not_yours"
+    expect waive(sign_in_team("blue"), ["a"]).status() == 200
+    expect standing("a") == "public 2027-03-06" and shown("a", "notice_until") == "2027-03-15"
+  })
+}
+
+test "a delivery gives no notice, so a backdated one can release the rest of its series" {
+  with_red_and_blue(["v", "w", "old"], () => {
+    expect link("s", ["v", "w", "old"]).status() == 200
+    expect deliver_on("v", "2026-12-31", backdated: true).text_at("release_on") == "2028-01-30"
+    expect deliver_on("old", "2025-01-01", backdated: true).status() == 200
+    expect standing("v") == "public 2027-03-01" and shown("v", "notice_until") == "null"
   })
 }

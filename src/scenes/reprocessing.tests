@@ -1,7 +1,7 @@
 import server/scenarios { Reply }
 import ./helpers {
-  combine, deliver, listing, operations, pass_days, plan, product_standing, refusal_in, standing,
-  with_server,
+  combine, deliver, listing, operations, pass_days, plan, product_standing, refusal_in,
+  report_failure, standing, with_red_and_blue, with_server,
 }
 
 with scenarios
@@ -57,5 +57,18 @@ test "a product that's made from another waits for the version that it used" {
     expect combine_b_with_mosaic("deep", version: 2).json_at("observations") == `["a","b","x"]`
     expect product_standing("deep") == "held 2027-03-11 by x"
     expect combine_b_with_mosaic("bad", version: 3).status() == 404
+  })
+}
+
+test "a product of a visit that failed with no data has to be made again from the repeat" {
+  with_red_and_blue(["a"], () => {
+    expect combine("m", ["a"]).status() == 201
+    expect report_failure("a", repeat: "a2").status() == 200
+    deliver("a2")
+    expect product_standing("m") == "held null by a"
+
+    expect operations().post("/products/m/reprocessing", listing(["a2"])).int_at("version") == 2
+    expect product_standing("m") == "held 2027-03-31 by a2"
+    expect operations().get("/products/m").json_at("products.1.release_on") == "null"
   })
 }
