@@ -1,5 +1,4 @@
 // The routes by which staff correct a wrong entry, and the record that's kept of it.
-import error
 import json { Json, RawJson, encode_raw }
 import server/http { Request, Response, SignedIn }
 import server/verbs { Verbs }
@@ -8,6 +7,7 @@ import ./days { Day }
 import ./entries { Fix }
 import ./notice
 import ./records { Correction, Effect, Failure, Name, Reason }
+import ./refusals
 import ./schedule { Observations }
 import ./state { database, save, State }
 import ./views { Paging }
@@ -73,11 +73,9 @@ data NewCorrection is Json {
 }
 
 fn NewCorrection.fix(self) -> Fix {
-  if @failure is some(some(_)) { fail only_withdrawn("failure") }
-  if @series is some(some(_)) { fail only_withdrawn("series") }
-  if @program is some(none) {
-    fail error.with_field(error.bad_request("can't be null"), "program")
-  }
+  if @failure is some(some(_)) { fail refusals.bad_field(:not_null, "failure") }
+  if @series is some(some(_)) { fail refusals.bad_field(:not_null, "series") }
+  if @program is some(none) { fail refusals.bad_field(:null, "program") }
 
   var fixes = List<Fix>()
   if @delivered_on is some(on) { fixes.push(:delivered_on(on, @backdated)) }
@@ -86,14 +84,8 @@ fn NewCorrection.fix(self) -> Fix {
   if @extended_until is some(until) { fixes.push(:extended_until(until)) }
   if @program is some(some(program)) { fixes.push(:program(program)) }
 
-  [fix] = fixes else fail error.bad_request(
-    "Send exactly one of delivered_on, failure, series, extended_until and program."
-  )
+  [fix] = fixes else fail refusals.not_one_entry()
   fix
-}
-
-fn only_withdrawn(field: Str) -> error.Error {
-  error.with_field(error.bad_request("can only be null"), field)
 }
 
 fn submit(staff: AnyStaff, request: Request, id: Name, new: NewCorrection) -> Response {

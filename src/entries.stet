@@ -1,5 +1,4 @@
 // Puts an observation's wrong entry right. The caller then has to work out the dates again.
-import error
 import ./access { Role }
 import ./days { Day }
 import ./observations { check_delivery_date, check_room }
@@ -155,10 +154,7 @@ fn amend_extension(edit state: State, id: Name, now: Day?) -> Amended {
   observation = state.observation(id)
   was = observation.extended_until else fail refusals.conflict(:nothing_to_correct, id)
   if now == was { fail refusals.conflict(:nothing_to_correct, id) }
-  if now is some(until) and until <= state.today {
-    fail error.with_field(error.bad_request("must be in the future"), "extended_until")
-  }
-
+  refusals.check_in_future("extended_until", now, state.today)
   if observation.is_public(state.today) { fail refusals.conflict(:already_public, id) }
 
   state.observations.put(id, Observation { ..observation, extended_until: now })

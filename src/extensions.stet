@@ -1,5 +1,4 @@
 // The route by which the policy officer gives a team more time.
-import error
 import json { Json }
 import server/http { Request, Response }
 import server/verbs { Verbs }
@@ -28,9 +27,7 @@ fn extend(edit state: State, extension: Extension) {
   claim if succeeds { schedule.is_kept(old state, state) }
 
   Extension { observations, until } = extension
-  if until <= state.today {
-    fail error.with_field(error.bad_request("must be in the future"), "until")
-  }
+  refusals.check_in_future("until", until, state.today)
 
   var groups = Set<Group>()
   for id in observations {

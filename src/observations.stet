@@ -1,5 +1,4 @@
 // The routes by which operations staff record observations and what happens to them.
-import error
 import json { Json }
 import server/http { Request, Response, SignedIn }
 import server/verbs { Verbs }
@@ -85,14 +84,8 @@ fn mark_delivered(edit state: State, id: Name, delivery: Delivery) {
 
 // `field` is what the request calls the date.
 pub fn check_delivery_date(id: Str, field: Str, on: Day, is_backdated: Bool, today: Day) {
-  if on > today {
-    fail error.with_field(error.bad_request("can't be in the future"), field)
-  }
-
-  if on < 0 {
-    fail error.with_field(error.bad_request("can't be before 1970"), field)
-  }
-
+  if on > today { fail refusals.bad_field(:in_future, field) }
+  if on < 0 { fail refusals.bad_field(:before_1970, field) }
   if today - on > max_trusted_age and not is_backdated { fail refusals.conflict(:old_delivery, id) }
 }
 
@@ -106,7 +99,7 @@ fn record_failure(
   id: Name,
   report: FailureReport,
 ) -> Response {
-  repeat = error.check_field("repeat", report.repeat, "is needed, and is null if there's no repeat")
+  repeat = report.repeat else fail refusals.bad_field(:missing_repeat, "repeat")
   save(request, staff.caller, (state, _) => {
     mark_failed(edit state, id, repeat)
     http.json_of(200, views.observation(state, id))

@@ -1,5 +1,4 @@
 // The routes for products, which combine observations from any number of programs.
-import error
 import format
 import json { Json }
 import server/http { Request, Response, SignedIn }
@@ -110,9 +109,7 @@ fn add_version(
   claim if embargo_until is some(until) and until <= state.today { fails }
   claim state.today == (old state).today and identical(state.observations, (old state).observations)
 
-  if embargo_until is some(until) and until <= state.today {
-    fail error.with_field(error.bad_request("must be in the future"), "embargo_until")
-  }
+  refusals.check_in_future("embargo_until", embargo_until, state.today)
 
   sources = sources_of(state, inputs)
   for id in sources {
@@ -142,8 +139,7 @@ fn sources_of(state: State, inputs: Inputs) -> Names {
     sources.extend(state.product((input.id, input.version)).sources)
   }
 
-  Names.of(sources.keys().sorted())
-    else fail error.bad_request("A product is made from 1 to 1,000 observations in all.")
+  Names.of(sources.keys().sorted()) else fail refusals.wrong_source_count()
 }
 
 // They're every listed observation and every source of each listed product, and nothing else.

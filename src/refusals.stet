@@ -2,6 +2,7 @@
 import error
 import json { Json }
 import server/http { Request, Response }
+import ./days { Day }
 
 pub table Conflict   | explanation: Str {
   id_taken           | "is already in use"
@@ -30,6 +31,34 @@ pub fn unknown(kind: Str, id: Str) -> error.Error {
 
 pub fn not_yours(id: Str) -> error.Error {
   about(id, "belongs to another team", error.forbidden(code: "not_yours"))
+}
+
+pub table BadField | explanation: Literal {
+  in_future        | "can't be in the future"
+  not_in_future    | "must be in the future"
+  before_1970      | "can't be before 1970"
+  null             | "can't be null"
+  not_null         | "can only be null"
+  missing_repeat   | "is needed, and is null if there's no repeat"
+}
+
+pub fn bad_field(reason: BadField, field: Str) -> error.Error {
+  error.with_field(error.bad_request("{reason.explanation}"), field)
+}
+
+// Refuses a field whose day, if it has one, isn't after today.
+pub fn check_in_future(field: Str, day: Day?, today: Day) {
+  if day is some(sent) and sent <= today { fail bad_field(:not_in_future, field) }
+}
+
+pub fn not_one_entry() -> error.Error {
+  error.bad_request(
+    "Send exactly one of delivered_on, failure, series, extended_until and program."
+  )
+}
+
+pub fn wrong_source_count() -> error.Error {
+  error.bad_request("A product is made from 1 to 1,000 observations in all.")
 }
 
 pub fn wrong_date() -> error.Error {
