@@ -6,7 +6,8 @@ import server/jobs
 import server/verbs { Verbs }
 import ./access { PolicyOfficer }
 import ./days { Day, day_of }
-import ./state { begin_day, catch_up, database, save_even_if_unconfirmed, State }
+import ./saving { save_even_if_unconfirmed }
+import ./state { begin_day, catch_up, database, State }
 
 pub fn add_routes(edit router: http.Router<Text>) {
   router.read("GET /today", show)

@@ -8,8 +8,9 @@ import ./entries { Fix }
 import ./notice
 import ./records { Correction, Effect, Failure, Name, Reason }
 import ./refusals
+import ./saving { save }
 import ./schedule { Observations }
-import ./state { database, save, State }
+import ./state { database, State }
 import ./views { Paging }
 
 pub fn add_routes(edit router: http.Router<Text>) {

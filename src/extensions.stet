@@ -6,8 +6,10 @@ import ./access { PolicyOfficer }
 import ./days { Day }
 import ./records { Group, Names, Observation }
 import ./refusals
+import ./rescheduling { reschedule_without_notice }
+import ./saving { save_even_if_unconfirmed }
 import ./schedule
-import ./state { save_even_if_unconfirmed, State }
+import ./state { State }
 import ./views { ObservationView }
 
 pub fn add_routes(edit router: http.Router<Text>) { router.write("POST /extensions", grant) }
@@ -50,5 +52,5 @@ fn extend(edit state: State, extension: Extension) {
   }
 
   prove schedule.disturbs_only(old state, state, groups.keys())
-  state.reschedule(groups.keys())
+  reschedule_without_notice(edit state, groups.keys())
 }

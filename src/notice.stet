@@ -3,6 +3,7 @@
 import ./days { Day }
 import ./holds { is_public_on }
 import ./records { Group, Observation, Product, Release }
+import ./rescheduling { reschedule_without_notice }
 import ./schedule { Observations }
 import ./state { State }
 
@@ -30,7 +31,7 @@ pub fn reschedule(edit state: State, earlier: Observations, groups: [Group]) -> 
     }
   }
 
-  state.reschedule(groups)
+  reschedule_without_notice(edit state, groups)
   spec rescheduled = state
   ids = ids_in(state, groups)
   give(edit state, earlier, ids)

@@ -6,8 +6,10 @@ import ./access { Operations }
 import ./days { Day }
 import ./records { Name, Observation }
 import ./refusals
+import ./rescheduling { reschedule_without_notice }
+import ./saving { save }
 import ./schedule
-import ./state { database, save, State }
+import ./state { database, State }
 import ./views { ObservationView }
 
 // A change to a program's terms may rewrite all of these while other writers wait.
@@ -79,7 +81,7 @@ fn mark_delivered(edit state: State, id: Name, delivery: Delivery) {
   check_delivery_date(id, "on", on, delivery.backdated, state.today)
   observation.delivered_on = on
   state.observations.put(id, observation)
-  state.reschedule([observation.group(id)])
+  reschedule_without_notice(edit state, [observation.group(id)])
 }
 
 // `field` is what the request calls the date.
@@ -122,7 +124,7 @@ fn mark_failed(edit state: State, id: Name, repeat: Name?) {
   }
 
   state.observations.put(id, failed)
-  state.reschedule([failed.group(id)])
+  reschedule_without_notice(edit state, [failed.group(id)])
 }
 
 // Reprocessed data comes from the same exposures, so it keeps their dates.

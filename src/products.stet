@@ -8,7 +8,8 @@ import ./days { Day, later_of }
 import ./holds { is_embargoed_on, is_free, is_public_on }
 import ./records { Name, Names, Product, ProductKey }
 import ./refusals
-import ./state { database, save, State }
+import ./saving { save }
+import ./state { database, State }
 import ./views { Paging, ProductView, Version }
 
 // A reply may list all the products that one observation releases.

@@ -5,8 +5,9 @@ import server/verbs { Verbs }
 import ./access { PolicyOfficer }
 import ./notice
 import ./records { Days, Group, Name, Program }
+import ./saving { save_even_if_unconfirmed }
 import ./schedule
-import ./state { database, save_even_if_unconfirmed, State }
+import ./state { database, State }
 
 pub fn add_routes(edit router: http.Router<Text>) {
   router.read("GET /programs/:id", show)

@@ -8,8 +8,9 @@ import ./notice
 import ./policy
 import ./records { Name, Names, Observation, series_group }
 import ./refusals
+import ./saving { save }
 import ./schedule
-import ./state { database, save, State }
+import ./state { database, State }
 
 pub fn add_routes(edit router: http.Router<Text>) {
   router.read("GET /series/:id", show)

@@ -1,6 +1,7 @@
 // These break each rule in `State.rules` on purpose. The routes never do, so nothing else would
 // notice if a rule were weakened.
 import ./records { Change, Name, Release }
+import ./rescheduling { reschedule_without_notice }
 
 fn released_on(day: Day, is_waived: Bool = false) -> Release {
   Release { clock_start: 0, on: day, is_waived }
@@ -147,7 +148,7 @@ test "a notice outlasts a shorter period, and gives way to a longer one" {
   var state = sample()
   for (period_days, due) in [(0, 15), (16, 16), (14, 15)] {
     state.programs.put("p", Program { team: "red", period_days, series_limit_days: 0 })
-    state.reschedule([state.observation("noticed").group("noticed")])
+    reschedule_without_notice(edit state, [state.observation("noticed").group("noticed")])
     expect state.observation("noticed").release == released_on(Day(due))
   }
 }

@@ -6,7 +6,7 @@ import server/http { Request, Response }
 import server/verbs { Verbs }
 import ./access { PolicyOfficer }
 import ./records { Name }
-import ./state { save_even_if_unconfirmed }
+import ./saving { save_even_if_unconfirmed }
 
 pub fn add_routes(edit router: http.Router<Text>) { router.write("POST /teams/:id/key", issue_key) }
 

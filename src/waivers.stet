@@ -6,8 +6,9 @@ import ./access { Team }
 import ./holds { is_embargoed_on, is_free, is_public_on }
 import ./records { Name, Names, Observation, Product, ProductKey, Release, team_user }
 import ./refusals
+import ./saving { save }
 import ./schedule
-import ./state { save, State }
+import ./state { State }
 import ./views { Version }
 
 pub fn add_routes(edit router: http.Router<Text>) { router.write("POST /waivers", submit) }
