@@ -86,6 +86,12 @@ fn waive(edit state: State, user_id: Str, chosen: [Name]) -> List<Text> {
     }
   }
 
+  // What State.rules asks of a release that's waived.
+  claim every id: Text {
+    state.observations.row(id) == (old state).observations.row(id)
+      or (may_waive(old state, user_id, id) and is_newly_waived(old state, state, id))
+  }
+
   claim if succeeds { schedule.is_kept(old state, state) }
 
   var released = List<Text>()
@@ -109,6 +115,13 @@ fn waive(edit state: State, user_id: Str, chosen: [Name]) -> List<Text> {
     state.today,
   )
   released
+}
+
+spec fn is_newly_waived(was: State, now: State, id: Str) -> Bool {
+  was.observations.row(id) is some(row)
+    and now.observations.row(id)?.release is some(release)
+    and release.is_waived
+    and now.observations.row(id) == Observation { ..row, release }
 }
 
 spec fn may_waive(state: State, user_id: Str, id: Str) -> Bool {
