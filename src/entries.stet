@@ -6,6 +6,7 @@ import ./records { Change, Group, Name, Observation, series_group }
 import ./refusals
 import ./schedule
 import ./state { State }
+import ./visits
 
 // What a correction asks for. With no date, it withdraws the entry.
 pub type Fix =
@@ -120,28 +121,7 @@ fn unlink(edit state: State, id: Name) -> Amended {
   observation = state.observation(id)
   was = observation.series else fail refusals.conflict(:nothing_to_correct, id)
 
-  members = state.members(series_group(was))
-  spec rows = state.observations
-  for done, (member_id, member) in members {
-    invariant every other: Text {
-      state.observations.row(other) == rows.row(other)
-        or (rows.row(other) is some(row)
-          and row.series == was
-          and row.visit(other) == observation.visit(id)
-          and state.observations.row(other) == Observation { ..row, series: none })
-    }
-
-    invariant every i in 0..done {
-      if members[i].1.visit(members[i].0) == observation.visit(id) {
-        state.observations.row(members[i].0)?.series is none
-      }
-    }
-
-    if member.visit(member_id) == observation.visit(id) {
-      state.observations.put(member_id, Observation { ..member, series: none })
-    }
-  }
-
+  visits.place(edit state, id, observation.program, series: none)
   unlinked = Observation { ..observation, series: none }
   Amended { change: :series(was), groups: [series_group(was), unlinked.group(id)] }
 }
@@ -183,23 +163,7 @@ fn move_visit(edit state: State, id: Name, program: Name) -> Amended {
   if observation.series is not none { fail refusals.conflict(:in_series, id) }
 
   visit = observation.group(id)
-  attempts = state.members(visit)
-  check_room(state, program, attempts.size)
-  spec rows = state.observations
-  for done, (attempt_id, attempt) in attempts {
-    invariant every other: Text {
-      state.observations.row(other) == rows.row(other)
-        or (rows.row(other) is some(row)
-          and row.group(other) == visit
-          and row.program == observation.program
-          and state.observations.row(other) == Observation { ..row, program })
-    }
-
-    invariant every i in 0..done { state.observations.row(attempts[i].0)?.program == program }
-
-    if attempt.program != observation.program { panic("a visit's attempts share a program") }
-    state.observations.put(attempt_id, Observation { ..attempt, program })
-  }
-
+  check_room(state, program, state.observations.count_by(it => it.group, visit))
+  visits.place(edit state, id, program, series: none)
   Amended { change: :program(observation.program, program), groups: [visit] }
 }

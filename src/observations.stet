@@ -115,7 +115,7 @@ fn mark_failed(edit state: State, id: Name, repeat: Name?) {
   if failed.failure is not none { fail refusals.conflict(:already_failed, id) }
 
   if repeat is some(repeat_id) {
-    first_attempt = failed.first_attempt else id
+    first_attempt = failed.visit(id)
     attempt = Observation { program: failed.program, series: failed.series, first_attempt }
     add(edit state, repeat_id, attempt)
     failed.failure = :repeated_by(repeat_id)

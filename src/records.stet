@@ -72,7 +72,7 @@ pub type Group = (Text, Text)
 pub fn series_group(series: Str) -> Group { ("series", series) }
 
 pub fn Observation.group(self, id: Str) -> Group {
-  if @series is some(series) { series_group(series) } else { ("visit", @first_attempt else id) }
+  if @series is some(series) { series_group(series) } else { ("visit", @visit(id)) }
 }
 
 // The claims about dates use `group` too, so this says what it has to mean.

@@ -11,6 +11,7 @@ import ./refusals
 import ./saving { save }
 import ./schedule
 import ./state { database, State }
+import ./visits
 
 pub fn add_routes(edit router: http.Router<Text>) {
   router.read("GET /series/:id", show)
@@ -112,19 +113,5 @@ fn join(edit state: State, series: Name, id: Str) {
     fail refusals.conflict(:other_program, id)
   }
 
-  // Every attempt at a visit goes with it.
-  attempts = state.members(observation.group(id))
-  spec rows = state.observations
-  for done, (attempt_id, attempt) in attempts {
-    invariant every other: Text {
-      state.observations.row(other) == rows.row(other)
-        or (rows.row(other) is some(row)
-          and row.group(other) == observation.group(id)
-          and state.observations.row(other) == Observation { ..row, series })
-    }
-
-    invariant every i in 0..done { state.observations.row(attempts[i].0)?.series == series }
-
-    state.observations.put(attempt_id, Observation { ..attempt, series })
-  }
+  visits.place(edit state, id, observation.program, series)
 }
