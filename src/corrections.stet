@@ -5,7 +5,7 @@ import server/verbs { Verbs }
 import ./access { AnyStaff, require_role }
 import ./days { Day }
 import ./entries { Fix }
-import ./notice
+import ./notice { reschedule_with_notice }
 import ./records { Correction, Effect, Failure, Name, Reason }
 import ./refusals
 import ./saving { save }
@@ -111,8 +111,8 @@ fn correct(edit state: State, id: Name, fix: Fix, reason: Reason, by: Str) -> Co
 
   earlier = copy state.observations
   amended = entries.amend(edit state, id, fix)
-  affected = notice.reschedule(edit state, earlier, amended.groups)
-  moved = moves_among(affected, earlier, state.observations)
+  reschedule_with_notice(edit state, amended.groups)
+  moved = moves_among(state.ids_in(amended.groups).sorted(), earlier, state.observations)
 
   correction = Correction { observation: id, change: amended.change, reason, by, on: state.today }
   number = state.corrections.size()

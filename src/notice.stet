@@ -9,58 +9,26 @@ import ./state { State }
 
 const notice_period: Day = 14
 
-// Brings these groups' releases up to date after such an edit, and returns their members' ids in
-// order. `earlier` has the observations from before it.
-pub fn reschedule(edit state: State, earlier: Observations, groups: [Group]) -> List<Text> {
-  claim if succeeds {
-    schedule.moves_with_notice(earlier, old state, state, groups)
-  }
-
-  claim if succeeds {
-    every id: Text {
-      result.has(id)
-        == ((old state).observations.row(id) is some(row) and groups.has(row.group(id)))
-    }
-  }
-
+// Brings these groups' releases up to date after such an edit.
+pub fn reschedule_with_notice(edit state: State, groups: [Group]) {
+  claim if succeeds { schedule.moves_with_notice(old state, state, groups) }
   claim if succeeds {
     every was: State {
-      if identical(was.observations, earlier) and schedule.disturbs_only(was, old state, groups) {
-        schedule.is_kept(was, state)
-      }
+      if schedule.disturbs_only(was, old state, groups) { schedule.is_kept(was, state) }
     }
   }
 
+  // The edit has moved no release, so these are still the dates that the teams were given.
+  earlier = copy state.observations
   reschedule_without_notice(edit state, groups)
   spec rescheduled = state
-  ids = ids_in(state, groups)
+  ids = state.ids_in(groups)
   give(edit state, earlier, ids)
   prove every was: State {
-    if identical(was.observations, earlier) and schedule.disturbs_only(was, old state, groups) {
-      schedule.is_kept(was, state)
-    }
+    if schedule.disturbs_only(was, old state, groups) { schedule.is_kept(was, state) }
   } by {
-    schedule.kept_by_notice(was, rescheduled, state, ids)
+    schedule.kept_by_notice(was, earlier, rescheduled, state, ids)
   }
-
-  ids
-}
-
-fn ids_in(state: State, groups: [Group]) -> List<Text> {
-  claim every id: Text {
-    result.has(id) == (state.observations.row(id) is some(row) and groups.has(row.group(id)))
-  }
-
-  var ids = List<Text>()
-  for done, group in groups {
-    invariant every id: Text {
-      ids.has(id) == (state.observations.row(id) is some(row) and groups[..done].has(row.group(id)))
-    }
-
-    ids.append(state.observations.all_with_key(it => it.group, group).keys())
-  }
-
-  ids.sorted()
 }
 
 // Holds back those of these observations that have been brought too far forward since `earlier`.
@@ -94,8 +62,8 @@ pub spec fn hastens_nothing(was: State, now: State) -> Bool {
 pub proof fn hastens_no_product(was: State, now: State, product: Product, day: Day) {
   require hastens_nothing(was, now)
   claim if holds.outlook(was, product) returns planned
-      and holds.outlook(now, product) returns corrected
-      and corrected.release_on == day
+      and holds.outlook(now, product) returns changed
+      and changed.release_on == day
       and Int(day) - Int(was.today) < 14 {
     planned.release_on is some(on) and on <= day
   }

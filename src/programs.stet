@@ -3,7 +3,7 @@ import json { Json }
 import server/http { Request, Response, SignedIn }
 import server/verbs { Verbs }
 import ./access { PolicyOfficer }
-import ./notice
+import ./notice { reschedule_with_notice }
 import ./records { Days, Group, Name, Program }
 import ./saving { save_even_if_unconfirmed }
 import ./schedule
@@ -34,13 +34,16 @@ fn apply_terms(edit state: State, id: Name, program: Program) {
   claim if succeeds { schedule.is_kept(old state, state) }
   claim if succeeds { notice.hastens_nothing(old state, state) }
 
-  // State.rules allows notice only with new terms.
-  if state.programs.get(id) == program { return }
+  groups = put_terms(edit state, id, program)
+  reschedule_with_notice(edit state, groups)
+}
 
-  earlier = copy state.observations
+// Returns the groups whose terms have changed. Terms that are sent again aren't written, so they
+// need no room on the disk.
+fn put_terms(edit state: State, id: Name, program: Program) -> List<Group> {
+  if state.programs.get(id) == program { return [] }
   state.programs.put(id, program)
-  groups = groups_in(state, id)
-  _ = notice.reschedule(edit state, earlier, groups)
+  groups_in(state, id)
 }
 
 fn groups_in(state: State, program: Str) -> List<Group> {

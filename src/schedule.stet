@@ -1,6 +1,6 @@
 // What the saved release dates have to be. Only proofs use this. It speaks of whole tables, and
 // relies on neither the indexes nor the arithmetic in policy.stet.
-part proofs/schedule, proofs/corrections
+part proofs/schedule, proofs/corrections, proofs/notice
 
 import server/store
 import ./days { Day }

@@ -4,9 +4,9 @@ import server/http { Request, Response, SignedIn }
 import server/verbs { Verbs }
 import ./access { Operations }
 import ./days { Day }
-import ./notice
+import ./notice { reschedule_with_notice }
 import ./policy
-import ./records { Name, Names, Observation, series_group }
+import ./records { Group, Name, Names, Observation, series_group }
 import ./refusals
 import ./saving { save }
 import ./schedule
@@ -81,23 +81,29 @@ fn link(staff: Operations, request: Request, id: Name, links: Links) -> Response
 }
 
 fn add_links(edit state: State, series: Name, ids: [Name]) {
+  claim if succeeds { schedule.is_kept(old state, state) }
   claim if succeeds { notice.hastens_nothing(old state, state) }
 
-  // State.rules allows notice only with a new link.
-  if ids.all(id => state.observations.get(id)?.series == series) { return }
-
-  earlier = copy state.observations
-  join_all(edit state, series, ids)
-  _ = notice.reschedule(edit state, earlier, [series_group(series)])
+  groups = join_all(edit state, series, ids)
+  prove schedule.disturbs_only(old state, state, groups)
+  reschedule_with_notice(edit state, groups)
 }
 
-fn join_all(edit state: State, series: Name, ids: [Name]) {
+// Returns the groups that have new members: the series, or none.
+fn join_all(edit state: State, series: Name, ids: [Name]) -> List<Group> {
   claim schedule.joins_whole_groups((old state).observations, state.observations, series)
   claim if succeeds {
     every id in ids { state.observations.row(id)?.series == series }
   }
 
-  for id in ids { join(edit state, series, id) }
+  spec has_newcomer = any id in ids { (old state).observations.row(id)?.series != series }
+  claim if succeeds {
+    if has_newcomer { result == [series_group(series)] } else { result.is_empty() }
+  }
+
+  newcomers = ids.filter(id => state.observations.get(id)?.series != series)
+  for id in newcomers { join(edit state, series, id) }
+  if newcomers.is_empty() { [] } else { [series_group(series)] }
 }
 
 fn join(edit state: State, series: Name, id: Str) {

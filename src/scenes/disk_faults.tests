@@ -7,8 +7,8 @@ import server/scenarios {
 import ./comparisons { date }
 import ./helpers {
   before_first_start, confirm, correct, dates, dates_in, deliver, deliver_on, extend, jump_clock,
-  officer, operations, pass_days, plan, refusal_in, restart, set_terms, sign_in_team, standing,
-  today, try_observe, waive, with_red_and_blue, with_server,
+  link, officer, operations, pass_days, plan, refusal_in, restart, set_terms, sign_in_team,
+  standing, today, try_observe, waive, with_red_and_blue, with_server,
 }
 
 with scenarios
@@ -209,5 +209,15 @@ test "whatever happens to its machine, the server answers, and its date catches 
       earlier = replace(edit shown, today())
       expect earlier <= shown <= date(latest)
     }
+  })
+}
+
+test "terms and links that change nothing need no room on the disk" {
+  with_red_and_blue(["a"], () => {
+    expect link("s", ["a"]).status() == 200
+    fill_disk(has_reserve: false)
+    expect set_terms("red", "red", period: 30, limit: 365).status() == 200
+    expect link("s", ["a"]).status() == 200
+    expect set_terms("red", "red", period: 31, limit: 365).status() == 507
   })
 }
