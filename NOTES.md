@@ -21,7 +21,7 @@
 - A new period applies to data that's already delivered, unless it's public.
 - Nothing is released in the past. If a delivery that's recorded late means that data is overdue, its release date is the day of that change.
 - `POST /extensions` is refused for public data, for a day that isn't in the future, or if it would shorten an earlier one. It may be granted before delivery, and covers only the observations that it lists.
-- A waiver is final. It overrides an extension, and does nothing to public data.
+- A team can only waive delivered data, as often as it likes. A waiver is final, overrides an extension, and does nothing to public data.
 - If the policy officer gives a program to another team, the right to waive goes with it.
 
 ### Series and failures
@@ -42,7 +42,7 @@
 - `notice_until` is still shown after it has passed, after a waiver and while the delivery is withdrawn. It still holds if that delivery is made again.
 
 ### The service's date and the disk
-- If the clock is behind the service's date, the date waits for it, and so do releases.
+- If the clock is behind the service's date, the date waits for it, and so do releases. A lag of up to 7 days is trusted. Deliveries and notices then count from the service's date, which may be before the real day.
 - A store whose clock says 1970-01-01 counts as having no date until it has an observation.
 - A new day is saved before it's shown, and a write that beats the midnight job saves it first. If that write is then refused, its reply has an `x-partly-done` header, though only the date has changed.
 - On a full disk, new days and the policy officer's changes use the store's reserve, which very many of them can use up. Other writes get 507, though previews work. So data can be released although staff tried to record a failure or a link that would have held it, unless the policy officer extends it.
@@ -51,7 +51,9 @@
 ### Refusals
 - While the date is unconfirmed, a write's caller, path and fields' types are checked first. The 503 comes before its other refusals, such as an unknown id, a product with no inputs, an embargo that isn't in the future, or a delivery that's in the future or before 1970.
 - A delivery's date is judged last, so an observation that's unknown or already delivered is refused as that.
-- An embargo that isn't in the future is refused after the product's id is checked, and before its inputs are.
-- A correction is refused for the first of these: a team as its caller, its body, the wrong staff role for its field, an unconfirmed date, an unknown observation, `nothing_to_correct`, its new date or program, and `already_public`.
-- A key is never sent twice, so a retry of the request that issued it gets 409 `already_done`.
-- There's no limit on how often a team may send a waiver.
+- An embargo that isn't in the future is refused after the product's id is checked, and before its inputs are. `embargo_running` comes after every other refusal.
+- A correction is refused for the first of these: a team as its caller, its body, the wrong staff role for its field, an unconfirmed date, an unknown observation, `nothing_to_correct`, its new date or program, and `already_public`. A new program gets 404 if it's unknown, then 409 `in_series`, and then 409 `program_full` if the visit's attempts don't all fit.
+
+### Retries and pages
+- An idempotency key's day goes by the machine's clock, so a jump can cut it short. A retry gets 409 `already_done` if the first reply was over 1 MiB, or held a team's key, which is never sent twice.
+- A `from` that isn't a page's `next` gets the first page. A release whose date changes while the pages are read may be listed twice or missed.
