@@ -82,7 +82,7 @@ Every rule here goes by the service's date, and by the entries that staff saved.
 - A public observation keeps its release date, and a product's version keeps its inputs and its embargo.
 - Each new release date is at least a whole period after the delivery, and no earlier than any extension or notice, unless the observation's own team waived it.
 - Only a correction changes a recorded program, delivery, failure or link, or shortens an extension. Its record is never changed or removed.
-- No correction, link or change of terms brings an observation's release forward to under 14 days away. Only those three give notice, and for 14 days at most.
+- No correction, link or change of terms brings an observation's release forward to under 14 days away, though a delivery that's withdrawn and then made again can. Only those three give notice, and for 14 days at most.
 - The service's date never goes back, or moves ahead of the machine's clock. Once it's set, only the policy officer moves it by more than 7 days. No delivery or correction is saved while the clock is further from it than that.
 
 **The exact dates are proved too, but aren't checked as the server runs** (src/schedule.stet). After each change, every delivered observation that wasn't already public or just waived has the very date that the rules at the top give it, or today's if that has passed. This proof starts from an empty store, so it says nothing of data that an older build saved.
