@@ -6,7 +6,7 @@ import ./access { AnyStaff, require_role }
 import ./days { Day }
 import ./entries { Fix }
 import ./notice { reschedule_with_notice }
-import ./records { Correction, Effect, Failure, Name, Reason }
+import ./records { Correction, Effect, Failure, Group, Name, Reason }
 import ./refusals
 import ./saving { save }
 import ./schedule { Observations }
@@ -112,7 +112,7 @@ fn correct(edit state: State, id: Name, fix: Fix, reason: Reason, by: Str) -> Co
   earlier = copy state.observations
   amended = entries.amend(edit state, id, fix)
   reschedule_with_notice(edit state, amended.groups)
-  moved = moves_among(state.ids_in(amended.groups).sorted(), earlier, state.observations)
+  moved = moves_among(ids_in(state, amended.groups), earlier, state.observations)
 
   correction = Correction { observation: id, change: amended.change, reason, by, on: state.today }
   number = state.corrections.size()
@@ -125,6 +125,23 @@ fn correct(edit state: State, id: Name, fix: Fix, reason: Reason, by: Str) -> Co
   }
 
   view(correction, moved)
+}
+
+fn ids_in(state: State, groups: [Group]) -> List<Text> {
+  claim every id: Text {
+    result.has(id) == (state.observations.row(id) is some(row) and groups.has(row.group(id)))
+  }
+
+  var ids = List<Text>()
+  for done, group in groups {
+    invariant every id: Text {
+      ids.has(id) == (state.observations.row(id) is some(row) and groups[..done].has(row.group(id)))
+    }
+
+    ids.append(state.observations.all_with_key(it => it.group, group).keys())
+  }
+
+  ids.sorted()
 }
 
 fn effect_on(id: Str, was: Observations, now: Observations) -> Effect {

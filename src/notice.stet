@@ -22,23 +22,46 @@ pub fn reschedule_with_notice(edit state: State, groups: [Group]) {
   earlier = copy state.observations
   reschedule_without_notice(edit state, groups)
   spec rescheduled = state
-  ids = state.ids_in(groups)
-  give(edit state, earlier, ids)
+  give(edit state, earlier, groups)
   prove every was: State {
     if schedule.disturbs_only(was, old state, groups) { schedule.is_kept(was, state) }
   } by {
-    schedule.kept_by_notice(was, earlier, rescheduled, state, ids)
+    schedule.kept_by_notice(was, earlier, rescheduled, state, groups)
   }
 }
 
-// Holds back those of these observations that have been brought too far forward since `earlier`.
-fn give(edit state: State, earlier: Observations, ids: [Text]) {
-  claim if succeeds { schedule.has_given_notice(earlier, old state, state, ids) }
+// Holds back whatever in these groups has been brought too far forward since `earlier`.
+fn give(edit state: State, earlier: Observations, groups: [Group]) {
+  claim schedule.has_given_notice(earlier, old state, state, groups)
+
+  for done, group in groups {
+    invariant schedule.has_given_notice(earlier, old state, state, groups[..done])
+
+    give_to_group(edit state, earlier, group)
+  }
+}
+
+fn give_to_group(edit state: State, earlier: Observations, group: Group) {
+  claim schedule.has_given_notice(earlier, old state, state, [group])
 
   full_notice = state.today + notice_period
-  for id in ids {
-    observation = state.observation(id)
+  members = state.members(group)
+  spec rows = state.observations
+  for done, (id, observation) in members {
+    invariant every other: Text {
+      state.observations.row(other) == rows.row(other)
+        or (rows.row(other) is some(row)
+          and row.group(other) == group
+          and schedule.has_due_notice(earlier, state, other, row))
+    }
+
+    invariant every i in 0..done {
+      schedule.has_due_notice(earlier, state, members[i].0, members[i].1)
+    }
+
     due = observation.release else continue
+    if due.on >= full_notice { continue }
+
     earliest = min(earlier.get(id)?.release?.on else full_notice, full_notice)
     if due.on < earliest {
       release = Release { ..due, on: earliest }

@@ -97,20 +97,3 @@ pub fn State.members(self, group: Group) -> List<(Text, Observation)> {
 
   @observations.all_with_key(it => it.group, group).to_list()
 }
-
-pub fn State.ids_in(self, groups: [Group]) -> List<Text> {
-  claim every id: Text {
-    result.has(id) == (@observations.row(id) is some(row) and groups.has(row.group(id)))
-  }
-
-  var ids = List<Text>()
-  for done, group in groups {
-    invariant every id: Text {
-      ids.has(id) == (@observations.row(id) is some(row) and groups[..done].has(row.group(id)))
-    }
-
-    ids.append(@observations.all_with_key(it => it.group, group).keys())
-  }
-
-  ids
-}

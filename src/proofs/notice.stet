@@ -1,31 +1,42 @@
 // The terms and lemmas that connect notice.stet to schedule.stet.
 part of schedule
 
-// Those of `ids` that were sooner than in `earlier`, and under 14 days away, have got notice.
-pub spec fn has_given_notice(earlier: Observations, was: State, now: State, ids: [Text]) -> Bool {
+// Those in `groups` that were sooner than in `earlier`, and under 14 days away, have got notice.
+pub spec fn has_given_notice(
+  earlier: Observations,
+  was: State,
+  now: State,
+  groups: [Group],
+) -> Bool {
   now.today == was.today
     and identical(now.programs, was.programs)
     and now.observations.has_same_origin(was.observations)
     and every id: Text {
-      full_notice = Int(now.today) + 14
-      earliest = if earlier.row(id)?.release is some(planned) {
-        min(Int(planned.on), full_notice)
-      } else {
-        full_notice
-      }
-
-      if ids.has(id)
-          and was.observations.row(id) is some(a)
-          and a.release is some(due)
-          and Int(due.on) < earliest {
-        now.observations.row(id) is some(b)
-          and b.notice_until is some(on)
-          and Int(on) == earliest
-          and b == Observation { ..a, notice_until: on, release: Release { ..due, on } }
+      if was.observations.row(id) is some(row) and groups.has(row.group(id)) {
+        has_due_notice(earlier, now, id, row)
       } else {
         now.observations.row(id) == was.observations.row(id)
       }
     }
+}
+
+// The observation `id` is now `row` with just the notice that it needed, if any.
+pub spec fn has_due_notice(earlier: Observations, now: State, id: Text, row: Observation) -> Bool {
+  full_notice = Int(now.today) + 14
+  earliest = if earlier.row(id)?.release is some(planned) {
+    min(Int(planned.on), full_notice)
+  } else {
+    full_notice
+  }
+
+  if row.release is some(due) and Int(due.on) < earliest {
+    now.observations.row(id) is some(held)
+      and held.notice_until is some(on)
+      and Int(on) == earliest
+      and held == Observation { ..row, notice_until: on, release: Release { ..due, on } }
+  } else {
+    now.observations.row(id) == row
+  }
 }
 
 pub proof fn kept_by_notice(
@@ -33,9 +44,9 @@ pub proof fn kept_by_notice(
   earlier: Observations,
   rescheduled: State,
   now: State,
-  ids: [Text],
+  groups: [Group],
 ) {
-  require is_kept(was, rescheduled), has_given_notice(earlier, rescheduled, now, ids)
+  require is_kept(was, rescheduled), has_given_notice(earlier, rescheduled, now, groups)
   require every id: Text {
     if rescheduled.observations.row(id)?.release is some(release)
         and (release.is_waived or is_public_on(was, id, now.today)) {
