@@ -34,11 +34,7 @@ pub fn reschedule_with_notice(edit state: State, groups: [Group]) {
 fn give(edit state: State, earlier: Observations, groups: [Group]) {
   claim schedule.has_given_notice(earlier, old state, state, groups)
 
-  for done, group in groups {
-    invariant schedule.has_given_notice(earlier, old state, state, groups[..done])
-
-    give_to_group(edit state, earlier, group)
-  }
+  for group in groups { give_to_group(edit state, earlier, group) }
 }
 
 fn give_to_group(edit state: State, earlier: Observations, group: Group) {
